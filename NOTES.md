@@ -1,0 +1,17 @@
+# Notes
+
+## Open questions
+- **How long are totals kept?** The spec names no end, so they're kept for good, in memory and on disk. When memory runs short, new reports are refused until the collector gets more memory or a new data folder.
+- **What does a router do when it reboots?** A sequence number is counted at most once, ever, so a router has to carry on from a higher number or take a new id. One that starts again from 1 has its reports taken for repeats.
+- **Who may send reports?** The spec has no keys, so anyone who can reach the UDP port can add to the totals, or use up a router's sequence numbers. Keep the port on a network that only routers reach.
+- **How long may a prefix be?** Only lengths that keep a whole address are refused (/32 and /128). A /31 or a /127 hides very little, and that's left to the operator.
+
+## Rules that must always hold
+1. **Nobody's address is kept.** No full address reaches the log, the files or any reply.
+2. **A prefix is exactly the top bits of its address.** The rest are zero, and cutting it a second time changes nothing.
+3. **No report is counted twice,** however often it arrives, and whenever the collector crashes.
+4. **The totals add up.** An hour's total for a prefix is the sum of the accepted flows in it. A report counts whole or not at all.
+5. **What the collector has told anyone stays true.** An acknowledged report, or a total that an operator has seen, survives a crash.
+6. **A gap is a report that's really missing.** It's listed until that report arrives, and no longer.
+
+## Other rules
