@@ -1,0 +1,27 @@
+type Small = u64 where it < 40
+type Extra = u64 where it < 4
+
+test "it holds the numbers that a plain set does" (additions: List<(Small, Extra)>) {
+  var seen = Seen.new(), plain = Set<Sequence>()
+  for (first, extra) in additions {
+    seen.add(Run { first, last: first + extra })
+    for number in first..=first + extra { plain.add(number) }
+  }
+
+  for number in u64(0)..50 { expect seen.has(number) == plain.has(number) }
+}
+
+test "a late number joins the runs on both sides of it" {
+  var seen = Seen.new()
+  for number in [u64(1), 2, 4, 5, 3] { seen.add(Run.of_one(number)) }
+
+  expect seen.runs == [Run { first: 1, last: 5 }]
+}
+
+test "the highest number doesn't wrap around to the lowest" {
+  var seen = Seen.new()
+  seen.add(Run.of_one(u64.max_value()))
+  expect not seen.has(0)
+  seen.add(Run.of_one(0))
+  expect seen.runs == [Run.of_one(0), Run.of_one(u64.max_value())]
+}
