@@ -1,0 +1,81 @@
+// Addresses, and the prefixes that they're cut down to. An address is sealed, so the only thing
+// that another module can do with one is to ask for its prefix.
+import addr
+import u128 { U128 }
+
+pub sealed Private
+
+// An IPv6 address, or an IPv4 one written as ::ffff:a.b.c.d.
+pub type Address = Private<U128>
+
+pub fn read_address(bytes: [u8], at: Size) -> Address {
+  require at + 16 <= bytes.size
+
+  Private(U128 { high: bytes.load_be64(at), low: bytes.load_be64(at + 8) })
+}
+
+// How many bits the operator has chosen to keep. It's never all of them.
+pub type V4Length = Int where 0 <= it < 32
+pub type V6Length = Int where 0 <= it < 128
+pub data Lengths { v4: V4Length, v6: V6Length }
+
+// An IPv4 prefix is at the top of `bits`. Prefixes sort by family and then by address.
+pub type Prefix { is_v6: Bool, bits: U128, length: V6Length }
+  // No prefix is a full address, or has anything left of one past its length.
+  claim @is_v6 or @length < 32
+  claim @bits == truncate(@bits, @length)
+
+pub Prefix is Ordered
+
+// Bit 0 is the top one.
+spec fn is_set(bits: U128, index: Int) -> Bool {
+  if 0 <= index < 64 {
+    ((bits.high >> (63 - index)) & 1) == 1
+  } else {
+    64 <= index < 128 and ((bits.low >> (127 - index)) & 1) == 1
+  }
+}
+
+fn truncate(bits: U128, length: V6Length) -> U128 { bits.bit_and(u128.max_value.shl(128 - length)) }
+
+pub proof fn truncating_keeps_just_the_top_bits(bits: U128, length: V6Length, index: Int) {
+  require 0 <= index < 128
+
+  claim is_set(truncate(bits, length), index) == (index < length and is_set(bits, index))
+}
+
+pub proof fn truncating_twice_changes_nothing(bits: U128, length: V6Length) {
+  claim truncate(truncate(bits, length), length) == truncate(bits, length)
+}
+
+fn is_v4(bits: U128) -> Bool { bits.high == 0 and (bits.low >> 32) == 0xffff }
+
+// How many bits of an IPv6 address to keep. Two kinds have an IPv4 address near the top, where a
+// usual length would keep all of it, so they keep no more of it than an IPv4 prefix does.
+fn Lengths.of_v6(self, bits: U128) -> V6Length {
+  is_6to4 = (bits.high >> 48) == 0x2002
+  is_teredo = (bits.high >> 32) == 0x2001_0000
+  if is_6to4 { min(@v6, 16 + @v4) } else if is_teredo { min(@v6, 32 + @v4) } else { @v6 }
+}
+
+fn cut(bits: U128, lengths: Lengths) -> Prefix {
+  claim result.is_v6 == not is_v4(bits)
+  claim result.bits == truncate(if result.is_v6 { bits } else { bits.shl(96) }, result.length)
+  claim result.length == if result.is_v6 { lengths.of_v6(bits) } else { lengths.v4 }
+
+  if is_v4(bits) {
+    return Prefix { is_v6: false, bits: truncate(bits.shl(96), lengths.v4), length: lengths.v4 }
+  }
+
+  length = lengths.of_v6(bits)
+  Prefix { is_v6: true, bits: truncate(bits, length), length }
+}
+
+pub fn Prefix.of(address: Address, lengths: Lengths) -> Prefix { cut(reveal address, lengths) }
+
+pub Prefix is Shown {
+  fn text(self) -> Text {
+    first: addr.Addr = if @is_v6 { :v6(@bits.high, @bits.low) } else { :v4(u32(@bits.high >> 32)) }
+    "{first}/{@length}"
+  }
+}

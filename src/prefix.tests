@@ -1,0 +1,33 @@
+import ./router
+
+fn prefix_of(address: Str, v4: V4Length = 24, v6: V6Length = 48) -> Text {
+  "{Prefix.of(read_address(router.address(address), 0), Lengths { v4, v6 })}"
+}
+
+expect prefix_of("192.0.2.77") == "192.0.2.0/24"
+expect prefix_of("192.0.2.77", v4: 31) == "192.0.2.76/31"
+expect prefix_of("255.255.255.255", v4: 9) == "255.128.0.0/9"
+expect prefix_of("192.0.2.77", v4: 0) == "0.0.0.0/0"
+expect prefix_of("2001:db8:1:2:3:4:5:7") == "2001:db8:1::/48"
+expect prefix_of("2001:db8:1:2:ffff:4:5:7", v6: 65) == "2001:db8:1:2:8000::/65"
+expect prefix_of("2001:db8:1:2:3:4:5:7", v6: 127) == "2001:db8:1:2:3:4:5:6/127"
+expect prefix_of("2001:db8:1:2:3:4:5:7", v6: 0) == "::/0"
+
+test "an IPv4 address inside an IPv6 prefix is cut too" {
+  // Both hold 192.0.2.77, which is c000:24d.
+  expect prefix_of("2002:c000:24d::1") == "2002:c000:200::/40"
+  expect prefix_of("2001:0:c000:24d::1", v6: 64) == "2001:0:c000:200::/56"
+  expect prefix_of("2002:c000:24d::1", v6: 32) == "2002:c000::/32"
+}
+
+test "an IPv4 prefix is the one that std finds" (number: u32, length: V4Length) {
+  address = addr.Addr.v4(number)
+  network = addr.Net.new(address, length) else panic("the length is in range")
+  expect prefix_of("{address}", v4: length) == "{network}"
+}
+
+test "an IPv6 prefix is the one that std finds" (high: u64, low: u64, length: V6Length) {
+  address = addr.Addr.v6(high | (1 << 63), low)  // The top bit keeps it clear of IPv4's ranges.
+  network = addr.Net.new(address, length) else panic("the length is in range")
+  expect prefix_of("{address}", v6: length) == "{network}"
+}
