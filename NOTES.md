@@ -15,3 +15,4 @@
 6. **A gap is a report that's really missing.** It's listed until that report arrives, and no longer.
 
 ## Other rules
+- A 6to4 or Teredo address has an IPv4 address near its top. Its prefix is shortened, if need be, to keep no more of that than an IPv4 prefix does. So by default a 6to4 prefix is a /40.

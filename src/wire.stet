@@ -1,17 +1,22 @@
 // The datagrams that routers send, and the acknowledgments that they get. README.md has the layout.
+import ./hour { Hour }
+import ./prefix { Lengths, Prefix }
 import ./sequences { Sequence }
 
 const report_magic = "FLO1"
 const ack_magic = "FLA1"
 const header_size = 16
+const flow_size = 44
 
 pub type Exporter = u16
 
 pub data ReportId { exporter: Exporter, sequence: Sequence }
-pub data Report { id: ReportId }
+pub data Flow { source: Prefix, destination: Prefix, bytes: u64, hour: Hour }
+pub data Report { id: ReportId, flows: List<Flow> }
 
 pub table Malformed | reason: Literal {
   not_a_report      | "not a flow report"
+  wrong_size        | "its size doesn't match its count of flows"
 }
 
 pub table Verdict | code: u8 {
@@ -19,9 +24,26 @@ pub table Verdict | code: u8 {
   repeat          | 1
 }
 
-pub fn parse_report(datagram: [u8]) -> Report fails Malformed {
+// The addresses go no further than this, since a Report has only their prefixes.
+pub fn parse_report(datagram: [u8], lengths: Lengths) -> Report fails Malformed {
   if datagram.size < header_size or not datagram.starts_with(report_magic) { fail :not_a_report }
-  Report { id: ReportId { exporter: datagram.load_be16(4), sequence: datagram.load_be64(6) } }
+  count = Int(datagram.load_be16(14))
+  if datagram.size != header_size + count * flow_size { fail :wrong_size }
+  Report {
+    id: ReportId { exporter: datagram.load_be16(4), sequence: datagram.load_be64(6) },
+    flows: List.filled_by(count, i => read_flow(datagram, header_size + i * flow_size, lengths)),
+  }
+}
+
+fn read_flow(datagram: [u8], at: Size, lengths: Lengths) -> Flow {
+  require at + flow_size <= datagram.size
+
+  Flow {
+    source: Prefix.of(prefix.read_address(datagram, at), lengths),
+    destination: Prefix.of(prefix.read_address(datagram, at + 16), lengths),
+    bytes: datagram.load_be64(at + 32),
+    hour: hour.containing(datagram.load_be32(at + 40)),
+  }
 }
 
 pub fn ack(id: ReportId, verdict: Verdict) -> List<u8> {

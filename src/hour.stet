@@ -1,0 +1,12 @@
+// The hours, in UTC, that totals are kept for.
+
+const seconds_per_hour = 3_600
+
+// Counted from the start of 1970. A flow's time has 32 bits, so the last hour is in 2106.
+pub type Hour = Int where 0 <= it <= 0xffff_ffff / seconds_per_hour
+
+pub fn containing(unix_seconds: u32) -> Hour {
+  claim result * 3_600 <= unix_seconds < (result + 1) * 3_600
+
+  Int(unix_seconds) / seconds_per_hour
+}
