@@ -16,3 +16,5 @@
 
 ## Other rules
 - A 6to4 or Teredo address has an IPv4 address near its top. Its prefix is shortened, if need be, to keep no more of that than an IPv4 prefix does. So by default a 6to4 prefix is a /40.
+- A flow counts in the hour of its own timestamp, however far that is from the collector's clock.
+- The first copy of a report to arrive is the one that counts, even if a later one has other flows.

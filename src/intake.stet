@@ -13,6 +13,8 @@ pub fn run(socket: net.Socket, lengths: Lengths) {
     datagram.clear()
     :ok(_, sender) = Udp.receive(socket, edit datagram, max_datagram_size) else return
     report = wire.parse_report(datagram, lengths) catch _ { continue }
-    _ = Udp.reply(socket, sender, wire.ack(report.id, ledger.count(report)))
+    plan = ledger.plan([report])
+    ledger.apply(plan.changes)
+    _ = Udp.reply(socket, sender, wire.ack(report.id, plan.verdicts[0]))
   }
 }

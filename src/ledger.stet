@@ -1,15 +1,94 @@
-// All that the collector remembers.
+// All that the collector remembers: which reports it has counted, and the totals.
+//
+// Reports are counted in two steps, so that they can be saved in between. `plan` works out what
+// would change, and `apply` changes it. The changes hold new totals and not amounts to add, so it
+// does no harm to apply them again.
 import sorted { SortedMap }
+import ./hour { Hour }
+import ./prefix { Prefix }
 import ./sequences { Run, Seen }
-import ./wire { Exporter, Report, Verdict }
+import ./wire { Exporter, Flow, Report, ReportId, Verdict }
 
-pub type Ledger { seen: SortedMap<Exporter, Seen> = SortedMap.new() }
+pub data Slot { hour: Hour, prefix: Prefix }
+pub Slot is Ordered
+
+// In bytes.
+pub data Total { sent: i128 = 0, received: i128 = 0 }
+
+// The maps are sorted, so they don't tell which two prefixes arrived together in a flow.
+pub type Ledger {
+  pub readonly seen: SortedMap<Exporter, Seen> = SortedMap.new(),
+  pub readonly totals: SortedMap<Slot, Total> = SortedMap.new(),
+}
+
+pub data SeenRun { exporter: Exporter, run: Run }
+pub data Row { slot: Slot, total: Total }
+
+// Sequence numbers to remember, and totals to set.
+pub data Changes { runs: List<SeenRun> = [], rows: List<Row> = [] }
+
+// It has a verdict for each report, in order.
+pub data Plan { changes: Changes, verdicts: List<Verdict> }
 
 pub fn Ledger.new() -> Ledger { Ledger {} }
 
-pub fn Ledger.count(edit self, report: Report) -> Verdict {
-  edit seen = @seen.get_or_insert(report.id.exporter, Seen.new())
-  if seen.has(report.id.sequence) { return :repeat }
-  seen.add(Run.of_one(report.id.sequence))
+pub fn Ledger.has(self, id: ReportId) -> Bool {
+  @seen.get(id.exporter) is some(seen) and seen.has(id.sequence)
+}
+
+pub fn Ledger.total(self, slot: Slot) -> Total { @totals.get(slot) else Total {} }
+
+fn Ledger.mark_seen(edit self, exporter: Exporter, run: Run) {
+  @seen.get_or_insert(exporter, Seen.new()).add(run)
+}
+
+// ## Counting
+// While a plan is made, its `draft` has just the new reports, and the totals that they change.
+
+fn Ledger.total_after(self, draft: Ledger, slot: Slot) -> Total {
+  draft.totals.get(slot) else @total(slot)
+}
+
+fn Ledger.plan_flow(self, edit draft: Ledger, flow: Flow) {
+  source = Slot { hour: flow.hour, prefix: flow.source }
+  var total = @total_after(draft, source)
+  total.sent += flow.bytes
+  _ = draft.totals.put(source, total)
+
+  destination = Slot { hour: flow.hour, prefix: flow.destination }
+  total = @total_after(draft, destination)
+  total.received += flow.bytes
+  _ = draft.totals.put(destination, total)
+}
+
+fn Ledger.plan_report(self, edit draft: Ledger, report: Report) -> Verdict {
+  if @has(report.id) or draft.has(report.id) { return :repeat }
+  draft.mark_seen(report.id.exporter, Run.of_one(report.id.sequence))
+  for flow in report.flows { @plan_flow(edit draft, flow) }
+
   :counted
+}
+
+fn Ledger.as_changes(self) -> Changes {
+  var runs = List<SeenRun>(), rows = List<Row>()
+  for entry in @seen.iter() {
+    for run in entry.value.runs { runs.push(SeenRun { exporter: entry.key, run }) }
+  }
+
+  for entry in @totals.iter() { rows.push(Row { slot: entry.key, total: entry.value }) }
+
+  Changes { runs, rows }
+}
+
+pub fn Ledger.plan(self, reports: [Report]) -> Plan {
+  var draft = Ledger.new(), verdicts = List<Verdict>()
+  for report in reports { verdicts.push(@plan_report(edit draft, report)) }
+
+  Plan { changes: draft.as_changes(), verdicts }
+}
+
+pub fn Ledger.apply(edit self, changes: Changes) {
+  for seen in changes.runs { @mark_seen(seen.exporter, seen.run) }
+
+  for row in changes.rows { _ = @totals.put(row.slot, row.total) }
 }

@@ -1,0 +1,49 @@
+import ./prefix { Lengths }
+import ./router
+
+// There are few of each, so that reports repeat and flows share their totals.
+type Few = u8 where it < 3
+data DrawnFlow { source: Few, destination: Few, hour: Few, bytes: u64 }
+data DrawnReport { exporter: Few, sequence: Few, flows: List<DrawnFlow> }
+
+fn block(number: Few) -> Prefix {
+  address = router.address(["10.0.0.1", "10.0.1.1", "a00::1"][number])
+  Prefix.of(prefix.read_address(address, 0), Lengths { v4: 24, v6: 24 })
+}
+
+fn DrawnReport.report(self) -> Report {
+  Report {
+    id: ReportId { exporter: @exporter, sequence: @sequence },
+    flows: @flows.map(drawn => Flow {
+      source: block(drawn.source),
+      destination: block(drawn.destination),
+      bytes: drawn.bytes,
+      hour: drawn.hour,
+    }),
+  }
+}
+
+test "the totals are the sums of the flows in the first copy of each report" (
+  batches: List<List<DrawnReport>>,
+) {
+  var ledger = Ledger.new(), ids = Set<(Few, Few)>(), accepted = List<DrawnFlow>()
+  for batch in batches {
+    plan = ledger.plan(batch.map(drawn => drawn.report()))
+    ledger.apply(plan.changes)
+    for at, drawn in batch {
+      is_first = ids.add((drawn.exporter, drawn.sequence))
+      expect plan.verdicts[at] == if is_first { :counted } else { :repeat }
+      if is_first { accepted.extend(drawn.flows) }
+    }
+  }
+
+  for number in [Few(0), 1, 2] {
+    for at in [Few(0), 1, 2] {
+      flows = accepted.filter(flow => flow.hour == at)
+      expect ledger.total(Slot { hour: at, prefix: block(number) }) == Total {
+        sent: flows.filter(flow => flow.source == number).sum(flow => i128(flow.bytes)),
+        received: flows.filter(flow => flow.destination == number).sum(flow => i128(flow.bytes)),
+      }
+    }
+  }
+}
