@@ -18,3 +18,4 @@
 - A 6to4 or Teredo address has an IPv4 address near its top. Its prefix is shortened, if need be, to keep no more of that than an IPv4 prefix does. So by default a 6to4 prefix is a /40.
 - A flow counts in the hour of its own timestamp, however far that is from the collector's clock.
 - The first copy of a report to arrive is the one that counts, even if a later one has other flows.
+- A data folder keeps the prefix lengths that its first report was counted with. The collector won't start on it with others, since one block's traffic would be split between prefixes that overlap.

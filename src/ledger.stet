@@ -92,3 +92,23 @@ pub fn Ledger.apply(edit self, changes: Changes) {
 
   for row in changes.rows { _ = @totals.put(row.slot, row.total) }
 }
+
+// ## Reading in order
+// Each of these starts at the beginning if it's given none.
+
+// The next exporter, and the sequence numbers that have been counted for it.
+pub fn Ledger.runs_after(self, exporter: Exporter?) -> (Exporter, List<Run>)? {
+  var rest = if exporter is some(after) { @seen.iter().greater_than(after) } else { @seen.iter() }
+  entry = try rest.next()
+  (entry.key, entry.value.runs)
+}
+
+pub fn Ledger.rows_after(self, slot: Slot?, limit: Size) -> List<Row> {
+  var rest = if slot is some(after) { @totals.iter().greater_than(after) } else { @totals.iter() }
+  var rows = List<Row>()
+  while rows.size < limit and rest.next() is some(entry) {
+    rows.push(Row { slot: entry.key, total: entry.value })
+  }
+
+  rows
+}

@@ -1,6 +1,7 @@
 // Addresses, and the prefixes that they're cut down to. An address is sealed, so the only thing
 // that another module can do with one is to ask for its prefix.
 import addr
+import bytes { Bytes }
 import u128 { U128 }
 
 pub sealed Private
@@ -8,10 +9,10 @@ pub sealed Private
 // An IPv6 address, or an IPv4 one written as ::ffff:a.b.c.d.
 pub type Address = Private<U128>
 
-pub fn read_address(bytes: [u8], at: Size) -> Address {
-  require at + 16 <= bytes.size
+pub fn read_address(datagram: [u8], at: Size) -> Address {
+  require at + 16 <= datagram.size
 
-  Private(U128 { high: bytes.load_be64(at), low: bytes.load_be64(at + 8) })
+  Private(U128 { high: datagram.load_be64(at), low: datagram.load_be64(at + 8) })
 }
 
 // How many bits the operator has chosen to keep. It's never all of them.
@@ -25,7 +26,7 @@ pub type Prefix { is_v6: Bool, bits: U128, length: V6Length }
   claim @is_v6 or @length < 32
   claim @bits == truncate(@bits, @length)
 
-pub Prefix is Ordered
+pub Prefix is Ordered, Bytes
 
 // Bit 0 is the top one.
 spec fn is_set(bits: U128, index: Int) -> Bool {

@@ -1,0 +1,96 @@
+// The ledger that all tasks share, and the journal that brings it back after a restart.
+import bytes { Bytes }
+import system
+import server/config
+import server/wal
+import ./ledger { Changes, Ledger, Plan, Row, SeenRun, Slot }
+import ./prefix { Lengths }
+import ./sequences { Run }
+import ./wire { Exporter, Report, Verdict }
+
+const journal_name = "totals"
+const rows_per_record = 4_096  // In a checkpoint, between which other tasks get a turn.
+
+// The journal and its checkpoints hold nothing else. A record has sequence numbers together with
+// the totals that include them, so a crash keeps both or neither.
+data Record { lengths: Lengths, changes: Changes }
+Record is Bytes
+
+pub type Books { lengths: Lengths, ledger: Ledger }
+
+pub shared port Store = Books { count, runs_after, rows_after }
+
+pub type NotCounted = out_of_memory | disk(system.FsError)
+
+// Opens the journal in `folder`, and replays it.
+pub fn open(folder: Path, lengths: Lengths) -> (Books, wal.Writer) {
+  var ledger = Ledger.new(), saved_lengths = lengths
+  journal = wal.open(folder, journal_name, encoded => {
+    record = bytes.try_decode<Record>(encoded) else return false
+    saved_lengths = record.lengths
+    ledger.apply(record.changes)
+    true
+  })
+
+  // With other lengths, one block's traffic would be split between prefixes that overlap.
+  if saved_lengths != lengths {
+    fail config.exit_error(
+      2,
+      "this data folder needs --v4-prefix {saved_lengths.v4} --v6-prefix {saved_lengths.v6}",
+    )
+  }
+
+  (Books { lengths, ledger }, journal)
+}
+
+// Counts the reports that are new. If it fails, none was counted. Call `wait_until_saved` before
+// you tell anyone the verdicts.
+fn Books.count(edit self, reports: [Report]) -> List<Verdict> fails NotCounted {
+  Plan { changes, verdicts } = @ledger.plan(reports)
+  if changes.runs.is_empty() { return verdicts }
+  if not config.has_memory_for_growth() { fail :out_of_memory }
+  record = Record { lengths: @lengths, changes }
+  _ = wal.write(bytes.encode(record)) catch reason { fail :disk(reason) }
+  @ledger.apply(record.changes)
+  verdicts
+}
+
+// Waits until all that the store has shown so far would survive a power failure. Returns false if
+// the disk is failing.
+pub fn wait_until_saved() -> Bool { wal.wait_synced(wal.last_seq()) }
+
+fn Books.runs_after(self, exporter: Exporter?) -> (Exporter, List<Run>)? {
+  @ledger.runs_after(exporter)
+}
+
+fn Books.rows_after(self, slot: Slot?, limit: Size) -> List<Row> { @ledger.rows_after(slot, limit) }
+
+// Reports are still counted while this runs, so it may put some of their changes and not others.
+// That's safe because their records are replayed afterward, and hold totals and not amounts to add.
+fn write_checkpoint(checkpoint: wal.Checkpoint, lengths: Lengths) -> Bool {
+  var exporter: Exporter? = none
+  while Store.runs_after(exporter) is some((next, runs)) {
+    exporter = next
+    for part in runs.chunks(rows_per_record) {
+      changes = Changes { runs: part.map(run => SeenRun { exporter: next, run }) }
+      checkpoint.put(bytes.encode(Record { lengths, changes }))
+      if not checkpoint.yield_now() { return false }
+    }
+  }
+
+  var slot: Slot? = none
+  loop {
+    rows = Store.rows_after(slot, rows_per_record)
+    slot = (rows.last() else return true).slot
+    checkpoint.put(bytes.encode(Record { lengths, changes: Changes { rows } }))
+    if not checkpoint.yield_now() { return false }
+  }
+}
+
+// Syncs the journal and makes its checkpoints, until it's canceled.
+pub fn run_journal(lengths: Lengths) {
+  wal.run_writer(
+    checkpoint => write_checkpoint(checkpoint, lengths),
+    encoded => bytes.try_decode<Record>(encoded) is not none,
+  )
+}
