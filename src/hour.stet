@@ -1,4 +1,5 @@
 // The hours, in UTC, that totals are kept for.
+import time
 
 const seconds_per_hour = 3_600
 
@@ -9,4 +10,13 @@ pub fn containing(unix_seconds: u32) -> Hour {
   claim result * 3_600 <= unix_seconds < (result + 1) * 3_600
 
   Int(unix_seconds) / seconds_per_hour
+}
+
+// As in 2027-01-07T09.
+pub fn format(hour: Hour) -> Text {
+  "{time.Date.from_day_number(hour / 24)}T{(hour % 24).zero_pad(2)}"
+}
+
+pub fn parse(text: Str) -> Hour? {
+  Hour.of((try time.parse("{text}:00:00Z")).seconds() / seconds_per_hour)
 }

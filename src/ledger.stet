@@ -3,7 +3,7 @@
 // Reports are counted in two steps, so that they can be saved in between. `plan` works out what
 // would change, and `apply` changes it. The changes hold new totals and not amounts to add, so it
 // does no harm to apply them again.
-import sorted { SortedMap }
+import sorted { Iter, SortedMap }
 import ./hour { Hour }
 import ./prefix { Prefix }
 import ./sequences { Run, Seen }
@@ -103,12 +103,27 @@ pub fn Ledger.runs_after(self, exporter: Exporter?) -> (Exporter, List<Run>)? {
   (entry.key, entry.value.runs)
 }
 
-pub fn Ledger.rows_after(self, slot: Slot?, limit: Size) -> List<Row> {
-  var rest = if slot is some(after) { @totals.iter().greater_than(after) } else { @totals.iter() }
+fn first_rows(take rest: Iter<Slot, Total>, limit: Size) -> List<Row> {
   var rows = List<Row>()
   while rows.size < limit and rest.next() is some(entry) {
     rows.push(Row { slot: entry.key, total: entry.value })
   }
 
   rows
+}
+
+pub fn Ledger.rows_after(self, slot: Slot?, limit: Size) -> List<Row> {
+  first_rows(
+    if slot is some(after) { @totals.iter().greater_than(after) } else { @totals.iter() },
+    limit,
+  )
+}
+
+pub fn Ledger.hour_rows_after(self, hour: Hour, after: Prefix?, limit: Size) -> List<Row> {
+  rest = match after {
+    some(last) => @totals.iter().greater_than(Slot { hour, prefix: last })
+    none => @totals.iter().at_least(Slot { hour, prefix: prefix.lowest })
+  }
+
+  first_rows(rest, limit).filter(row => row.slot.hour == hour)
 }

@@ -2,16 +2,19 @@
 import cli
 import logging
 import net
-import serving
 import system
 import tasks
+import server/config
+import server/listener
 import server/wal
 import ./intake
 import ./prefix { Lengths, V4Length, V6Length }
+import ./queries
 import ./store { Store }
 
 data Options is cli.Cli {
   listen: net.Address,       // where routers send their reports, over UDP
+  query_port: net.Port,      // where operators connect, over TCP and on this machine only
   data: cli.File,            // the folder that holds the totals
   v4_prefix: V4Length = 24,  // how many bits of an IPv4 address to keep
   v6_prefix: V6Length = 48,  // how many bits of an IPv6 address to keep
@@ -20,10 +23,17 @@ data Options is cli.Cli {
 fn serve(options: Options, lengths: Lengths) {
   // After a crash the journal needs a checkpoint, or a run of crashes would make it grow and grow.
   if wal.is_checkpoint_due() { _ = wal.checkpoint_now() }
-  _serving = serving.begin()
   socket = net.listen_udp(options.listen.host, options.listen.port)
-  logging.info("ready")
-  tasks.cancel_when(() => intake.run(socket, lengths), () => { _ = Signal.wait_for_term() })
+  has_listened = listener.serve(
+    "127.0.0.1",
+    options.query_port,
+    queries.options,
+    port => logging.info("ready", [("query_port", "{port}")]),
+    connection => queries.handle_connection(edit connection),
+    queries.send_goodbye,
+    background: () => intake.run(socket, lengths),
+  )
+  if not has_listened { fail config.exit_error(1, "can't listen for operators") }
 }
 
 // The exit code is 2 for a bad option, 3 if the data is in use, 4 if it's damaged, and 1 for any

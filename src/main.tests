@@ -3,18 +3,27 @@ import server/scenarios {
   checkpoint, kill, power_loss, send_sigterm, set_disk_fault, start, udp_connect_to, wait,
   write_bytes,
 }
-import ./router { counted, repeated, report }
+import ./router { counted, flow, repeated, report }
 
 with scenarios
 
+const arguments = "--listen 127.0.0.1:8091 --query-port 8090 --data data"
+
 fn with_collector(scene: fn()) {
-  scenarios.run(main, settings: ["--listen", "127.0.0.1:8090", "--data", "data"], scene)
+  scenarios.run(main, settings: arguments.words().list(), scene)
 }
 
 // Sends a datagram, and returns what comes back within a second.
 fn send(datagram: [u8], router: Str = "router") -> List<u8> {
-  udp_connect_to(router, 8090)
+  udp_connect_to(router, 8091)
   write_bytes(router, datagram, 1s).bytes()
+}
+
+// Sends an operator's command on a new connection, and returns the lines of the reply.
+fn ask(command: Str) -> List<Text> {
+  reply = write_bytes("operator", "{command}\n", 1s)
+  scenarios.close("operator")
+  reply.bytes().utf8_lossy().lines().map(line => "{line}")
 }
 
 test "each exporter's sequence number is counted once, whoever repeats it" {
@@ -77,7 +86,7 @@ test "a data folder keeps the prefix lengths that it began with" {
   with_collector(() => {
     expect send(report(7, 1)) == counted(7, 1)
     send_sigterm()
-    result = scenarios.run_command("--listen 127.0.0.1:8090 --data data --v4-prefix 16")
+    result = scenarios.run_command("{arguments} --v4-prefix 16")
     expect result.exit_code == 2 and result.stderr.contains("--v4-prefix 24 --v6-prefix 48")
   })
 }
@@ -85,6 +94,87 @@ test "a data folder keeps the prefix lengths that it began with" {
 test "a length that would keep a whole address is refused" {
   scenarios.run(main, autostart: false, () => {
     option = each("--v4-prefix 32", "--v6-prefix 128")
-    expect scenarios.run_command("--listen 127.0.0.1:8090 --data data {option}").exit_code == 2
+    expect scenarios.run_command("{arguments} {option}").exit_code == 2
+  })
+}
+
+// ## Totals
+
+test "an hour lists what each prefix sent and received in it" {
+  with_collector(() => {
+    _ = send(report(7, 1, [
+      flow("2001:db8:1::5", "2001:db8:2::6", 7),
+      flow("192.0.2.77", "10.0.0.9", 100, at: "2027-01-07T09:00:00Z"),
+      flow("10.0.0.200", "192.0.2.1", 20, at: "2027-01-07T09:59:59Z"),
+      flow("192.0.2.77", "192.0.2.78", 3),
+      flow("192.0.2.77", "10.0.0.9", 5_000, at: "2027-01-07T10:00:00Z"),
+    ]))
+
+    expect ask("HOUR 2027-01-07T09") == [
+      "10.0.0.0/24 sent=20 received=100",
+      "192.0.2.0/24 sent=103 received=23",
+      "2001:db8:1::/48 sent=7 received=0",
+      "2001:db8:2::/48 sent=0 received=7",
+      "END",
+    ]
+    expect ask("HOUR 2027-01-07T08") == ["END"]
+  })
+}
+
+test "a total can be larger than 64 bits" {
+  with_collector(() => {
+    huge = flow("10.0.0.1", "10.0.0.2", u64.max_value())
+    _ = send(report(7, 1, [huge, huge]))
+    restart_after(:crash)
+    expect ask("HOUR 2027-01-07T09")
+      == ["10.0.0.0/24 sent=36893488147419103230 received=36893488147419103230", "END"]
+  })
+}
+
+test "an operator isn't shown a total that a power cut could undo" {
+  with_collector(() => {
+    set_disk_fault(:error)
+    _ = send(report(7, 1, [flow("10.0.0.1", "10.0.0.2", 5)]))
+    wait(2s)
+    expect ask("HOUR 2027-01-07T09") == ["ERR the disk is failing, so try again later"]
+  })
+}
+
+test "a bad hour is refused, and a line that isn't a command closes the connection" {
+  with_collector(() => {
+    reply = write_bytes("operator", "HOUR noon\nhello\nHOUR 2027-01-07T09\n", 1s)
+    expect reply.bytes() == "ERR an hour looks like 2027-01-07T09\nERR no such command\n"
+    expect reply.is_closed()
+  })
+}
+
+test "routers that send at once have each report counted once" {
+  with_collector(() => {
+    replies = simulate(only: [], () => tasks.map_index(4, i => {
+      send(report(7, u64(i / 2), [flow("10.0.0.1", "10.0.0.2", 5)]), router: "router-{i}")
+    }))
+
+    expect replies.sorted() == [counted(7, 0), repeated(7, 0), counted(7, 1), repeated(7, 1)]
+    expect ask("HOUR 2027-01-07T09") == ["10.0.0.0/24 sent=10 received=10", "END"]
+  })
+}
+
+test "whatever fails, a report that's sent until it's acknowledged counts exactly once" {
+  with_collector(() => {
+    reports =
+      List.filled_by(3, i => report(7, u64(i), [flow("10.0.0.1", "10.0.1.1", u64(10.pow(i)))]))
+
+    // Each has its own socket, or a late acknowledgment would be taken for a later report's.
+    first_replies = simulate(() => List.filled_by(3, i => send(reports[i], router: "first-{i}")))
+    wait(5s)
+    for i, datagram in reports {
+      reply = send(datagram)
+      was_acknowledged = not first_replies[i].is_empty()
+      expect reply == repeated(7, u64(i)) or (not was_acknowledged and reply == counted(7, u64(i)))
+    }
+
+    restart_after(:power_cut)
+    expect ask("HOUR 2027-01-07T09")
+      == ["10.0.0.0/24 sent=111 received=0", "10.0.1.0/24 sent=0 received=111", "END"]
   })
 }

@@ -28,6 +28,9 @@ pub type Prefix { is_v6: Bool, bits: U128, length: V6Length }
 
 pub Prefix is Ordered, Bytes
 
+// No prefix sorts before this one.
+pub const lowest = Prefix { is_v6: false, bits: u128.zero, length: 0 }
+
 // Bit 0 is the top one.
 spec fn is_set(bits: U128, index: Int) -> Bool {
   if 0 <= index < 64 {

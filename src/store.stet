@@ -3,8 +3,9 @@ import bytes { Bytes }
 import system
 import server/config
 import server/wal
+import ./hour { Hour }
 import ./ledger { Changes, Ledger, Plan, Row, SeenRun, Slot }
-import ./prefix { Lengths }
+import ./prefix { Lengths, Prefix }
 import ./sequences { Run }
 import ./wire { Exporter, Report, Verdict }
 
@@ -18,7 +19,7 @@ Record is Bytes
 
 pub type Books { lengths: Lengths, ledger: Ledger }
 
-pub shared port Store = Books { count, runs_after, rows_after }
+pub shared port Store = Books { count, runs_after, rows_after, hour_rows_after }
 
 pub type NotCounted = out_of_memory | disk(system.FsError)
 
@@ -64,6 +65,10 @@ fn Books.runs_after(self, exporter: Exporter?) -> (Exporter, List<Run>)? {
 }
 
 fn Books.rows_after(self, slot: Slot?, limit: Size) -> List<Row> { @ledger.rows_after(slot, limit) }
+
+fn Books.hour_rows_after(self, hour: Hour, after: Prefix?, limit: Size) -> List<Row> {
+  @ledger.hour_rows_after(hour, after, limit)
+}
 
 // Reports are still counted while this runs, so it may put some of their changes and not others.
 // That's safe because their records are replayed afterward, and hold totals and not amounts to add.

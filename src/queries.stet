@@ -1,0 +1,80 @@
+// An operator's connection. README.md lists the commands.
+import net
+import tasks
+import server/listener { Connection }
+import ./hour { Hour }
+import ./ledger { Total }
+import ./prefix { Prefix }
+import ./store { Store }
+
+const max_line_size = 256
+
+// A long reply is read from the store a page at a time, so that it doesn't hold up the routers.
+const page_size = 512
+
+pub const options = listener.Options { files_per_connection: 0, memory_per_connection: 256 << 10 }
+
+type Query = hour(Hour)
+
+// None of these repeats what the operator typed, which might be an address.
+table Refusal     | message: Str {
+  unknown_command | "no such command"
+  bad_hour        | "an hour looks like 2027-01-07T09"
+  disk_failing    | "the disk is failing, so try again later"
+}
+
+fn parse_query(line: [u8]) -> Query fails Refusal {
+  match (line.utf8() else fail :unknown_command).words().list() {
+    ["HOUR", text] => :hour(hour.parse(text) else fail :bad_hour)
+    else => fail :unknown_command
+  }
+}
+
+// Sends lines that were just read from the store, once a crash can't take them back.
+fn send_page(edit connection: Connection, lines: [Text]) {
+  if not store.wait_until_saved() { fail Refusal.disk_failing }
+  for line in lines { connection.send("{line}\n") }
+
+  connection.flush()
+  if not tasks.yield_now() { fail listener.EndReason.aborted }
+}
+
+fn describe(total: Total) -> Text { "sent={total.sent} received={total.received}" }
+
+fn list_hour(edit connection: Connection, wanted: Hour) {
+  var after: Prefix? = none
+  loop {
+    rows = Store.hour_rows_after(wanted, after, page_size)
+    after = (rows.last() else return).slot.prefix
+    send_page(edit connection, rows.map(row => "{row.slot.prefix} {describe(row.total)}"))
+  }
+}
+
+fn answer(edit connection: Connection, query: Query) {
+  match query {
+    :hour(wanted) => list_hour(edit connection, wanted)
+  }
+
+  connection.send("END\n")
+}
+
+pub fn handle_connection(edit connection: Connection) {
+  loop {
+    connection.mark_idle()
+    line = connection.read_line(max_line_size)
+    answer(edit connection, parse_query(line)) catch Refusal(refusal) {
+      connection.send("ERR {refusal.message}\n")
+
+      // The client may be speaking some other protocol.
+      if refusal is :unknown_command { return }
+    }
+  }
+}
+
+pub fn send_goodbye(socket: net.Conn, reason: listener.EndReason) {
+  match reason {
+    :full => _ = Net.write(socket, "ERR too many connections\n")
+    :too_long => _ = Net.write(socket, "ERR the line is too long\n")
+    :draining | :idle | :stopped(_) | :closed | :aborted => {}
+  }
+}
