@@ -15,6 +15,10 @@ pub Slot is Ordered
 // In bytes.
 pub data Total { sent: i128 = 0, received: i128 = 0 }
 
+fn Total.plus(self, other: Total) -> Total {
+  Total { sent: @sent + other.sent, received: @received + other.received }
+}
+
 // The maps are sorted, so they don't tell which two prefixes arrived together in a flow.
 pub type Ledger {
   pub readonly seen: SortedMap<Exporter, Seen> = SortedMap.new(),
@@ -126,4 +130,18 @@ pub fn Ledger.hour_rows_after(self, hour: Hour, after: Prefix?, limit: Size) -> 
   }
 
   first_rows(rest, limit).filter(row => row.slot.hour == hour)
+}
+
+// The next hour that has any totals, and the sum of those inside `block` if there are any.
+pub fn Ledger.block_total_after(self, block: Prefix, after: Hour?) -> (Hour, Total?)? {
+  start = if after is some(last) { try Hour.of(last + 1) } else { 0 }
+  var later = @totals.iter().at_least(Slot { hour: start, prefix: prefix.lowest })
+  next = (try later.next()).key.hour
+  var sum: Total? = none
+  for entry in @totals.iter().at_least(Slot { hour: next, prefix: block }) {
+    if entry.key.hour != next or not block.contains(entry.key.prefix) { break }
+    sum = entry.value.plus(sum else Total {})
+  }
+
+  (next, sum)
 }

@@ -29,7 +29,7 @@ fn serve(options: Options, lengths: Lengths) {
     options.query_port,
     queries.options,
     port => logging.info("ready", [("query_port", "{port}")]),
-    connection => queries.handle_connection(edit connection),
+    connection => queries.handle_connection(edit connection, lengths),
     queries.send_goodbye,
     background: () => intake.run(socket, lengths),
   )

@@ -121,6 +121,32 @@ test "an hour lists what each prefix sent and received in it" {
   })
 }
 
+test "a block lists the sum of its prefixes for each hour in which it had flows" {
+  with_collector(() => {
+    _ = send(report(7, 1, [
+      flow("10.1.0.1", "10.1.255.255", 1, at: "2027-01-07T11:00:00Z"),
+      flow("10.0.255.255", "10.2.0.0", 20, at: "2027-01-07T10:00:00Z"),
+      flow("10.1.2.3", "10.2.0.0", 300),
+      flow("10.1.3.3", "10.0.255.255", 4_000),
+      flow("a01::1", "a01::2", 50_000, at: "2106-02-07T06:28:15Z"),
+    ]))
+
+    expect ask("PREFIX 10.1.0.0/16")
+      == ["2027-01-07T09 sent=4300 received=0", "2027-01-07T11 sent=1 received=1", "END"]
+    expect ask("PREFIX 10.1.2.0/24") == ["2027-01-07T09 sent=300 received=0", "END"]
+    expect ask("PREFIX ::/0") == ["2106-02-07T06 sent=50000 received=50000", "END"]
+    expect ask("PREFIX 11.0.0.0/8") == ["END"]
+  })
+}
+
+test "asking about one address is refused, and the reply doesn't repeat it" {
+  with_collector(() => {
+    expect ask("PREFIX 10.1.2.3/32") == ["ERR totals aren't kept for so long a prefix"]
+    expect ask("PREFIX 10.1.2.3/24")
+      == ["ERR a prefix looks like 10.1.0.0/16, with no bits set past its length"]
+  })
+}
+
 test "a total can be larger than 64 bits" {
   with_collector(() => {
     huge = flow("10.0.0.1", "10.0.0.2", u64.max_value())

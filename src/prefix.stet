@@ -83,3 +83,27 @@ pub Prefix is Shown {
     "{first}/{@length}"
   }
 }
+
+// ## Blocks that operators ask about
+
+pub type BlockError = malformed | too_narrow
+
+// Reads a block such as 10.1.0.0/16. It has to be made of whole prefixes, so that its total is
+// known.
+pub fn parse_block(text: Str, lengths: Lengths) -> Prefix fails BlockError {
+  network = addr.parse_net(text) else fail :malformed
+  (bits, length) = match network.first {
+    :v4(number) => (U128 { low: 0xffff_0000_0000 | u64(number) }, Int(network.prefix_length) + 96)
+    :v6(high, low) => (U128 { high, low }, Int(network.prefix_length))
+  }
+
+  first = cut(bits, lengths)
+  own_length = if first.is_v6 { length } else { length - 96 }
+  if own_length > first.length { fail :too_narrow }
+  Prefix { ..first, bits: truncate(first.bits, own_length), length: own_length }
+}
+
+// The prefixes that a block contains are next to each other in order, and none is before the block.
+pub fn Prefix.contains(self, other: Prefix) -> Bool {
+  @is_v6 == other.is_v6 and @length <= other.length and @bits == truncate(other.bits, @length)
+}

@@ -31,3 +31,18 @@ test "an IPv6 prefix is the one that std finds" (high: u64, low: u64, length: V6
   network = addr.Net.new(address, length) else panic("the length is in range")
   expect prefix_of("{address}", v6: length) == "{network}"
 }
+
+fn block(text: Str) -> Text { "{parse_block(text, Lengths { v4: 24, v6: 48 })}" }
+
+test "a block may be a prefix, or wider" {
+  text = each("10.1.2.0/24", "10.0.0.0/8", "0.0.0.0/0", "2001:db8:1::/48", "2002::/16", "::/0")
+  expect block(text) == text
+}
+
+expect block("::ffff:10.1.0.0/112") == "10.1.0.0/16"
+
+expect block(
+  each("10.1.2.0/25", "10.1.2.3/32", "2001:db8::/49", "2002:c000:200::/48")
+) fails :too_narrow
+
+expect block(each("", "campus", "10.1.2.3/24", "10.0.0.0/33", "::/129")) fails :malformed

@@ -4,7 +4,7 @@ import tasks
 import server/listener { Connection }
 import ./hour { Hour }
 import ./ledger { Total }
-import ./prefix { Prefix }
+import ./prefix { Lengths, Prefix }
 import ./store { Store }
 
 const max_line_size = 256
@@ -14,18 +14,26 @@ const page_size = 512
 
 pub const options = listener.Options { files_per_connection: 0, memory_per_connection: 256 << 10 }
 
-type Query = hour(Hour)
+type Query = hour(Hour) | prefix(Prefix)
 
 // None of these repeats what the operator typed, which might be an address.
 table Refusal     | message: Str {
   unknown_command | "no such command"
   bad_hour        | "an hour looks like 2027-01-07T09"
+  bad_prefix      | "a prefix looks like 10.1.0.0/16, with no bits set past its length"
+  too_narrow      | "totals aren't kept for so long a prefix"
   disk_failing    | "the disk is failing, so try again later"
 }
 
-fn parse_query(line: [u8]) -> Query fails Refusal {
+fn parse_query(line: [u8], lengths: Lengths) -> Query fails Refusal {
   match (line.utf8() else fail :unknown_command).words().list() {
     ["HOUR", text] => :hour(hour.parse(text) else fail :bad_hour)
+    ["PREFIX", text] => :prefix(prefix.parse_block(text, lengths) catch e {
+      fail match e {
+        :malformed => :bad_prefix
+        :too_narrow => :too_narrow
+      }
+    })
     else => fail :unknown_command
   }
 }
@@ -50,19 +58,34 @@ fn list_hour(edit connection: Connection, wanted: Hour) {
   }
 }
 
+fn list_prefix(edit connection: Connection, block: Prefix) {
+  var after: Hour? = none
+  while Store.block_total_after(block, after) is some((next, sum)) {
+    after = next
+    lines: List<Text> = if sum is some(total) {
+      ["{hour.format(next)} {describe(total)}"]
+    } else {
+      []
+    }
+
+    send_page(edit connection, lines)
+  }
+}
+
 fn answer(edit connection: Connection, query: Query) {
   match query {
     :hour(wanted) => list_hour(edit connection, wanted)
+    :prefix(block) => list_prefix(edit connection, block)
   }
 
   connection.send("END\n")
 }
 
-pub fn handle_connection(edit connection: Connection) {
+pub fn handle_connection(edit connection: Connection, lengths: Lengths) {
   loop {
     connection.mark_idle()
     line = connection.read_line(max_line_size)
-    answer(edit connection, parse_query(line)) catch Refusal(refusal) {
+    answer(edit connection, parse_query(line, lengths)) catch Refusal(refusal) {
       connection.send("ERR {refusal.message}\n")
 
       // The client may be speaking some other protocol.

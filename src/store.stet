@@ -4,7 +4,7 @@ import system
 import server/config
 import server/wal
 import ./hour { Hour }
-import ./ledger { Changes, Ledger, Plan, Row, SeenRun, Slot }
+import ./ledger { Changes, Ledger, Plan, Row, SeenRun, Slot, Total }
 import ./prefix { Lengths, Prefix }
 import ./sequences { Run }
 import ./wire { Exporter, Report, Verdict }
@@ -19,7 +19,7 @@ Record is Bytes
 
 pub type Books { lengths: Lengths, ledger: Ledger }
 
-pub shared port Store = Books { count, runs_after, rows_after, hour_rows_after }
+pub shared port Store = Books { count, runs_after, rows_after, hour_rows_after, block_total_after }
 
 pub type NotCounted = out_of_memory | disk(system.FsError)
 
@@ -68,6 +68,10 @@ fn Books.rows_after(self, slot: Slot?, limit: Size) -> List<Row> { @ledger.rows_
 
 fn Books.hour_rows_after(self, hour: Hour, after: Prefix?, limit: Size) -> List<Row> {
   @ledger.hour_rows_after(hour, after, limit)
+}
+
+fn Books.block_total_after(self, block: Prefix, after: Hour?) -> (Hour, Total?)? {
+  @ledger.block_total_after(block, after)
 }
 
 // Reports are still counted while this runs, so it may put some of their changes and not others.
