@@ -20,3 +20,4 @@
 - The first copy of a report to arrive is the one that counts, even if a later one has other flows.
 - A data folder keeps the prefix lengths that its first report was counted with. The collector won't start on it with others, since one block's traffic would be split between prefixes that overlap.
 - A long reply isn't one snapshot. Each line is true when it's sent, and reports are counted in the meantime.
+- An exporter may start at any number. A gap lies between its lowest and highest counted numbers, so reports that were lost at either end don't show until another arrives beyond them.

@@ -6,7 +6,7 @@
 import sorted { Iter, SortedMap }
 import ./hour { Hour }
 import ./prefix { Prefix }
-import ./sequences { Run, Seen }
+import ./sequences { Run, Seen, Sequence, Summary }
 import ./wire { Exporter, Flow, Report, ReportId, Verdict }
 
 pub data Slot { hour: Hour, prefix: Prefix }
@@ -100,11 +100,26 @@ pub fn Ledger.apply(edit self, changes: Changes) {
 // ## Reading in order
 // Each of these starts at the beginning if it's given none.
 
+fn Ledger.exporters_after(self, exporter: Exporter?) -> Iter<Exporter, Seen> {
+  if exporter is some(after) { @seen.iter().greater_than(after) } else { @seen.iter() }
+}
+
 // The next exporter, and the sequence numbers that have been counted for it.
 pub fn Ledger.runs_after(self, exporter: Exporter?) -> (Exporter, List<Run>)? {
-  var rest = if exporter is some(after) { @seen.iter().greater_than(after) } else { @seen.iter() }
+  var rest = @exporters_after(exporter)
   entry = try rest.next()
   (entry.key, entry.value.runs)
+}
+
+pub fn Ledger.summary_after(self, exporter: Exporter?) -> (Exporter, Summary)? {
+  var rest = @exporters_after(exporter)
+  entry = try rest.next()
+  (entry.key, entry.value.summary() else panic("an exporter is added with its first number"))
+}
+
+// Returns none for an exporter that has never been heard from.
+pub fn Ledger.gaps_after(self, exporter: Exporter, after: Sequence?, limit: Size) -> List<Run>? {
+  (try @seen.get(exporter)).gaps_after(after, limit)
 }
 
 fn first_rows(take rest: Iter<Slot, Total>, limit: Size) -> List<Row> {

@@ -5,7 +5,9 @@ import server/listener { Connection }
 import ./hour { Hour }
 import ./ledger { Total }
 import ./prefix { Lengths, Prefix }
+import ./sequences { Sequence, Summary }
 import ./store { Store }
+import ./wire { Exporter }
 
 const max_line_size = 256
 
@@ -14,16 +16,19 @@ const page_size = 512
 
 pub const options = listener.Options { files_per_connection: 0, memory_per_connection: 256 << 10 }
 
-type Query = hour(Hour) | prefix(Prefix)
+type Query = hour(Hour) | prefix(Prefix) | exporters | gaps(Exporter)
 
 // None of these repeats what the operator typed, which might be an address.
-table Refusal     | message: Str {
-  unknown_command | "no such command"
-  bad_hour        | "an hour looks like 2027-01-07T09"
-  bad_prefix      | "a prefix looks like 10.1.0.0/16, with no bits set past its length"
-  too_narrow      | "totals aren't kept for so long a prefix"
-  disk_failing    | "the disk is failing, so try again later"
+table Refusal      | message: Str {
+  unknown_command  | "no such command"
+  bad_hour         | "an hour looks like 2027-01-07T09"
+  bad_prefix       | "a prefix looks like 10.1.0.0/16, with no bits set past its length"
+  too_narrow       | "totals aren't kept for so long a prefix"
+  unknown_exporter | "no report has been counted from that exporter"
+  disk_failing     | "the disk is failing, so try again later"
 }
+
+fn parse_exporter(text: Str) -> Exporter? { Exporter.of(try text.to_u64()) }
 
 fn parse_query(line: [u8], lengths: Lengths) -> Query fails Refusal {
   match (line.utf8() else fail :unknown_command).words().list() {
@@ -34,6 +39,8 @@ fn parse_query(line: [u8], lengths: Lengths) -> Query fails Refusal {
         :too_narrow => :too_narrow
       }
     })
+    ["EXPORTERS"] => :exporters
+    ["GAPS", text] => :gaps(parse_exporter(text) else fail :unknown_exporter)
     else => fail :unknown_command
   }
 }
@@ -72,10 +79,32 @@ fn list_prefix(edit connection: Connection, block: Prefix) {
   }
 }
 
+fn list_exporters(edit connection: Connection) {
+  var after: Exporter? = none
+  while Store.summary_after(after) is some((exporter, Summary { span, gaps, missing })) {
+    after = exporter
+    line = "{exporter} first={span.first} last={span.last} gaps={gaps} missing={missing}"
+    send_page(edit connection, [line])
+  }
+}
+
+fn list_gaps(edit connection: Connection, exporter: Exporter) {
+  var after: Sequence? = none
+  loop {
+    gaps = Store.gaps_after(exporter, after, page_size) else fail Refusal.unknown_exporter
+
+    // An empty page waits too, since it may be empty thanks to a report that isn't saved yet.
+    send_page(edit connection, gaps.map(gap => "first={gap.first} last={gap.last}"))
+    after = (gaps.last() else return).last
+  }
+}
+
 fn answer(edit connection: Connection, query: Query) {
   match query {
     :hour(wanted) => list_hour(edit connection, wanted)
     :prefix(block) => list_prefix(edit connection, block)
+    :exporters => list_exporters(edit connection)
+    :gaps(exporter) => list_gaps(edit connection, exporter)
   }
 
   connection.send("END\n")

@@ -49,3 +49,30 @@ pub fn Seen.add(edit self, added: Run) {
     @runs.remove_range(start + 1, end)
   }
 }
+
+// ## Gaps
+
+pub fn Run.size(self) -> i128 { i128(@last) - @first + 1 }
+
+// From the lowest number to the highest, or none if there aren't any.
+pub fn Seen.span(self) -> Run? {
+  Run { first: (try @runs.first()).first, last: (try @runs.last()).last }
+}
+
+// Up to `limit` gaps, starting with the first that begins after `after`, or with the very first.
+pub fn Seen.gaps_after(self, after: Sequence?, limit: Size) -> List<Run> {
+  start = if after is some(number) { @runs.partition_point(run => run.last < number) } else { 0 }
+  var gaps = List<Run>()
+  for at in start..min(start + limit, @runs.size - 1) {
+    gaps.push(Run { first: @runs[at].last + 1, last: @runs[at + 1].first - 1 })
+  }
+
+  gaps
+}
+
+pub data Summary { span: Run, gaps: Size, missing: i128 }
+
+pub fn Seen.summary(self) -> Summary? {
+  span = try @span()
+  Summary { span, gaps: @runs.size - 1, missing: span.size() - @runs.sum(run => run.size()) }
+}

@@ -25,3 +25,33 @@ test "the highest number doesn't wrap around to the lowest" {
   seen.add(Run.of_one(0))
   expect seen.runs == [Run.of_one(0), Run.of_one(u64.max_value())]
 }
+
+test "the gaps are the numbers that are missing between the lowest and the highest" (
+  numbers: List<Small>,
+  extra: Extra,
+) {
+  var seen = Seen.new(), gaps = List<Run>()
+  for number in numbers { seen.add(Run.of_one(number)) }
+
+  loop {
+    page = seen.gaps_after(gaps.last()?.last, 1 + Int(extra))
+    if page.is_empty() { break }
+    gaps.extend(page)
+  }
+
+  var missing = 0
+  for number in u64(0)..50 {
+    is_missing = numbers.any(n => n < number)
+      and numbers.any(n => n > number)
+      and numbers.all(n => n != number)
+    expect gaps.count(gap => gap.has(number)) == if is_missing { 1 } else { 0 }
+    if is_missing { missing += 1 }
+  }
+
+  summary = seen.summary() else {
+    expect numbers.is_empty()
+    return
+  }
+
+  expect summary.gaps == gaps.size and summary.missing == missing
+}

@@ -6,7 +6,7 @@ import server/wal
 import ./hour { Hour }
 import ./ledger { Changes, Ledger, Plan, Row, SeenRun, Slot, Total }
 import ./prefix { Lengths, Prefix }
-import ./sequences { Run }
+import ./sequences { Run, Sequence, Summary }
 import ./wire { Exporter, Report, Verdict }
 
 const journal_name = "totals"
@@ -19,7 +19,15 @@ Record is Bytes
 
 pub type Books { lengths: Lengths, ledger: Ledger }
 
-pub shared port Store = Books { count, runs_after, rows_after, hour_rows_after, block_total_after }
+pub shared port Store = Books {
+  count,
+  runs_after,
+  summary_after,
+  gaps_after,
+  rows_after,
+  hour_rows_after,
+  block_total_after,
+}
 
 pub type NotCounted = out_of_memory | disk(system.FsError)
 
@@ -62,6 +70,14 @@ pub fn wait_until_saved() -> Bool { wal.wait_synced(wal.last_seq()) }
 
 fn Books.runs_after(self, exporter: Exporter?) -> (Exporter, List<Run>)? {
   @ledger.runs_after(exporter)
+}
+
+fn Books.summary_after(self, exporter: Exporter?) -> (Exporter, Summary)? {
+  @ledger.summary_after(exporter)
+}
+
+fn Books.gaps_after(self, exporter: Exporter, after: Sequence?, limit: Size) -> List<Run>? {
+  @ledger.gaps_after(exporter, after, limit)
 }
 
 fn Books.rows_after(self, slot: Slot?, limit: Size) -> List<Row> { @ledger.rows_after(slot, limit) }
