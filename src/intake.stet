@@ -1,21 +1,89 @@
 // Receives the routers' reports, and acknowledges each one once it's on disk.
+import logging
 import net
+import queue
+import tasks
+import server/wal
 import ./prefix { Lengths }
 import ./store { Store }
-import ./wire
+import ./wire { Report, ReportId, Verdict }
 
 const max_datagram_size = 65_536  // More than UDP can carry.
 
-// Returns when it's canceled, or the socket fails.
-pub fn run(socket: net.Socket, lengths: Lengths) {
+// Reports are counted and saved in batches. That takes fewer syncs, and a record in the journal
+// then mixes many flows. The sizes keep the socket from going unread for long.
+const batch_time = 100ms
+const max_batch_reports = 256
+const max_batch_flows = 4_096
+
+// If the disk falls further behind, acknowledgments are dropped, and routers send again.
+const max_unsynced_batches = 256
+
+type Batch { reports: List<Report> = [], senders: List<net.Peer> = [], flow_count: Size = 0 }
+
+data Ack { to: net.Peer, id: ReportId, verdict: Verdict }
+
+fn Batch.is_full(self) -> Bool {
+  @reports.size >= max_batch_reports or @flow_count >= max_batch_flows
+}
+
+// Waits for a datagram, and adds it if it's a report. Returns false if none came.
+fn Batch.receive(edit self, socket: net.Socket, lengths: Lengths) -> Bool {
   var datagram = List<u8>()
-  loop {
-    datagram.clear()
-    :ok(_, sender) = Udp.receive(socket, edit datagram, max_datagram_size) else return
-    report = wire.parse_report(datagram, lengths) catch _ { continue }
-    verdicts = Store.count([report]) catch _ { continue }
-    if store.wait_until_saved() {
-      _ = Udp.reply(socket, sender, wire.ack(report.id, verdicts[0]))
-    }
+  :ok(_, sender) = Udp.receive(socket, edit datagram, max_datagram_size) else return false
+  report = wire.parse_report(datagram, lengths) catch _ { return true }
+  @flow_count += report.flows.size
+  @reports.push(report)
+  @senders.push(sender)
+  true
+}
+
+// Returns none if the task is canceled, or the socket fails, before anything arrives.
+fn next_batch(socket: net.Socket, lengths: Lengths) -> Batch? {
+  var batch = Batch {}
+  if not batch.receive(socket, lengths) { return none }
+  tasks.limit_waits(batch_time, () => {
+    while not batch.is_full() and batch.receive(socket, lengths) {}
+  })
+
+  batch
+}
+
+fn count(batch: Batch) -> List<Ack> {
+  verdicts = Store.count(batch.reports) catch _ { return [] }
+  List.filled_by(verdicts.size, i => Ack {
+    to: batch.senders[i],
+    id: batch.reports[i].id,
+    verdict: verdicts[i],
+  })
+}
+
+fn acknowledge(socket: net.Socket, acks: [Ack]) {
+  claim before Udp.reply(_, _, _) { wal.wait_synced returned true }
+
+  if not store.wait_until_saved() { return }
+  for ack in acks { _ = Udp.reply(socket, ack.to, wire.ack(ack.id, ack.verdict)) }
+}
+
+// Runs until it's canceled. One task counts batches, and another waits for the disk.
+pub fn run(socket: net.Socket, lengths: Lengths) {
+  queue.Queue.new<List<Ack>>(max_unsynced_batches).with_handle(
+    unsynced => tasks.cancel_when(
+      () => {
+        while next_batch(socket, lengths) is some(batch) {
+          // A shutdown still counts the reports that are in hand.
+          _ = queue.try_put(unsynced, as_cleanup(() => count(batch)))
+          _ = tasks.yield_now()
+        }
+      },
+      () => {
+        while queue.pop(unsynced) is :ok(acks) { acknowledge(socket, acks) }
+      },
+    )
+  )
+
+  if not tasks.is_canceled() {
+    logging.error("the socket for reports has failed")
+    tasks.quit(1)
   }
 }

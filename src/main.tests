@@ -234,3 +234,30 @@ test "a gap can span nearly every sequence number" {
       == ["65535 first=0 last=18446744073709551615 gaps=1 missing=18446744073709551614", "END"]
   })
 }
+
+// ## Batches
+
+// Sends a datagram, and doesn't wait for a reply.
+fn post(datagram: [u8]) {
+  udp_connect_to("hasty", 8091)
+  _ = write_bytes("hasty", datagram, 1ms)
+}
+
+test "a shutdown counts a report that's still waiting for its batch" {
+  with_collector(() => {
+    post(report(7, 1))
+    restart_after(:stop)
+    expect send(report(7, 1)) == repeated(7, 1)
+  })
+}
+
+test "reports are still received while the disk is slow, and acknowledged once it has caught up" {
+  with_collector(() => {
+    set_disk_fault(:slow(4s))
+    expect send(report(7, 1), router: "first").is_empty()
+    expect send(report(7, 2), router: "second").is_empty()
+    wait(10s)
+    expect write_bytes("first", [], 1s).bytes() == counted(7, 1)
+    expect write_bytes("second", [], 1s).bytes() == counted(7, 2)
+  })
+}
