@@ -21,3 +21,4 @@
 - A data folder keeps the prefix lengths that its first report was counted with. The collector won't start on it with others, since one block's traffic would be split between prefixes that overlap.
 - A long reply isn't one snapshot. Each line is true when it's sent, and reports are counted in the meantime.
 - An exporter may start at any number. A gap lies between its lowest and highest counted numbers, so reports that were lost at either end don't show until another arrives beyond them.
+- The log takes 100 lines at once about gaps, and then one a second. So it does about rejected datagrams, and about reports that couldn't be saved. The next line of that kind says how many were skipped.

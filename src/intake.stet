@@ -4,8 +4,9 @@ import net
 import queue
 import tasks
 import server/wal
+import ./events { Events }
 import ./prefix { Lengths }
-import ./store { Store }
+import ./store { Counted, Store }
 import ./wire { Report, ReportId, Verdict }
 
 const max_datagram_size = 65_536  // More than UDP can carry.
@@ -28,10 +29,14 @@ fn Batch.is_full(self) -> Bool {
 }
 
 // Waits for a datagram, and adds it if it's a report. Returns false if none came.
-fn Batch.receive(edit self, socket: net.Socket, lengths: Lengths) -> Bool {
+fn Batch.receive(edit self, socket: net.Socket, lengths: Lengths, edit events: Events) -> Bool {
   var datagram = List<u8>()
   :ok(_, sender) = Udp.receive(socket, edit datagram, max_datagram_size) else return false
-  report = wire.parse_report(datagram, lengths) catch _ { return true }
+  report = wire.parse_report(datagram, lengths) catch problem {
+    events.rejected(problem)
+    return true
+  }
+
   @flow_count += report.flows.size
   @reports.push(report)
   @senders.push(sender)
@@ -39,18 +44,24 @@ fn Batch.receive(edit self, socket: net.Socket, lengths: Lengths) -> Bool {
 }
 
 // Returns none if the task is canceled, or the socket fails, before anything arrives.
-fn next_batch(socket: net.Socket, lengths: Lengths) -> Batch? {
+fn next_batch(socket: net.Socket, lengths: Lengths, edit events: Events) -> Batch? {
   var batch = Batch {}
-  if not batch.receive(socket, lengths) { return none }
+  if not batch.receive(socket, lengths, edit events) { return none }
   tasks.limit_waits(batch_time, () => {
-    while not batch.is_full() and batch.receive(socket, lengths) {}
+    while not batch.is_full() and batch.receive(socket, lengths, edit events) {}
   })
 
   batch
 }
 
-fn count(batch: Batch) -> List<Ack> {
-  verdicts = Store.count(batch.reports) catch _ { return [] }
+fn count(batch: Batch, edit events: Events) -> List<Ack> {
+  Counted { verdicts, new_gaps } = Store.count(batch.reports) catch cause {
+    events.not_counted(batch.reports.size, cause)
+    return []
+  }
+
+  for gap in new_gaps { events.gap_opened(gap) }
+
   List.filled_by(verdicts.size, i => Ack {
     to: batch.senders[i],
     id: batch.reports[i].id,
@@ -65,17 +76,20 @@ fn acknowledge(socket: net.Socket, acks: [Ack]) {
   for ack in acks { _ = Udp.reply(socket, ack.to, wire.ack(ack.id, ack.verdict)) }
 }
 
+fn count_batches(socket: net.Socket, lengths: Lengths, on_counted: fn(take List<Ack>)) {
+  var events = Events.new()
+  while next_batch(socket, lengths, edit events) is some(batch) {
+    // A shutdown still counts the reports that are in hand.
+    on_counted(as_cleanup(() => count(batch, edit events)))
+    _ = tasks.yield_now()
+  }
+}
+
 // Runs until it's canceled. One task counts batches, and another waits for the disk.
 pub fn run(socket: net.Socket, lengths: Lengths) {
   queue.Queue.new<List<Ack>>(max_unsynced_batches).with_handle(
     unsynced => tasks.cancel_when(
-      () => {
-        while next_batch(socket, lengths) is some(batch) {
-          // A shutdown still counts the reports that are in hand.
-          _ = queue.try_put(unsynced, as_cleanup(() => count(batch)))
-          _ = tasks.yield_now()
-        }
-      },
+      () => count_batches(socket, lengths, acks => { _ = queue.try_put(unsynced, acks) }),
       () => {
         while queue.pop(unsynced) is :ok(acks) { acknowledge(socket, acks) }
       },

@@ -25,11 +25,11 @@ pub type Ledger {
   pub readonly totals: SortedMap<Slot, Total> = SortedMap.new(),
 }
 
-pub data SeenRun { exporter: Exporter, run: Run }
+pub data ExporterRun { exporter: Exporter, run: Run }
 pub data Row { slot: Slot, total: Total }
 
 // Sequence numbers to remember, and totals to set.
-pub data Changes { runs: List<SeenRun> = [], rows: List<Row> = [] }
+pub data Changes { runs: List<ExporterRun> = [], rows: List<Row> = [] }
 
 // It has a verdict for each report, in order.
 pub data Plan { changes: Changes, verdicts: List<Verdict> }
@@ -74,9 +74,9 @@ fn Ledger.plan_report(self, edit draft: Ledger, report: Report) -> Verdict {
 }
 
 fn Ledger.as_changes(self) -> Changes {
-  var runs = List<SeenRun>(), rows = List<Row>()
+  var runs = List<ExporterRun>(), rows = List<Row>()
   for entry in @seen.iter() {
-    for run in entry.value.runs { runs.push(SeenRun { exporter: entry.key, run }) }
+    for run in entry.value.runs { runs.push(ExporterRun { exporter: entry.key, run }) }
   }
 
   for entry in @totals.iter() { rows.push(Row { slot: entry.key, total: entry.value }) }
@@ -95,6 +95,24 @@ pub fn Ledger.apply(edit self, changes: Changes) {
   for seen in changes.runs { @mark_seen(seen.exporter, seen.run) }
 
   for row in changes.rows { _ = @totals.put(row.slot, row.total) }
+}
+
+// The gaps that a plan's changes would open beyond each exporter's lowest and highest numbers. Any
+// others are parts of gaps that it already has.
+pub fn Ledger.gaps_opened_by(self, changes: Changes) -> List<ExporterRun> {
+  var gaps = List<ExporterRun>()
+  for added in changes.runs.chunks_by(each => each.exporter) {
+    exporter = added[0].exporter
+    var covered = Seen.new()
+    if @seen.get(exporter)?.span() is some(span) { covered.add(span) }
+    for each in added { covered.add(each.run) }
+
+    for run in covered.gaps_after(none, covered.runs.size) {
+      gaps.push(ExporterRun { exporter, run })
+    }
+  }
+
+  gaps
 }
 
 // ## Reading in order

@@ -261,3 +261,84 @@ test "reports are still received while the disk is slow, and acknowledged once i
     expect write_bytes("second", [], 1s).bytes() == counted(7, 2)
   })
 }
+
+// ## The log
+
+test "a gap is logged once, when it opens" {
+  with_collector(() => {
+    since = checkpoint()
+    for sequence in [u64(10), 11, 20, 20, 15, 21, 7] { _ = send(report(7, sequence)) }
+
+    expect since.log_lines()
+      == ["warn: gap exporter=7 first=12 last=19", "warn: gap exporter=7 first=8 last=9"]
+  })
+}
+
+test "a rejected datagram is logged, and doesn't use up its sequence number" {
+  with_collector(() => {
+    since = checkpoint()
+    whole = report(7, 1, [flow("10.0.0.1", "10.0.0.2", 5)])
+    _ = send("hello")
+    _ = send(whole[..whole.size - 1])
+    expect since.log_lines() == [
+      "warn: datagram rejected reason=not_a_report",
+      "warn: datagram rejected reason=wrong_size exporter=7",
+    ]
+    expect send(whole) == counted(7, 1)
+  })
+}
+
+test "a flood of junk neither fills the log nor hides a gap" {
+  with_collector(() => {
+    since = checkpoint()
+    udp_connect_to("flood", 8091)
+    _ = tasks.map_index(150, _ => write_bytes("flood", "junk", 1ms))
+    for sequence in [u64(1), 3] { _ = send(report(7, sequence)) }
+
+    expect since.log_lines().size == 101 and since.was_logged("warn: gap")
+    wait(1s)
+    _ = send("junk")
+    expect since.was_logged("skipped_lines=50")
+  })
+}
+
+test "a full disk is logged" {
+  with_collector(() => {
+    since = checkpoint()
+    set_disk_fault(:full)
+    _ = send(report(7, 1))
+    expect since.was_logged("reports not counted reports=1 reason=disk: the disk is full")
+  })
+}
+
+test "no address reaches the log, the files or a reply" {
+  with_collector(() => {
+    since = checkpoint()
+    addresses = ["97.98.99.100", "2001:db8:1:2:7771:7772:7773:7774", "2002:6162:6364::1"]
+    datagram = report(7, 1, addresses.map(address => flow(address, address, 5)))
+    var replies = send(datagram) + send(datagram[..datagram.size - 1]) + send(datagram[16..])
+    for address in addresses {
+      for command in [
+        "HOUR {address}",
+        "PREFIX {address}",
+        "PREFIX {address}/32",
+        "GAPS {address}",
+        address,
+      ] {
+        replies.extend(ask(command).join("\n"))
+      }
+    }
+
+    replies.extend(ask("HOUR 2027-01-07T09").join("\n"))
+    expect replies.contains("97.98.99.0/24")
+    restart_after(each(Ending.all))
+
+    // As text, and as bytes in either order.
+    for trace in ["97.98.99.100", "7774", "6364", "abcd", "dcba", "wswt", "twsw"] {
+      expect not replies.contains(trace) and not since.was_logged(trace)
+      expect scenarios.count_writes_containing(trace) == 0
+    }
+
+    expect not since.was_logged("127.0.0.1")
+  })
+}

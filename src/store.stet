@@ -4,7 +4,7 @@ import system
 import server/config
 import server/wal
 import ./hour { Hour }
-import ./ledger { Changes, Ledger, Plan, Row, SeenRun, Slot, Total }
+import ./ledger { Changes, Ledger, Plan, Row, ExporterRun, Slot, Total }
 import ./prefix { Lengths, Prefix }
 import ./sequences { Run, Sequence, Summary }
 import ./wire { Exporter, Report, Verdict }
@@ -29,6 +29,7 @@ pub shared port Store = Books {
   block_total_after,
 }
 
+pub data Counted { verdicts: List<Verdict>, new_gaps: List<ExporterRun> }
 pub type NotCounted = out_of_memory | disk(system.FsError)
 
 // Opens the journal in `folder`, and replays it.
@@ -54,14 +55,15 @@ pub fn open(folder: Path, lengths: Lengths) -> (Books, wal.Writer) {
 
 // Counts the reports that are new. If it fails, none was counted. Call `wait_until_saved` before
 // you tell anyone the verdicts.
-fn Books.count(edit self, reports: [Report]) -> List<Verdict> fails NotCounted {
+fn Books.count(edit self, reports: [Report]) -> Counted fails NotCounted {
   Plan { changes, verdicts } = @ledger.plan(reports)
-  if changes.runs.is_empty() { return verdicts }
+  if changes.runs.is_empty() { return Counted { verdicts, new_gaps: [] } }
   if not config.has_memory_for_growth() { fail :out_of_memory }
+  new_gaps = @ledger.gaps_opened_by(changes)
   record = Record { lengths: @lengths, changes }
   _ = wal.write(bytes.encode(record)) catch reason { fail :disk(reason) }
   @ledger.apply(record.changes)
-  verdicts
+  Counted { verdicts, new_gaps }
 }
 
 // Waits until all that the store has shown so far would survive a power failure. Returns false if
@@ -97,7 +99,7 @@ fn write_checkpoint(checkpoint: wal.Checkpoint, lengths: Lengths) -> Bool {
   while Store.runs_after(exporter) is some((next, runs)) {
     exporter = next
     for part in runs.chunks(rows_per_record) {
-      changes = Changes { runs: part.map(run => SeenRun { exporter: next, run }) }
+      changes = Changes { runs: part.map(run => ExporterRun { exporter: next, run }) }
       checkpoint.put(bytes.encode(Record { lengths, changes }))
       if not checkpoint.yield_now() { return false }
     }

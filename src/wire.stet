@@ -14,10 +14,8 @@ pub data ReportId { exporter: Exporter, sequence: Sequence }
 pub data Flow { source: Prefix, destination: Prefix, bytes: u64, hour: Hour }
 pub data Report { id: ReportId, flows: List<Flow> }
 
-pub table Malformed | reason: Literal {
-  not_a_report      | "not a flow report"
-  wrong_size        | "its size doesn't match its count of flows"
-}
+// `wrong_size` is a report whose size doesn't match its count of flows.
+pub type Malformed = not_a_report | wrong_size(Exporter)
 
 pub table Verdict | code: u8 {
   counted         | 0
@@ -27,10 +25,11 @@ pub table Verdict | code: u8 {
 // The addresses go no further than this, since a Report has only their prefixes.
 pub fn parse_report(datagram: [u8], lengths: Lengths) -> Report fails Malformed {
   if datagram.size < header_size or not datagram.starts_with(report_magic) { fail :not_a_report }
+  exporter = datagram.load_be16(4)
   count = Int(datagram.load_be16(14))
-  if datagram.size != header_size + count * flow_size { fail :wrong_size }
+  if datagram.size != header_size + count * flow_size { fail :wrong_size(exporter) }
   Report {
-    id: ReportId { exporter: datagram.load_be16(4), sequence: datagram.load_be64(6) },
+    id: ReportId { exporter, sequence: datagram.load_be64(6) },
     flows: List.filled_by(count, i => read_flow(datagram, header_size + i * flow_size, lengths)),
   }
 }

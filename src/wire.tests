@@ -23,5 +23,5 @@ test "a report that's cut short anywhere is refused" {
   expect parse_report(sample()[..size], lengths) fails _
 }
 
-expect parse_report(sample() + [0], lengths) fails :wrong_size
+expect parse_report(sample() + [0], lengths) fails :wrong_size(513)
 expect parse_report(concat(["FLO2", sample()[4..]]), lengths) fails :not_a_report
