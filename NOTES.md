@@ -22,3 +22,4 @@
 - A long reply isn't one snapshot. Each line is true when it's sent, and reports are counted in the meantime.
 - An exporter may start at any number. A gap lies between its lowest and highest counted numbers, so reports that were lost at either end don't show until another arrives beyond them.
 - The log takes 100 lines at once about gaps, and then one a second. So it does about rejected datagrams, and about reports that couldn't be saved. The next line of that kind says how many were skipped.
+- Between checkpoints, the journal has the totals that each tenth of a second changed, which on a quiet network can show that two prefixes talked. A checkpoint erases that, at a clean stop and about hourly or sooner.

@@ -47,3 +47,26 @@ test "the totals are the sums of the flows in the first copy of each report" (
     }
   }
 }
+
+// A checkpoint is read a page at a time while reports arrive, and their changes are replayed on it.
+test "replaying changes over a copy that already has some of them counts nothing twice" (
+  batches: List<List<DrawnReport>>,
+) {
+  var ledger = Ledger.new()
+  var restored = Ledger.new()
+  var journal = List<Changes>()
+  var copied: Slot? = none
+  for batch in batches {
+    changes = ledger.plan(batch.map(drawn => drawn.report())).changes
+    ledger.apply(changes)
+    journal.push(changes)
+
+    rows = ledger.rows_after(copied, 2)
+    copied = rows.last()?.slot else copied
+    restored.apply(Changes { runs: ledger.as_changes().runs, rows })
+  }
+
+  for changes in journal { restored.apply(changes) }
+
+  expect restored.as_changes() == ledger.as_changes()
+}

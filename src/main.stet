@@ -34,6 +34,11 @@ fn serve(options: Options, lengths: Lengths) {
     background: () => intake.run(socket, lengths),
   )
   if not has_listened { fail config.exit_error(1, "can't listen for operators") }
+
+  // A quiet batch's record can show which two prefixes talked, so leave just the totals behind.
+  if not tasks.limit_waits(20s, wal.checkpoint_now) {
+    logging.warn("stopped without a last checkpoint")
+  }
 }
 
 // The exit code is 2 for a bad option, 3 if the data is in use, 4 if it's damaged, and 1 for any

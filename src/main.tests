@@ -342,3 +342,69 @@ test "no address reaches the log, the files or a reply" {
     expect not since.was_logged("127.0.0.1")
   })
 }
+
+// ## Checkpoints
+
+// One flow of `bytes` inside each of `count` prefixes, starting with number `first`.
+fn spread(first: Int, count: Size, bytes: u64) -> List<List<u8>> {
+  List.filled_by(count, i => {
+    address = "10.{(first + i) / 256}.{(first + i) % 256}.1"
+    flow(address, address, bytes)
+  })
+}
+
+test "totals and gaps that take several pages all come back from a checkpoint" {
+  set_time_limit(120s)
+  with_collector(() => {
+    for i in 0..5 { _ = send(report(1, u64(i), spread(1_000 * i, 1_000, 9))) }
+
+    for i in 0..600 { post(report(2, u64(2 * i))) }
+
+    restart_after(:stop)
+    expect ask("HOUR 2027-01-07T09")
+      == List.filled_by(5_000, i => "10.{i / 256}.{i % 256}.0/24 sent=9 received=9") + ["END"]
+    expect ask("GAPS 2") == List.filled_by(599, i => "first={2 * i + 1} last={2 * i + 1}") + ["END"]
+  })
+}
+
+fn journal_records() -> List<List<u8>> {
+  var records = List<List<u8>>()
+  scenarios.main_host().run_function(() => wal.read("data", "totals", record => {
+    records.push(record)
+    true
+  }))
+
+  records
+}
+
+fn is_on_disk(record: [u8]) -> Bool {
+  ["data/totals.0", "data/totals.1"].any(
+    path => scenarios.read_file_bytes(path) is some(contents) and contents.contains(record)
+  )
+}
+
+test "a batch's record is erased by a shutdown, or in about an hour" {
+  with_collector(() => {
+    // The journal escapes a byte of 10, so a 10.x prefix wouldn't be found as it is.
+    for i in 0..3 {
+      _ = send(report(7, u64(i), [flow("192.0.2.1", "198.51.100.1", 7)]))
+    }
+
+    records = journal_records()
+    expect records.size == 3 and records.all(record => is_on_disk(record))
+    if each(true, false) { send_sigterm() } else { wait(65m) }
+    expect not records.any(record => is_on_disk(record))
+  })
+}
+
+test "whatever fails during a checkpoint, nothing is lost or counted again" {
+  with_collector(() => {
+    datagram = report(7, 1, spread(0, 1, 5))
+    expect send(datagram) == counted(7, 1)
+    simulate(() => restart_after(:stop))
+    wait(5s)
+    restart_after(:power_cut)
+    expect send(datagram) == repeated(7, 1)
+    expect ask("HOUR 2027-01-07T09") == ["10.0.0.0/24 sent=5 received=5", "END"]
+  })
+}
