@@ -48,8 +48,7 @@ fn parse_query(line: [u8], lengths: Lengths) -> Query fails Refusal {
 // Sends lines that were just read from the store, once a crash can't take them back.
 fn send_page(edit connection: Connection, lines: [Text]) {
   if not store.wait_until_saved() { fail Refusal.disk_failing }
-  for line in lines { connection.send("{line}\n") }
-
+  connection.send(lines.map(line => "{line}\n").join(""))
   connection.flush()
   if not tasks.yield_now() { fail listener.EndReason.aborted }
 }
