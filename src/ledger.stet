@@ -76,7 +76,7 @@ fn Ledger.plan_report(self, edit draft: Ledger, report: Report) -> Verdict {
 fn Ledger.as_changes(self) -> Changes {
   var runs = List<ExporterRun>(), rows = List<Row>()
   for entry in @seen.iter() {
-    for run in entry.value.runs { runs.push(ExporterRun { exporter: entry.key, run }) }
+    for run in entry.value.list_runs() { runs.push(ExporterRun { exporter: entry.key, run }) }
   }
 
   for entry in @totals.iter() { rows.push(Row { slot: entry.key, total: entry.value }) }
@@ -107,9 +107,7 @@ pub fn Ledger.gaps_opened_by(self, changes: Changes) -> List<ExporterRun> {
     if @seen.get(exporter)?.span() is some(span) { covered.add(span) }
     for each in added { covered.add(each.run) }
 
-    for run in covered.gaps_after(none, covered.runs.size) {
-      gaps.push(ExporterRun { exporter, run })
-    }
+    for run in covered.gaps_above(0, added.size) { gaps.push(ExporterRun { exporter, run }) }
   }
 
   gaps
@@ -126,7 +124,7 @@ fn Ledger.exporters_after(self, exporter: Exporter?) -> Iter<Exporter, Seen> {
 pub fn Ledger.runs_after(self, exporter: Exporter?) -> (Exporter, List<Run>)? {
   var rest = @exporters_after(exporter)
   entry = try rest.next()
-  (entry.key, entry.value.runs)
+  (entry.key, entry.value.list_runs())
 }
 
 pub fn Ledger.summary_after(self, exporter: Exporter?) -> (Exporter, Summary)? {
@@ -136,8 +134,8 @@ pub fn Ledger.summary_after(self, exporter: Exporter?) -> (Exporter, Summary)? {
 }
 
 // Returns none for an exporter that has never been heard from.
-pub fn Ledger.gaps_after(self, exporter: Exporter, after: Sequence?, limit: Size) -> List<Run>? {
-  (try @seen.get(exporter)).gaps_after(after, limit)
+pub fn Ledger.gaps_above(self, exporter: Exporter, number: Sequence, limit: Size) -> List<Run>? {
+  (try @seen.get(exporter)).gaps_above(number, limit)
 }
 
 fn first_rows(take rest: Iter<Slot, Total>, limit: Size) -> List<Row> {

@@ -88,9 +88,9 @@ fn list_exporters(edit connection: Connection) {
 }
 
 fn list_gaps(edit connection: Connection, exporter: Exporter) {
-  var after: Sequence? = none
+  var after: Sequence = 0
   loop {
-    gaps = Store.gaps_after(exporter, after, page_size) else fail Refusal.unknown_exporter
+    gaps = Store.gaps_above(exporter, after, page_size) else fail Refusal.unknown_exporter
 
     // An empty page waits too, since it may be empty thanks to a report that isn't saved yet.
     send_page(edit connection, gaps.map(gap => "first={gap.first} last={gap.last}"))

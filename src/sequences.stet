@@ -1,5 +1,6 @@
 // The sequence numbers that have been counted for one exporter. They're kept as runs, so an
 // exporter that loses nothing takes one entry however long it sends.
+import sorted { SortedMap }
 
 pub type Sequence = u64
 
@@ -13,22 +14,40 @@ pub fn Run.has(self, number: Sequence) -> Bool { @first <= number <= @last }
 // Whether this run comes before `other`, with at least one number between them.
 fn Run.is_clear_below(self, other: Run) -> Bool { i128(@last) + 1 < other.first }
 
-pub type Seen { pub readonly runs: List<Run> = [] }
-  claim every j in 0..@runs.size {
-    every i in 0..j { @runs[i].last + 1 < @runs[j].first }
+// Each run is kept under its last number. In a list, numbers that came in no order would be slow.
+pub type Seen { runs: SortedMap<Sequence, Run> = SortedMap.new() }
+  claim @runs.is_valid()
+  claim every entry in @runs.entries() { entry.key == entry.value.last }
+  claim every a in @runs.entries() {
+    every b in @runs.entries() {
+      if a.key < b.key { a.value.last + 1 < b.value.first }
+    }
   }
 
 pub fn Seen.new() -> Seen { Seen {} }
 
 pub spec fn Seen.holds(self, number: Sequence) -> Bool {
-  any run in @runs { run.has(number) }
+  any entry in @runs.entries() { entry.value.has(number) }
+}
+
+// The first run that ends at `number` or above.
+fn Seen.run_reaching(self, number: Sequence) -> Run? {
+  claim if result is some(run) {
+    run.last >= number and any entry in @runs.entries() { entry.value == run }
+  }
+
+  claim every entry in @runs.entries() {
+    if entry.key >= number { result is some(run) and run.last <= entry.key }
+  }
+
+  var rest = @runs.iter().at_least(number)
+  (try rest.next()).value
 }
 
 pub fn Seen.has(self, number: Sequence) -> Bool {
   claim result == @holds(number)
 
-  at = @runs.partition_point(run => run.last < number)
-  at < @runs.size and @runs[at].has(number)
+  @run_reaching(number) is some(run) and run.has(number)
 }
 
 pub fn Seen.add(edit self, added: Run) {
@@ -37,18 +56,28 @@ pub fn Seen.add(edit self, added: Run) {
     @holds(number) == ((old self).holds(number) or added.has(number))
   }
 
-  // The runs from `start` up to `end` touch or overlap the new one, so they all become one.
-  start = @runs.partition_point(run => run.is_clear_below(added))
-  end = @runs.partition_point(run => not added.is_clear_below(run))
-  if start == end {
-    @runs.insert(start, added)
-  } else {
-    first = min(added.first, @runs[start].first)
-    last = max(added.last, @runs[end - 1].last)
-    @runs[start] = Run { first, last }
-    @runs.remove_range(start + 1, end)
+  // The runs that touch or overlap the new one become part of it.
+  var joined = added
+  just_below = if added.first == 0 { 0 } else { added.first - 1 }
+  while @run_reaching(just_below) is some(run) and not joined.is_clear_below(run) {
+    invariant joined.first <= added.first and added.last <= joined.last
+    invariant every entry in @runs.entries() {
+      if entry.key < just_below { entry.key + 1 < joined.first }
+    }
+
+    invariant every number: Sequence {
+      (@holds(number) or joined.has(number)) == ((old self).holds(number) or added.has(number))
+    }
+
+    joined = Run { first: min(joined.first, run.first), last: max(joined.last, run.last) }
+    _ = @runs.remove(run.last)
   }
+
+  _ = @runs.put(joined.last, joined)
 }
+
+// In order, with a gap between each and the next.
+pub fn Seen.list_runs(self) -> List<Run> { @runs.values() }
 
 // ## Gaps
 
@@ -56,15 +85,35 @@ pub fn Run.size(self) -> i128 { i128(@last) - @first + 1 }
 
 // From the lowest number to the highest, or none if there aren't any.
 pub fn Seen.span(self) -> Run? {
-  Run { first: (try @runs.first()).first, last: (try @runs.last()).last }
+  Run { first: (try @runs.first()).value.first, last: (try @runs.last()).value.last }
 }
 
-// Up to `limit` gaps, starting with the first that begins after `after`, or with the very first.
-pub fn Seen.gaps_after(self, after: Sequence?, limit: Size) -> List<Run> {
-  start = if after is some(number) { @runs.partition_point(run => run.last < number) } else { 0 }
-  var gaps = List<Run>()
-  for at in start..min(start + limit, @runs.size - 1) {
-    gaps.push(Run { first: @runs[at].last + 1, last: @runs[at + 1].first - 1 })
+// All of it is missing, and it reaches from one counted number to the next.
+spec fn Seen.is_gap(self, gap: Run) -> Bool {
+  gap.first > 0
+    and @holds(gap.first - 1)
+    and gap.last < u64.max_value()
+    and @holds(gap.last + 1)
+    and every number: Sequence { not (gap.has(number) and @holds(number)) }
+}
+
+// The first gap that begins above `number`.
+fn Seen.gap_above(self, number: Sequence) -> Run? {
+  claim if result is some(gap) { @is_gap(gap) }
+
+  below = try @run_reaching(number)
+  above = try @run_reaching(try below.last.checked_add(1))
+  Run { first: below.last + 1, last: above.first - 1 }
+}
+
+// The first `limit` gaps that begin above `number`. No gap begins at 0.
+pub fn Seen.gaps_above(self, number: Sequence, limit: Size) -> List<Run> {
+  claim every gap in result { @is_gap(gap) }
+
+  var gaps = List<Run>(), from = number
+  while gaps.size < limit and @gap_above(from) is some(gap) {
+    gaps.push(gap)
+    from = gap.last
   }
 
   gaps
@@ -74,5 +123,8 @@ pub data Summary { span: Run, gaps: Size, missing: i128 }
 
 pub fn Seen.summary(self) -> Summary? {
   span = try @span()
-  Summary { span, gaps: @runs.size - 1, missing: span.size() - @runs.sum(run => run.size()) }
+  var missing = span.size()
+  for entry in @runs.iter() { missing -= entry.value.size() }
+
+  Summary { span, gaps: @runs.size - 1, missing }
 }

@@ -15,7 +15,7 @@ test "a late number joins the runs on both sides of it" {
   var seen = Seen.new()
   for number in [u64(1), 2, 4, 5, 3] { seen.add(Run.of_one(number)) }
 
-  expect seen.runs == [Run { first: 1, last: 5 }]
+  expect seen.list_runs() == [Run { first: 1, last: 5 }]
 }
 
 test "the highest number doesn't wrap around to the lowest" {
@@ -23,7 +23,7 @@ test "the highest number doesn't wrap around to the lowest" {
   seen.add(Run.of_one(u64.max_value()))
   expect not seen.has(0)
   seen.add(Run.of_one(0))
-  expect seen.runs == [Run.of_one(0), Run.of_one(u64.max_value())]
+  expect seen.list_runs() == [Run.of_one(0), Run.of_one(u64.max_value())]
 }
 
 test "the gaps are the numbers that are missing between the lowest and the highest" (
@@ -34,7 +34,7 @@ test "the gaps are the numbers that are missing between the lowest and the highe
   for number in numbers { seen.add(Run.of_one(number)) }
 
   loop {
-    page = seen.gaps_after(gaps.last()?.last, 1 + Int(extra))
+    page = seen.gaps_above(gaps.last()?.last else 0, 1 + Int(extra))
     if page.is_empty() { break }
     gaps.extend(page)
   }

@@ -23,7 +23,7 @@ pub shared port Store = Books {
   count,
   runs_after,
   summary_after,
-  gaps_after,
+  gaps_above,
   rows_after,
   hour_rows_after,
   block_total_after,
@@ -78,8 +78,8 @@ fn Books.summary_after(self, exporter: Exporter?) -> (Exporter, Summary)? {
   @ledger.summary_after(exporter)
 }
 
-fn Books.gaps_after(self, exporter: Exporter, after: Sequence?, limit: Size) -> List<Run>? {
-  @ledger.gaps_after(exporter, after, limit)
+fn Books.gaps_above(self, exporter: Exporter, number: Sequence, limit: Size) -> List<Run>? {
+  @ledger.gaps_above(exporter, number, limit)
 }
 
 fn Books.rows_after(self, slot: Slot?, limit: Size) -> List<Row> { @ledger.rows_after(slot, limit) }
