@@ -21,9 +21,10 @@ fn Total.plus(self, other: Total) -> Total {
 
 // The maps are sorted, so they don't tell which two prefixes arrived together in a flow.
 pub type Ledger {
-  pub readonly seen: SortedMap<Exporter, Seen> = SortedMap.new(),
-  pub readonly totals: SortedMap<Slot, Total> = SortedMap.new(),
+  seen: SortedMap<Exporter, Seen> = SortedMap.new(),
+  totals: SortedMap<Slot, Total> = SortedMap.new(),
 }
+  claim @seen.is_valid() and @totals.is_valid()
 
 pub data ExporterRun { exporter: Exporter, run: Run }
 pub data Row { slot: Slot, total: Total }
@@ -36,14 +37,49 @@ pub data Plan { changes: Changes, verdicts: List<Verdict> }
 
 pub fn Ledger.new() -> Ledger { Ledger {} }
 
-pub fn Ledger.has(self, id: ReportId) -> Bool {
+spec fn Ledger.holds(self, id: ReportId) -> Bool {
+  @seen.get(id.exporter) is some(seen) and seen.holds(id.sequence)
+}
+
+fn Ledger.has(self, id: ReportId) -> Bool {
+  claim result == @holds(id)
+
   @seen.get(id.exporter) is some(seen) and seen.has(id.sequence)
 }
 
-pub fn Ledger.total(self, slot: Slot) -> Total { @totals.get(slot) else Total {} }
+fn Ledger.total(self, slot: Slot) -> Total { @totals.get(slot) else Total {} }
 
 fn Ledger.mark_seen(edit self, exporter: Exporter, run: Run) {
+  claim every id: ReportId {
+    @holds(id) == ((old self).holds(id) or (id.exporter == exporter and run.has(id.sequence)))
+  }
+
+  claim identical(@totals, old @totals)
+
   @seen.get_or_insert(exporter, Seen.new()).add(run)
+}
+
+// ## What the claims mean by a sum
+
+spec fn sent_in(flow: Flow, slot: Slot) -> Int {
+  if flow.hour == slot.hour and flow.source == slot.prefix { flow.bytes } else { 0 }
+}
+
+spec fn received_in(flow: Flow, slot: Slot) -> Int {
+  if flow.hour == slot.hour and flow.destination == slot.prefix { flow.bytes } else { 0 }
+}
+
+spec fn has_grown_by(before: Total, after: Total, flows: [Flow], slot: Slot) -> Bool {
+  after.sent == before.sent + flows.sum(flow => sent_in(flow, slot))
+    and after.received == before.received + flows.sum(flow => received_in(flow, slot))
+}
+
+// The flows of the reports that were counted.
+spec fn accepted(reports: [Report], verdicts: [Verdict]) -> [Flow] {
+  if reports.size == 0 or verdicts.size != reports.size { return [] }
+  last = reports.size - 1
+  earlier = accepted(reports[..last], verdicts[..last])
+  if verdicts[last] is :counted { earlier + reports[last].flows } else { earlier }
 }
 
 // ## Counting
@@ -54,6 +90,11 @@ fn Ledger.total_after(self, draft: Ledger, slot: Slot) -> Total {
 }
 
 fn Ledger.plan_flow(self, edit draft: Ledger, flow: Flow) {
+  claim identical(draft.seen, old draft.seen)
+  claim every slot: Slot {
+    has_grown_by(@total_after(old draft, slot), @total_after(draft, slot), [flow], slot)
+  }
+
   source = Slot { hour: flow.hour, prefix: flow.source }
   var total = @total_after(draft, source)
   total.sent += flow.bytes
@@ -66,35 +107,162 @@ fn Ledger.plan_flow(self, edit draft: Ledger, flow: Flow) {
 }
 
 fn Ledger.plan_report(self, edit draft: Ledger, report: Report) -> Verdict {
+  claim (result is :repeat) == (@holds(report.id) or (old draft).holds(report.id))
+  claim if result is :repeat { identical(draft, old draft) }
+  claim if result is :counted {
+    every id: ReportId {
+      draft.holds(id) == ((old draft).holds(id) or id == report.id)
+    }
+  }
+
+  claim if result is :counted {
+    every slot: Slot {
+      has_grown_by(@total_after(old draft, slot), @total_after(draft, slot), report.flows, slot)
+    }
+  }
+
   if @has(report.id) or draft.has(report.id) { return :repeat }
   draft.mark_seen(report.id.exporter, Run.of_one(report.id.sequence))
-  for flow in report.flows { @plan_flow(edit draft, flow) }
+  spec marked = draft
+  for at, flow in report.flows {
+    invariant identical(draft.seen, marked.seen)
+    invariant every slot: Slot {
+      has_grown_by(@total_after(marked, slot), @total_after(draft, slot), report.flows[..at], slot)
+    }
+
+    @plan_flow(edit draft, flow)
+  }
 
   :counted
 }
 
-fn Ledger.as_changes(self) -> Changes {
-  var runs = List<ExporterRun>(), rows = List<Row>()
-  for entry in @seen.iter() {
-    for run in entry.value.list_runs() { runs.push(ExporterRun { exporter: entry.key, run }) }
+spec fn marks(runs: [ExporterRun], id: ReportId) -> Bool {
+  any each in runs { each.exporter == id.exporter and each.run.has(id.sequence) }
+}
+
+// The total that `rows` put in `slot`, if any.
+spec fn set_by(rows: [Row], slot: Slot) -> Total? {
+  claim (result is none) == every row in rows { row.slot != slot }
+  claim if result is some(total) {
+    any row in rows { row.slot == slot and row.total == total }
   }
 
-  for entry in @totals.iter() { rows.push(Row { slot: entry.key, total: entry.value }) }
+  last = rows.last() else return none
+  if last.slot == slot { last.total } else { set_by(rows[..rows.size - 1], slot) }
+}
 
-  Changes { runs, rows }
+fn runs_of(exporter: Exporter, seen: Seen) -> List<ExporterRun> {
+  claim every id: ReportId {
+    marks(result, id) == (id.exporter == exporter and seen.holds(id.sequence))
+  }
+
+  seen.list_runs().map(run => ExporterRun { exporter, run })
+}
+
+fn Ledger.all_runs(self) -> List<ExporterRun> {
+  claim every id: ReportId { marks(result, id) == @holds(id) }
+
+  var runs = List<ExporterRun>()
+  for at, entry in @seen.iter() {
+    invariant every id: ReportId {
+      marks(runs, id) == any done in @seen.entries()[..at] {
+        done.key == id.exporter and done.value.holds(id.sequence)
+      }
+    }
+
+    runs.append(runs_of(entry.key, entry.value))
+  }
+
+  runs
+}
+
+fn Ledger.all_rows(self) -> List<Row> {
+  claim every slot: Slot { set_by(result, slot) == @totals.get(slot) }
+
+  @totals.iter().map((slot, total) => Row { slot, total })
 }
 
 pub fn Ledger.plan(self, reports: [Report]) -> Plan {
-  var draft = Ledger.new(), verdicts = List<Verdict>()
-  for report in reports { verdicts.push(@plan_report(edit draft, report)) }
+  // A report is counted exactly when it's the first with its exporter and sequence number.
+  claim result.verdicts.size == reports.size
+  claim every i in 0..reports.size {
+    (result.verdicts[i] is :repeat)
+      == (@holds(reports[i].id) or any earlier in reports[..i] { earlier.id == reports[i].id })
+  }
 
-  Plan { changes: draft.as_changes(), verdicts }
+  // The changes mark just those reports, and add just their flows.
+  claim every id: ReportId {
+    marks(result.changes.runs, id) == (not @holds(id) and reports.any(report => report.id == id))
+  }
+
+  claim every slot: Slot {
+    has_grown_by(
+      @total(slot),
+      set_by(result.changes.rows, slot) else @total(slot),
+      accepted(reports, result.verdicts),
+      slot,
+    )
+  }
+
+  var draft = Ledger.new(), verdicts = List<Verdict>()
+  for at, report in reports {
+    invariant verdicts.size == at
+    invariant every i in 0..at {
+      (verdicts[i] is :repeat)
+        == (@holds(reports[i].id) or any earlier in reports[..i] { earlier.id == reports[i].id })
+    }
+
+    invariant every id: ReportId {
+      draft.holds(id) == (not @holds(id) and reports[..at].any(earlier => earlier.id == id))
+    }
+
+    invariant every slot: Slot {
+      has_grown_by(@total(slot), @total_after(draft, slot), accepted(reports[..at], verdicts), slot)
+    }
+
+    verdicts.push(@plan_report(edit draft, report))
+  }
+
+  Plan { changes: Changes { runs: draft.all_runs(), rows: draft.all_rows() }, verdicts }
 }
 
 pub fn Ledger.apply(edit self, changes: Changes) {
-  for seen in changes.runs { @mark_seen(seen.exporter, seen.run) }
+  claim every id: ReportId {
+    @holds(id) == ((old self).holds(id) or marks(changes.runs, id))
+  }
 
-  for row in changes.rows { _ = @totals.put(row.slot, row.total) }
+  claim every slot: Slot {
+    @total(slot) == (set_by(changes.rows, slot) else (old self).total(slot))
+  }
+
+  for at, each in changes.runs {
+    invariant identical(@totals, old @totals)
+    invariant every id: ReportId {
+      @holds(id) == ((old self).holds(id) or marks(changes.runs[..at], id))
+    }
+
+    @mark_seen(each.exporter, each.run)
+  }
+
+  for at, row in changes.rows {
+    invariant every slot: Slot {
+      @total(slot) == (set_by(changes.rows[..at], slot) else (old self).total(slot))
+    }
+
+    _ = @totals.put(row.slot, row.total)
+  }
+}
+
+// Only here to be proved. Once reports are counted, neither replaying their changes nor sending
+// them again adds anything.
+pub fn nothing_counts_twice(take ledger: Ledger, reports: [Report], slot: Slot) -> Bool {
+  claim result
+
+  changes = ledger.plan(reports).changes
+  ledger.apply(changes)
+  once = ledger.total(slot)
+  ledger.apply(changes)
+  ledger.total(slot) == once and ledger.plan(reports).verdicts.all(verdict => verdict is :repeat)
 }
 
 // The gaps that a plan's changes would open beyond each exporter's lowest and highest numbers. Any

@@ -63,10 +63,10 @@ test "replaying changes over a copy that already has some of them counts nothing
 
     rows = ledger.rows_after(copied, 2)
     copied = rows.last()?.slot else copied
-    restored.apply(Changes { runs: ledger.as_changes().runs, rows })
+    restored.apply(Changes { runs: ledger.all_runs(), rows })
   }
 
   for changes in journal { restored.apply(changes) }
 
-  expect restored.as_changes() == ledger.as_changes()
+  expect restored.all_runs() == ledger.all_runs() and restored.all_rows() == ledger.all_rows()
 }

@@ -77,7 +77,11 @@ pub fn Seen.add(edit self, added: Run) {
 }
 
 // In order, with a gap between each and the next.
-pub fn Seen.list_runs(self) -> List<Run> { @runs.values() }
+pub fn Seen.list_runs(self) -> List<Run> {
+  claim every number: Sequence { result.any(run => run.has(number)) == @holds(number) }
+
+  @runs.values()
+}
 
 // ## Gaps
 

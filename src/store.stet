@@ -56,6 +56,9 @@ pub fn open(folder: Path, lengths: Lengths) -> (Books, wal.Writer) {
 // Counts the reports that are new. If it fails, none was counted. Call `wait_until_saved` before
 // you tell anyone the verdicts.
 fn Books.count(edit self, reports: [Report]) -> Counted fails NotCounted {
+  claim if fails { identical(self, old self) }
+  claim before Ledger.apply(_, _) { wal.write returned _ }
+
   Plan { changes, verdicts } = @ledger.plan(reports)
   if changes.runs.is_empty() { return Counted { verdicts, new_gaps: [] } }
   if not config.has_memory_for_growth() { fail :out_of_memory }
