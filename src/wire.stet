@@ -24,6 +24,8 @@ pub table Verdict | code: u8 {
 
 // The addresses go no further than this, since a Report has only their prefixes.
 pub fn parse_report(datagram: [u8], lengths: Lengths) -> Report fails Malformed {
+  claim never panics
+
   if datagram.size < header_size or not datagram.starts_with(report_magic) { fail :not_a_report }
   exporter = datagram.load_be16(4)
   count = Int(datagram.load_be16(14))
