@@ -2,9 +2,10 @@
 """Drives the built collector over real sockets, and compares it with totals worked out here.
 
 It sends the largest datagrams, kills the collector again and again under load, and searches all
-that the collector wrote for the addresses. REPORTS sets how many reports to send.
+that the collector wrote for the addresses. Then it fills the collector's memory. REPORTS sets how
+many reports to send.
 """
-import collections, ipaddress, os, pathlib, random, socket, struct, subprocess, time
+import collections, ipaddress, os, pathlib, random, shutil, socket, struct, subprocess, time
 
 PORT = int(os.environ["PORT"])
 REPORTS = int(os.environ.get("REPORTS", 6_000))
@@ -14,9 +15,9 @@ COMMAND = [os.environ["PROGRAM"], "--listen", f"127.0.0.1:{PORT}", "--query-port
 rng = random.Random(1)
 
 
-def start():
+def start(**environment):
     with open("log", "ab") as log:
-        server = subprocess.Popen(COMMAND, stdout=log, stderr=log)
+        server = subprocess.Popen(COMMAND, stdout=log, stderr=log, env={**os.environ, **environment})
     for _ in range(3_000):
         assert server.poll() is None, pathlib.Path("log").read_text()
         try:
@@ -117,6 +118,26 @@ def check_no_address_is_written():
             assert trace not in written, f"{address} was written"
 
 
+def fill_memory():
+    """Sends flows with new prefixes until a report isn't acknowledged, and returns how many were."""
+    with socket.socket(socket.AF_INET, socket.SOCK_DGRAM) as router:
+        router.settimeout(1)
+        for sequence in range(2_000):
+            flows = [2 * (0x24 << 120 | sequence << 96 | i << 80).to_bytes(16, "big") + struct.pack(">QI", 1, 0)
+                     for i in range(1_400)]
+            datagram = struct.pack(">4sHQH", b"FLO1", 100, sequence, len(flows)) + b"".join(flows)
+            while True:
+                router.sendto(datagram, ("127.0.0.1", PORT))
+                try:
+                    if struct.unpack(">4sHQB", router.recv(99))[2] == sequence:
+                        break
+                except TimeoutError:
+                    assert server.poll() is None and time.monotonic() < deadline
+                    if "out of memory" in pathlib.Path("log").read_text():
+                        return sequence * len(flows)
+    raise AssertionError("memory never filled")
+
+
 # 33 flows fit in an Ethernet frame, and 1,488 in the largest datagram.
 reports = [make_report(i % 4, i // 4, 33) for i in range(REPORTS) if i != 20]
 largest = [make_report(9, i, 1_488) for i in range(3)]
@@ -136,6 +157,18 @@ try:
     server = start()
     check_totals()
     check_no_address_is_written()
+
+    # With its memory full it refuses reports, but still answers, and can start again.
+    server.kill()
+    server.wait()
+    shutil.rmtree("data")
+    server = start(STET_MEMORY="32M")
+    total = fill_memory()
+    assert ask("PREFIX ::/0") == [f"1970-01-01T00 sent={total} received={total}"]
+    server.kill()
+    server.wait()
+    server = start(STET_MEMORY="32M")
+    assert len(ask("HOUR 1970-01-01T00")) == total > 0
 finally:
     server.kill()
     server.wait()
