@@ -21,5 +21,5 @@
 - A data folder keeps the prefix lengths that its first report was counted with. The collector won't start on it with others, since one block's traffic would be split between prefixes that overlap.
 - A long reply isn't one snapshot. Each line is true when it's sent, and reports are counted in the meantime.
 - An exporter may start at any number. A gap lies between its lowest and highest counted numbers, so reports that were lost at either end don't show until another arrives beyond them.
-- The log takes 100 lines at once about gaps, and then one a second. So it does about rejected datagrams, and about reports that couldn't be saved. The next line of that kind says how many were skipped.
+- The log takes 100 lines about gaps at once, and then one a second, and the next line says how many were skipped. Rejected datagrams and reports that could not be saved each have the same limit.
 - Between checkpoints, the journal has the totals that each tenth of a second changed, which on a quiet network can show that two prefixes talked. A checkpoint erases that, at a clean stop and about hourly or sooner.

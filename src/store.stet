@@ -4,7 +4,7 @@ import system
 import server/config
 import server/wal
 import ./hour { Hour }
-import ./ledger { Changes, Ledger, Plan, Row, ExporterRun, Slot, Total }
+import ./ledger { Changes, ExporterRun, Ledger, Plan, Row, Slot, Total }
 import ./prefix { Lengths, Prefix }
 import ./sequences { Run, Sequence, Summary }
 import ./wire { Exporter, Report, Verdict }
