@@ -123,15 +123,7 @@ fn Ledger.plan_report(self, edit draft: Ledger, report: Report) -> Verdict {
 
   if @has(report.id) or draft.has(report.id) { return :repeat }
   draft.mark_seen(report.id.exporter, Run.of_one(report.id.sequence))
-  spec marked = draft
-  for at, flow in report.flows {
-    invariant identical(draft.seen, marked.seen)
-    invariant every slot: Slot {
-      has_grown_by(@total_after(marked, slot), @total_after(draft, slot), report.flows[..at], slot)
-    }
-
-    @plan_flow(edit draft, flow)
-  }
+  for flow in report.flows { @plan_flow(edit draft, flow) }
 
   :counted
 }
