@@ -87,6 +87,8 @@ fn count_batches(socket: net.Socket, lengths: Lengths, on_counted: fn(take List<
 
 // Runs until it's canceled. One task counts batches, and another waits for the disk.
 pub fn run(socket: net.Socket, lengths: Lengths) {
+  claim never uses Udp.reply except [acknowledge]
+
   queue.Queue.new<List<Ack>>(max_unsynced_batches).with_handle(
     unsynced => tasks.cancel_when(
       () => count_batches(socket, lengths, acks => { _ = queue.try_put(unsynced, acks) }),
