@@ -21,6 +21,7 @@ const max_batch_flows = 4_096
 const max_unsynced_batches = 256
 
 type Batch { reports: List<Report> = [], senders: List<net.Peer> = [], flow_count: Size = 0 }
+  claim @senders.size == @reports.size
 
 data Ack { to: net.Peer, id: ReportId, verdict: Verdict }
 
@@ -30,6 +31,22 @@ fn Batch.is_full(self) -> Bool {
 
 // Waits for a datagram, and adds it if it's a report. Returns false if none came.
 fn Batch.receive(edit self, socket: net.Socket, lengths: Lengths, edit events: Events) -> Bool {
+  // A report is kept beside the router that sent it, and nothing else is kept of a datagram.
+  claim Udp.receive.calls.size == 1
+  claim if not result { identical(self, old self) }
+  claim every Udp.receive(_, datagram, _) returned answer {
+    if answer is :ok(_, sender) {
+      result
+        and if wire.parse_report(datagram, lengths) returns report {
+          @reports == old @reports + [report] and @senders == old @senders + [sender]
+        } else {
+          identical(self, old self)
+        }
+    } else {
+      not result
+    }
+  }
+
   var datagram = List<u8>()
   :ok(_, sender) = Udp.receive(socket, edit datagram, max_datagram_size) else return false
   report = wire.parse_report(datagram, lengths) catch problem {
@@ -55,6 +72,16 @@ fn next_batch(socket: net.Socket, lengths: Lengths, edit events: Events) -> Batc
 }
 
 fn count(batch: Batch, edit events: Events) -> List<Ack> {
+  // Each report's own verdict goes to the router that sent it.
+  claim Store.count.calls.size == 1
+  claim before Store.count(reports) { reports == batch.reports }
+  claim if Store.count failed _ { result.is_empty() }
+  claim every Store.count(_) returned counted { result.map(ack => ack.verdict) == counted.verdicts }
+
+  claim every i, ack in result {
+    batch.senders.get(i) == ack.to and batch.reports.get(i)?.id == ack.id
+  }
+
   Counted { verdicts, new_gaps } = Store.count(batch.reports) catch cause {
     events.not_counted(batch.reports.size, cause)
     return []
@@ -71,6 +98,15 @@ fn count(batch: Batch, edit events: Events) -> List<Ack> {
 
 fn acknowledge(socket: net.Socket, acks: [Ack]) {
   claim before Udp.reply(_, _, _) { wal.wait_synced returned true }
+
+  // Once it's on disk, each acknowledgment is sent once, to its own router.
+  claim before Udp.reply(_, to, bytes) {
+    acks.get(Udp.reply.calls.size) is some(ack)
+      and to == ack.to
+      and bytes == wire.ack(ack.id, ack.verdict)
+  }
+
+  claim if store.wait_until_saved returned true { Udp.reply.calls.size == acks.size }
 
   if not store.wait_until_saved() { return }
   for ack in acks { _ = Udp.reply(socket, ack.to, wire.ack(ack.id, ack.verdict)) }

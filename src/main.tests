@@ -243,6 +243,26 @@ fn post(datagram: [u8]) {
   _ = write_bytes("hasty", datagram, 1ms)
 }
 
+test "each router in a batch gets the acknowledgment of its own report" {
+  with_collector(() => {
+    expect send(report(2, 20)) == counted(2, 20)
+    exchanges = [
+      (report(1, 10), counted(1, 10)),
+      (copy "junk".bytes, List<u8>()),
+      (report(2, 20), repeated(2, 20)),
+      (report(3, 30), counted(3, 30)),
+      (report(1, 11), counted(1, 11)),
+    ]
+    replies = simulate(
+      only: [],
+      () => tasks.map_index(exchanges.size, i => send(exchanges[i].0, router: "router-{i}")),
+    )
+
+    expect replies == exchanges.map(exchange => exchange.1)
+    expect journal_records().size == 2  // So they did share a batch.
+  })
+}
+
 test "a shutdown counts a report that's still waiting for its batch" {
   with_collector(() => {
     post(report(7, 1))
