@@ -62,10 +62,34 @@ fn Lengths.of_v6(self, bits: U128) -> V6Length {
   if is_6to4 { min(@v6, 16 + @v4) } else if is_teredo { min(@v6, 32 + @v4) } else { @v6 }
 }
 
+// ## Cutting
+// The claims here use none of the code's tests. Their ranges are from RFCs 4291, 3056 and 4380.
+
+spec fn is_in_mapped_range(bits: U128) -> Bool {
+  bits.high == 0 and 0xffff_0000_0000 <= bits.low <= 0xffff_ffff_ffff
+}
+
+// The bit at which a 6to4 or a Teredo address has an IPv4 address.
+spec fn embedded_v4_start(bits: U128) -> Int? {
+  if 0x2002_0000_0000_0000 <= bits.high <= 0x2002_ffff_ffff_ffff { return 16 }
+  if 0x2001_0000_0000_0000 <= bits.high <= 0x2001_0000_ffff_ffff { return 32 }
+  none
+}
+
+// How many of an address's 128 bits its prefix is meant to keep.
+spec fn bits_kept(bits: U128, lengths: Lengths) -> Int {
+  if is_in_mapped_range(bits) { return 96 + lengths.v4 }
+  start = embedded_v4_start(bits) else return lengths.v6
+  min(lengths.v6, start + lengths.v4)
+}
+
 fn cut(bits: U128, lengths: Lengths) -> Prefix {
-  claim result.is_v6 == not is_v4(bits)
+  claim result.is_v6 == not is_in_mapped_range(bits)
   claim result.bits == truncate(if result.is_v6 { bits } else { bits.shl(96) }, result.length)
-  claim result.length == if result.is_v6 { lengths.of_v6(bits) } else { lengths.v4 }
+  claim result.length == bits_kept(bits, lengths) - if result.is_v6 { 0 } else { 96 }
+
+  // Whatever the lengths, an IPv4 address inside an IPv6 one is never kept whole.
+  claim if embedded_v4_start(bits) is some(start) { result.length < start + 32 }
 
   if is_v4(bits) {
     return Prefix { is_v6: false, bits: truncate(bits.shl(96), lengths.v4), length: lengths.v4 }

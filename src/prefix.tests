@@ -20,6 +20,28 @@ test "an IPv4 address inside an IPv6 prefix is cut too" {
   expect prefix_of("2002:c000:24d::1", v6: 32) == "2002:c000::/32"
 }
 
+test "an address that's one bit outside those ranges is cut as any other is" {
+  (range, range_length) = each(("2002::", 16), ("2001::", 32), ("::ffff:0:0", 96))
+  flipped = each(0..range_length)
+  var address = router.address(range)
+  address[flipped / 8] ^= u8(0x80) >> (flipped % 8)
+  cut_down = Prefix.of(read_address(address, 0), Lengths { v4: 8, v6: 100 })
+  expect cut_down.is_v6 and cut_down.length == 100
+}
+
+test "a 6to4 or Teredo prefix keeps no more of its IPv4 address than an IPv4 prefix does" (
+  hidden: u32,
+  rest: u64,
+  v4: V4Length,
+  v6: V6Length,
+) {
+  for (range, start) in [(u64(0x2002), 16), (0x2001_0000, 32)] {
+    address = addr.Addr.v6((range << (64 - start)) | (u64(hidden) << (32 - start)), rest)
+    network = addr.Net.new(address, min(v6, start + v4)) else panic("the length is in range")
+    expect prefix_of("{address}", v4, v6) == "{network}"
+  }
+}
+
 test "an IPv4 prefix is the one that std finds" (number: u32, length: V4Length) {
   address = addr.Addr.v4(number)
   network = addr.Net.new(address, length) else panic("the length is in range")
