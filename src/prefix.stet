@@ -101,6 +101,15 @@ fn cut(bits: U128, lengths: Lengths) -> Prefix {
 
 pub fn Prefix.of(address: Address, lengths: Lengths) -> Prefix { cut(reveal address, lengths) }
 
+// The address that's in the 16 bytes at `at`.
+spec fn address_at(datagram: [u8], at: Int) -> U128 {
+  U128 { high: datagram.be64(at) else 0, low: datagram.be64(at + 8) else 0 }
+}
+
+pub spec fn prefix_at(datagram: [u8], at: Int, lengths: Lengths) -> Prefix {
+  cut(address_at(datagram, at), lengths)
+}
+
 pub Prefix is Shown {
   fn text(self) -> Text {
     first: addr.Addr = if @is_v6 { :v6(@bits.high, @bits.low) } else { :v4(u32(@bits.high >> 32)) }

@@ -22,9 +22,28 @@ pub table Verdict | code: u8 {
   repeat          | 1
 }
 
+// Whether `flow` is what README.md's layout has at `at`.
+spec fn is_flow_at(flow: Flow, datagram: [u8], at: Int, lengths: Lengths) -> Bool {
+  flow.source == prefix.prefix_at(datagram, at, lengths)
+    and flow.destination == prefix.prefix_at(datagram, at + 16, lengths)
+    and datagram.be64(at + 32) == flow.bytes
+    and datagram.be32(at + 40) is some(seconds)
+    and flow.hour == seconds / 3_600
+}
+
 // The addresses go no further than this, since a Report has only their prefixes.
 pub fn parse_report(datagram: [u8], lengths: Lengths) -> Report fails Malformed {
   claim never panics
+  claim succeeds
+    == (datagram.starts_with("FLO1")
+      and datagram.be16(14) is some(count)
+      and datagram.size == 16 + 44 * count)
+  claim if succeeds {
+    datagram.be16(4) == result.id.exporter
+      and datagram.be64(6) == result.id.sequence
+      and datagram.size == 16 + 44 * result.flows.size
+      and every i, flow in result.flows { is_flow_at(flow, datagram, 16 + 44 * i, lengths) }
+  }
 
   if datagram.size < header_size or not datagram.starts_with(report_magic) { fail :not_a_report }
   exporter = datagram.load_be16(4)
@@ -38,6 +57,7 @@ pub fn parse_report(datagram: [u8], lengths: Lengths) -> Report fails Malformed 
 
 fn read_flow(datagram: [u8], at: Size, lengths: Lengths) -> Flow {
   require at + flow_size <= datagram.size
+  claim is_flow_at(result, datagram, at, lengths)
 
   Flow {
     source: Prefix.of(prefix.read_address(datagram, at), lengths),
@@ -50,6 +70,9 @@ fn read_flow(datagram: [u8], at: Size, lengths: Lengths) -> Flow {
 pub fn ack(id: ReportId, verdict: Verdict) -> List<u8> {
   // Forging a sender's address can't turn a small flood into a larger one.
   claim result.size < header_size
+  claim result.size == 15 and result.starts_with("FLA1")
+  claim result.be16(4) == id.exporter and result.be64(6) == id.sequence
+  claim result[14] == if verdict is :counted { 0 } else { 1 }
 
   var bytes = copy ack_magic.bytes
   bytes.put_be16(id.exporter)
