@@ -47,6 +47,15 @@ fn Batch.receive(edit self, socket: net.Socket, lengths: Lengths, edit events: E
     }
   }
 
+  // The log is told only why the parser refused it.
+  claim never uses Log except [Events.rejected]
+  claim never uses Stdout
+  claim never uses files
+  claim never uses wal.Wal
+  claim before Events.rejected(_, problem) {
+    any wire.parse_report(_, _) failed refusal { refusal == problem }
+  }
+
   var datagram = List<u8>()
   :ok(_, sender) = Udp.receive(socket, edit datagram, max_datagram_size) else return false
   report = wire.parse_report(datagram, lengths) catch problem {

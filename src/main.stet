@@ -12,6 +12,9 @@ import ./prefix { Lengths, V4Length, V6Length }
 import ./queries
 import ./store { Store }
 
+// A datagram is seen only by the function that hands it to the parser.
+claim never uses Udp.receive except [intake.Batch.receive]
+
 data Options is cli.Cli {
   listen: net.Address,       // where routers send their reports, over UDP
   query_port: net.Port,      // where operators connect, over TCP and on this machine only

@@ -110,6 +110,40 @@ pub spec fn prefix_at(datagram: [u8], at: Int, lengths: Lengths) -> Prefix {
   cut(address_at(datagram, at), lengths)
 }
 
+// The addresses at `at` are of one family, and any bits that differ are past the prefix.
+pub spec fn share_top_bits(a: [u8], b: [u8], at: Int, lengths: Lengths) -> Bool {
+  (one, other) = (address_at(a, at), address_at(b, at))
+  kept = bits_kept(one, lengths)
+  is_in_mapped_range(one) == is_in_mapped_range(other)
+    and truncate(one, kept) == truncate(other, kept)
+}
+
+pub proof fn host_bits_leave_no_trace(a: [u8], b: [u8], at: Int, lengths: Lengths) {
+  require share_top_bits(a, b, at, lengths)
+
+  claim prefix_at(a, at, lengths) == prefix_at(b, at, lengths)
+
+  (one, other) = (address_at(a, at), address_at(b, at))
+  kept = bits_kept(one, lengths)
+  if is_in_mapped_range(one) {
+    truncating_commutes_with_unmapping(one, lengths.v4)
+    truncating_commutes_with_unmapping(other, lengths.v4)
+  } else {
+    truncating_keeps_the_range(one, kept)
+    truncating_keeps_the_range(other, kept)
+    prove bits_kept(other, lengths) == kept
+  }
+}
+
+proof fn truncating_commutes_with_unmapping(bits: U128, length: V4Length) {
+  claim truncate(bits.shl(96), length) == truncate(bits, 96 + length).shl(96)
+}
+
+proof fn truncating_keeps_the_range(bits: U128, length: V6Length) {
+  claim if length >= 16 { (truncate(bits, length).high >> 48) == (bits.high >> 48) }
+  claim if length >= 32 { (truncate(bits, length).high >> 32) == (bits.high >> 32) }
+}
+
 pub Prefix is Shown {
   fn text(self) -> Text {
     first: addr.Addr = if @is_v6 { :v6(@bits.high, @bits.low) } else { :v4(u32(@bits.high >> 32)) }

@@ -67,6 +67,34 @@ fn read_flow(datagram: [u8], at: Size, lengths: Lengths) -> Flow {
   }
 }
 
+spec fn differ_only_in_host_bits(a: [u8], b: [u8], lengths: Lengths) -> Bool {
+  a.size == b.size
+    and (every i in 0..a.size { a[i] == b[i] or (i >= 16 and (i - 16) % 44 < 32) })
+    and every n in 0..(a.size - 16) / 44 {
+      prefix.share_top_bits(a, b, 16 + 44 * n, lengths)
+        and prefix.share_top_bits(a, b, 32 + 44 * n, lengths)
+    }
+}
+
+// The bits past an address's prefix make no difference to the report, or to why it's refused. The
+// rest of the collector gets nothing else from a datagram, so it can't give those bits away.
+pub proof fn host_bits_are_forgotten(a: [u8], b: [u8], lengths: Lengths) {
+  require differ_only_in_host_bits(a, b, lengths)
+
+  claim if parse_report(a, lengths) returns report { parse_report(b, lengths) == report }
+  claim if parse_report(a, lengths) fails problem { parse_report(b, lengths) fails problem }
+
+  if parse_report(a, lengths) returns one and parse_report(b, lengths) returns other {
+    prove every n in 0..one.flows.size { one.flows[n] == other.flows[n] } by {
+      prefix.host_bits_leave_no_trace(a, b, 16 + 44 * n, lengths)
+      prefix.host_bits_leave_no_trace(a, b, 32 + 44 * n, lengths)
+      prove every k in 32..44 { a[16 + 44 * n + k] == b[16 + 44 * n + k] }
+      prove a.be64(48 + 44 * n) == b.be64(48 + 44 * n)
+      prove a.be32(56 + 44 * n) == b.be32(56 + 44 * n)
+    }
+  }
+}
+
 pub fn ack(id: ReportId, verdict: Verdict) -> List<u8> {
   // Forging a sender's address can't turn a small flood into a larger one.
   claim result.size < header_size
