@@ -1,4 +1,5 @@
 // These tests run the real main on a simulated network, disk and clock.
+import addr
 import server/scenarios {
   checkpoint, kill, power_loss, send_sigterm, set_disk_fault, start, udp_connect_to, wait,
   write_bytes,
@@ -361,6 +362,101 @@ test "no address reaches the log, the files or a reply" {
 
     expect not since.was_logged("127.0.0.1")
   })
+}
+
+// ## Host bits
+
+// An address of each kind, with `fill` in all of its bytes that are past the default prefix.
+fn addresses_filled_with(fill: [u8; 16]) -> List<Text> {
+  ranges = [("192.0.2.0", 15), ("2001:db8:1::", 6), ("2002:c000:200::", 5), ("2001:0:c000::", 6)]
+  ranges.map(((range, kept)) => {
+    bytes = concat([router.address(range)[..kept], fill[kept..]])
+    if kept == 15 {
+      "{addr.Addr.v4(bytes.load_be32(12))}"
+    } else {
+      "{addr.Addr.v6(bytes.load_be64(0), bytes.load_be64(8))}"
+    }
+  })
+}
+
+data Traces {
+  replies: List<List<u8>> = [],
+  log: List<Text> = [],
+  output: Text = "",
+  disks: List<Map<Text, List<u8>>> = [],
+}
+
+fn files_on_disk() -> Map<Text, List<u8>> { scenarios.main_host().edit_disk(disk => disk.files) }
+
+// All that a collector leaves behind when these addresses come to it in every way that one can.
+fn traces_of(sources: [Text], destinations: [Text], ending: Ending) -> Traces {
+  var traces = Traces {}
+  with_collector(() => {
+    since = checkpoint()
+    flows = List.filled_by(sources.size, i => flow(sources[i], destinations[i], 5))
+    whole = report(7, 1, flows)
+
+    // One that's counted, its repeat, one that opens a gap, and three that are malformed.
+    for datagram in [whole, whole, report(7, 3, flows), whole + [0], copy whole[..40], flows[0]] {
+      traces.replies.push(send(datagram))
+    }
+
+    set_disk_fault(:full)
+    traces.replies.push(send(report(7, 4, flows)))
+    set_disk_fault(:ok)
+    wait(5s)
+    traces.disks.push(files_on_disk())
+    restart_after(ending)
+
+    var commands: List<Text> = [
+      "HOUR 2027-01-07T09", "PREFIX 0.0.0.0/0", "PREFIX ::/0", "EXPORTERS", "GAPS 7",
+    ]
+    for address in sources {
+      whole_length = if address.contains(":") { 128 } else { 32 }
+      commands.append([
+        "PREFIX {address}/{whole_length}",
+        "HOUR {address}",
+        "GAPS {address}",
+        address,
+      ])
+    }
+
+    for command in commands { traces.replies.push(ask(command).join("\n").into_bytes()) }
+
+    traces.disks.push(files_on_disk())
+    traces.log = since.log_lines()
+    traces.output = since.output()
+  })
+
+  traces
+}
+
+// This needn't know how a leak would be spelled. In one run every host bit is 0 and each host talks
+// to itself, and in the other neither is so.
+fn expect_no_trace_of(source_fill: [u8; 16], destination_fill: [u8; 16], ending: Ending) {
+  blank = addresses_filled_with([0; 16])
+  expected = traces_of(blank, blank, ending)
+  expect expected.replies[0] == counted(7, 1) and expected.log.size >= 5
+  expect expected.disks.all(files => files.any((_, contents) => contents.size > 0))
+
+  traces =
+    traces_of(addresses_filled_with(source_fill), addresses_filled_with(destination_fill), ending)
+  expect traces.replies == expected.replies
+  expect traces.log == expected.log and traces.output == expected.output
+  expect traces.disks == expected.disks
+}
+
+test "the log, the files and the replies are the same with every host bit flipped" {
+  (source, destination) = each((u8(0xff), u8(0x55)), (0x55, 0xff))
+  expect_no_trace_of([source; 16], [destination; 16], each(Ending.all))
+}
+
+test "the log, the files and the replies are the same whatever the host bits are" (
+  source_fill: [u8; 16],
+  destination_fill: [u8; 16],
+  ending: Ending,
+) {
+  expect_no_trace_of(source_fill, destination_fill, ending)
 }
 
 // ## Checkpoints
