@@ -37,7 +37,7 @@ pub data Plan { changes: Changes, verdicts: List<Verdict> }
 
 pub fn Ledger.new() -> Ledger { Ledger {} }
 
-spec fn Ledger.holds(self, id: ReportId) -> Bool {
+pub spec fn Ledger.holds(self, id: ReportId) -> Bool {
   @seen.get(id.exporter) is some(seen) and seen.holds(id.sequence)
 }
 
@@ -80,6 +80,44 @@ spec fn accepted(reports: [Report], verdicts: [Verdict]) -> [Flow] {
   last = reports.size - 1
   earlier = accepted(reports[..last], verdicts[..last])
   if verdicts[last] is :counted { earlier + reports[last].flows } else { earlier }
+}
+
+proof fn repeats_add_nothing(reports: [Report], verdicts: [Verdict]) {
+  claim if every verdict in verdicts { verdict is :repeat } {
+    accepted(reports, verdicts).size == 0
+  }
+}
+
+// `after` is `before` with `reports` counted. Each is a repeat exactly if it isn't the first with
+// its exporter and sequence number, all are remembered, and the totals have grown by the others.
+pub spec fn has_counted(
+  before: Ledger,
+  after: Ledger,
+  reports: [Report],
+  verdicts: [Verdict],
+) -> Bool {
+  verdicts.size == reports.size
+    and (every i in 0..reports.size {
+      (verdicts[i] is :repeat)
+        == (before.holds(reports[i].id)
+          or any earlier in reports[..i] { earlier.id == reports[i].id })
+    })
+    and (every id: ReportId {
+      after.holds(id) == (before.holds(id) or reports.any(report => report.id == id))
+    })
+    and every slot: Slot {
+      has_grown_by(before.total(slot), after.total(slot), accepted(reports, verdicts), slot)
+    }
+}
+
+// `after` is `before` with `changes` applied, and nothing else.
+pub spec fn has_applied(before: Ledger, after: Ledger, changes: Changes) -> Bool {
+  (every id: ReportId {
+    after.holds(id) == (before.holds(id) or marks(changes.runs, id))
+  })
+    and every slot: Slot {
+      after.total(slot) == (set_by(changes.rows, slot) else before.total(slot))
+    }
 }
 
 // ## Counting
@@ -196,6 +234,9 @@ pub fn Ledger.plan(self, reports: [Report]) -> Plan {
     )
   }
 
+  // So a batch with no new report has nothing to save.
+  claim if result.changes.runs.is_empty() { has_counted(self, self, reports, result.verdicts) }
+
   var draft = Ledger.new(), verdicts = List<Verdict>()
   for at, report in reports {
     invariant verdicts.size == at
@@ -215,17 +256,12 @@ pub fn Ledger.plan(self, reports: [Report]) -> Plan {
     verdicts.push(@plan_report(edit draft, report))
   }
 
+  proof repeats_add_nothing(reports, verdicts)
   Plan { changes: Changes { runs: draft.all_runs(), rows: draft.all_rows() }, verdicts }
 }
 
 pub fn Ledger.apply(edit self, changes: Changes) {
-  claim every id: ReportId {
-    @holds(id) == ((old self).holds(id) or marks(changes.runs, id))
-  }
-
-  claim every slot: Slot {
-    @total(slot) == (set_by(changes.rows, slot) else (old self).total(slot))
-  }
+  claim has_applied(old self, self, changes)
 
   for at, each in changes.runs {
     invariant identical(@totals, old @totals)

@@ -57,7 +57,25 @@ pub fn open(folder: Path, lengths: Lengths) -> (Books, wal.Writer) {
 // you tell anyone the verdicts.
 fn Books.count(edit self, reports: [Report]) -> Counted fails NotCounted {
   claim if fails { identical(self, old self) }
+  claim if succeeds {
+    ledger.has_counted(old @ledger, @ledger, reports, result.verdicts)
+  }
+
+  claim @lengths == old @lengths
+
+  // It refuses only when memory or the disk does.
+  claim fails == (config.has_memory_for_growth returned false or wal.write failed _)
+
+  // The ledger changes only after one record is written, and by just what that record holds.
   claim before Ledger.apply(_, _) { wal.write returned _ }
+  claim wal.write.calls.size <= 1
+  claim if not wal.write returned _ { identical(self, old self) }
+  claim every wal.write(encoded) returned _ {
+    succeeds
+      and bytes.try_decode<Record>(encoded) is some(record)
+      and record.lengths == @lengths
+      and ledger.has_applied(old @ledger, @ledger, record.changes)
+  }
 
   Plan { changes, verdicts } = @ledger.plan(reports)
   if changes.runs.is_empty() { return Counted { verdicts, new_gaps: [] } }
