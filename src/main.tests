@@ -92,6 +92,18 @@ test "a data folder keeps the prefix lengths that it began with" {
   })
 }
 
+test "a journal with a record that can't be read is refused as damaged" {
+  scenarios.run(main, autostart: false, () => {
+    scenarios.main_host().run_function(() => {
+      var journal = wal.open_blocking("data", "totals", _ => true)
+      journal.append("not a record")
+      wal.ended(journal)
+    })
+
+    expect scenarios.run_command(arguments).exit_code == 4
+  })
+}
+
 test "a length that would keep a whole address is refused" {
   scenarios.run(main, autostart: false, () => {
     option = each("--v4-prefix 32", "--v6-prefix 128")

@@ -34,23 +34,38 @@ pub type NotCounted = out_of_memory | disk(system.FsError)
 
 // Opens the journal in `folder`, and replays it.
 pub fn open(folder: Path, lengths: Lengths) -> (Books, wal.Writer) {
-  var ledger = Ledger.new(), saved_lengths = lengths
-  journal = wal.open(folder, journal_name, encoded => {
-    record = bytes.try_decode<Record>(encoded) else return false
-    saved_lengths = record.lengths
-    ledger.apply(record.changes)
-    true
-  })
+  claim if succeeds { result.0.lengths == lengths }
+
+  var books = Books { lengths, ledger: Ledger.new() }
+  journal = wal.open(folder, journal_name, encoded => books.replay(encoded))
 
   // With other lengths, one block's traffic would be split between prefixes that overlap.
-  if saved_lengths != lengths {
+  if books.lengths != lengths {
     fail config.exit_error(
       2,
-      "this data folder needs --v4-prefix {saved_lengths.v4} --v6-prefix {saved_lengths.v6}",
+      "this data folder needs --v4-prefix {books.lengths.v4} --v6-prefix {books.lengths.v6}",
     )
   }
 
-  (Books { lengths, ledger }, journal)
+  (books, journal)
+}
+
+// Whether `encoded` is a record, and `after` is `before` with just that record applied.
+spec fn has_replayed(before: Books, after: Books, encoded: [u8]) -> Bool {
+  bytes.try_decode<Record>(encoded) is some(record)
+    and after.lengths == record.lengths
+    and ledger.has_applied(before.ledger, after.ledger, record.changes)
+}
+
+// Returns false if `encoded` isn't a record.
+fn Books.replay(edit self, encoded: [u8]) -> Bool {
+  claim result == (bytes.try_decode<Record>(encoded) is not none)
+  claim if result { has_replayed(old self, self, encoded) } else { identical(self, old self) }
+
+  record = bytes.try_decode<Record>(encoded) else return false
+  @lengths = record.lengths
+  @ledger.apply(record.changes)
+  true
 }
 
 // Counts the reports that are new. If it fails, none was counted. Call `wait_until_saved` before
@@ -66,16 +81,11 @@ fn Books.count(edit self, reports: [Report]) -> Counted fails NotCounted {
   // It refuses only when memory or the disk does.
   claim fails == (config.has_memory_for_growth returned false or wal.write failed _)
 
-  // The ledger changes only after one record is written, and by just what that record holds.
+  // The ledger changes only after one record is written, and just as replaying it would.
   claim before Ledger.apply(_, _) { wal.write returned _ }
   claim wal.write.calls.size <= 1
   claim if not wal.write returned _ { identical(self, old self) }
-  claim every wal.write(encoded) returned _ {
-    succeeds
-      and bytes.try_decode<Record>(encoded) is some(record)
-      and record.lengths == @lengths
-      and ledger.has_applied(old @ledger, @ledger, record.changes)
-  }
+  claim every wal.write(encoded) returned _ { succeeds and has_replayed(old self, self, encoded) }
 
   Plan { changes, verdicts } = @ledger.plan(reports)
   if changes.runs.is_empty() { return Counted { verdicts, new_gaps: [] } }
