@@ -25,6 +25,9 @@ pub type Ledger {
   totals: SortedMap<Slot, Total> = SortedMap.new(),
 }
   claim @seen.is_valid() and @totals.is_valid()
+  claim every exporter: Exporter {
+    if @seen.get(exporter) is some(seen) { not seen.is_empty() }
+  }
 
 pub data ExporterRun { exporter: Exporter, run: Run }
 pub data Row { slot: Slot, total: Total }
@@ -39,6 +42,18 @@ pub fn Ledger.new() -> Ledger { Ledger {} }
 
 pub spec fn Ledger.holds(self, id: ReportId) -> Bool {
   @seen.get(id.exporter) is some(seen) and seen.holds(id.sequence)
+}
+
+spec fn Ledger.has_heard_from(self, exporter: Exporter) -> Bool {
+  any sequence: Sequence { @holds(ReportId { exporter, sequence }) }
+}
+
+proof fn Ledger.lists_whom_it_has_heard_from(self, exporter: Exporter) {
+  claim @seen.has(exporter) == @has_heard_from(exporter)
+
+  if @seen.get(exporter) is some(seen) {
+    prove seen.span() is some(span) and @holds(ReportId { exporter, sequence: span.first })
+  }
 }
 
 fn Ledger.has(self, id: ReportId) -> Bool {
@@ -331,6 +346,12 @@ pub fn Ledger.summary_after(self, exporter: Exporter?) -> (Exporter, Summary)? {
 
 // Returns none for an exporter that has never been heard from.
 pub fn Ledger.gaps_above(self, exporter: Exporter, number: Sequence, limit: Size) -> List<Run>? {
+  claim (result is none) == not @has_heard_from(exporter)
+  claim if result is some(page) {
+    @seen.get(exporter) is some(seen) and seen.is_page_of_gaps(page, number, limit)
+  }
+
+  proof @lists_whom_it_has_heard_from(exporter)
   (try @seen.get(exporter)).gaps_above(number, limit)
 }
 

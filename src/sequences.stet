@@ -30,6 +30,8 @@ pub spec fn Seen.holds(self, number: Sequence) -> Bool {
   any entry in @runs.entries() { entry.value.has(number) }
 }
 
+pub spec fn Seen.is_empty(self) -> Bool { @runs.entries().size == 0 }
+
 // The first run that ends at `number` or above.
 fn Seen.run_reaching(self, number: Sequence) -> Run? {
   claim if result is some(run) {
@@ -55,6 +57,8 @@ pub fn Seen.add(edit self, added: Run) {
   claim every number: Sequence {
     @holds(number) == ((old self).holds(number) or added.has(number))
   }
+
+  claim not @is_empty()
 
   // The runs that touch or overlap the new one become part of it.
   var joined = added
@@ -87,8 +91,17 @@ pub fn Seen.list_runs(self) -> List<Run> {
 
 pub fn Run.size(self) -> i128 { i128(@last) - @first + 1 }
 
+spec fn Seen.is_spanned_by(self, span: Run) -> Bool {
+  @holds(span.first) and @holds(span.last) and every number: Sequence {
+    if @holds(number) { span.has(number) }
+  }
+}
+
 // From the lowest number to the highest, or none if there aren't any.
 pub fn Seen.span(self) -> Run? {
+  claim (result is none) == @is_empty()
+  claim if result is some(span) { @is_spanned_by(span) }
+
   Run { first: (try @runs.first()).value.first, last: (try @runs.last()).value.last }
 }
 
@@ -101,9 +114,33 @@ spec fn Seen.is_gap(self, gap: Run) -> Bool {
     and every number: Sequence { not (gap.has(number) and @holds(number)) }
 }
 
+// `missing` hasn't been counted, but some number above it has, and so has one from `from` up to it.
+spec fn Seen.has_skipped(self, missing: Sequence, from: Sequence) -> Bool {
+  not @holds(missing)
+    and (any low: Sequence { from <= low < missing and @holds(low) })
+    and any high: Sequence { missing < high and @holds(high) }
+}
+
+// `page` has real gaps above `from`, in order, and passes over no number that's missing. It stops
+// short of the last gap only if it's full.
+pub spec fn Seen.is_page_of_gaps(self, page: [Run], from: Sequence, limit: Size) -> Bool {
+  page.size <= limit
+    and (every gap in page { @is_gap(gap) and gap.first > from })
+    and (every i in 1..page.size { page[i - 1].last < page[i].first })
+    and every missing: Sequence {
+      if @has_skipped(missing, from) {
+        page.any(gap => gap.has(missing))
+          or (page.size == limit and page.all(gap => gap.last < missing))
+      }
+    }
+}
+
 // The first gap that begins above `number`.
 fn Seen.gap_above(self, number: Sequence) -> Run? {
-  claim if result is some(gap) { @is_gap(gap) }
+  claim if result is some(gap) { @is_gap(gap) and gap.first > number }
+  claim every missing: Sequence {
+    if @has_skipped(missing, number) { result is some(gap) and gap.first <= missing }
+  }
 
   below = try @run_reaching(number)
   above = try @run_reaching(try below.last.checked_add(1))
@@ -112,10 +149,22 @@ fn Seen.gap_above(self, number: Sequence) -> Run? {
 
 // The first `limit` gaps that begin above `number`. No gap begins at 0.
 pub fn Seen.gaps_above(self, number: Sequence, limit: Size) -> List<Run> {
-  claim every gap in result { @is_gap(gap) }
+  claim @is_page_of_gaps(result, number, limit)
 
   var gaps = List<Run>(), from = number
   while gaps.size < limit and @gap_above(from) is some(gap) {
+    invariant gaps.size <= limit and from == (gaps.last()?.last else number) and from >= number
+    invariant every found in gaps {
+      @is_gap(found) and found.first > number and found.last <= from
+    }
+
+    invariant every i in 1..gaps.size { gaps[i - 1].last < gaps[i].first }
+    invariant every missing: Sequence {
+      if @has_skipped(missing, number) {
+        gaps.any(found => found.has(missing)) or @has_skipped(missing, from)
+      }
+    }
+
     gaps.push(gap)
     from = gap.last
   }
