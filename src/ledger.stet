@@ -327,18 +327,42 @@ pub fn Ledger.gaps_opened_by(self, changes: Changes) -> List<ExporterRun> {
 // ## Reading in order
 // Each of these starts at the beginning if it's given none.
 
+// `next` is the lowest exporter above `after`, and is none only if there's no such exporter.
+spec fn Ledger.is_next_exporter(self, next: Exporter?, after: Exporter?) -> Bool {
+  (if next is some(found) {
+    @seen.has(found) and (after is not some(last) or last < found)
+  })
+    and every other: Exporter {
+      if @seen.has(other) and (after is not some(last) or last < other) {
+        next is some(found) and found <= other
+      }
+    }
+}
+
 fn Ledger.exporters_after(self, exporter: Exporter?) -> Iter<Exporter, Seen> {
   if exporter is some(after) { @seen.iter().greater_than(after) } else { @seen.iter() }
 }
 
 // The next exporter, and the sequence numbers that have been counted for it.
 pub fn Ledger.runs_after(self, exporter: Exporter?) -> (Exporter, List<Run>)? {
+  claim @is_next_exporter(result?.0, exporter)
+  claim if result is some((next, runs)) {
+    every sequence: Sequence {
+      runs.any(run => run.has(sequence)) == @holds(ReportId { exporter: next, sequence })
+    }
+  }
+
   var rest = @exporters_after(exporter)
   entry = try rest.next()
   (entry.key, entry.value.list_runs())
 }
 
 pub fn Ledger.summary_after(self, exporter: Exporter?) -> (Exporter, Summary)? {
+  claim @is_next_exporter(result?.0, exporter)
+  claim if result is some((next, summary)) {
+    @seen.get(next) is some(seen) and seen.is_summed_up_by(summary)
+  }
+
   var rest = @exporters_after(exporter)
   entry = try rest.next()
   (entry.key, entry.value.summary() else panic("an exporter is added with its first number"))

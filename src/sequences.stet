@@ -172,12 +172,79 @@ pub fn Seen.gaps_above(self, number: Sequence, limit: Size) -> List<Run> {
   gaps
 }
 
+// ## Summaries
+
 pub data Summary { span: Run, gaps: Size, missing: i128 }
 
+spec fn Seen.lacks(self, number: Int) -> Bool {
+  not (0 <= number <= u64.max_value() and @holds(u64(number)))
+}
+
+// These two count one number at a time, from `first` up to but not including `end`.
+spec fn Seen.count_missing(self, first: Int, end: Int) -> Int {
+  range_list(first, end).count(number => @lacks(number))
+}
+
+spec fn Seen.count_gaps(self, first: Int, end: Int) -> Int {
+  range_list(first, end).count(number => @lacks(number) and not @lacks(number + 1))
+}
+
+pub spec fn Seen.is_summed_up_by(self, summary: Summary) -> Bool {
+  @is_spanned_by(summary.span)
+    and summary.missing == @count_missing(summary.span.first, summary.span.last + 1)
+    and summary.gaps == @count_gaps(summary.span.first, summary.span.last + 1)
+}
+
 pub fn Seen.summary(self) -> Summary? {
+  claim (result is none) == @is_empty()
+  claim if result is some(summary) { @is_summed_up_by(summary) }
+
   span = try @span()
   var missing = span.size()
-  for entry in @runs.iter() { missing -= entry.value.size() }
+  for at, entry in @runs.iter() {
+    invariant missing == span.size() - @numbers_in_runs(at)
 
+    missing -= entry.value.size()
+  }
+
+  proof @runs.size_counts_entries()
+  proof @counts_up_to_run(@runs.size - 1)
   Summary { span, gaps: @runs.size - 1, missing }
+}
+
+spec fn Seen.numbers_in_runs(self, count: Int) -> Int {
+  require 0 <= count <= @runs.entries().size
+
+  @runs.entries()[..count].sum(entry => entry.value.last - entry.value.first + 1)
+}
+
+proof fn Seen.counts_in_run(self, start: Int, first: Int, end: Int) {
+  require start <= first <= end, every number in first..end { not @lacks(number) }
+
+  claim @count_missing(start, end) == @count_missing(start, first)
+  claim @count_gaps(start, end) == @count_gaps(start, first)
+}
+
+proof fn Seen.counts_in_gap(self, start: Int, first: Int, end: Int) {
+  require start <= first < end, not @lacks(end), every number in first..end { @lacks(number) }
+
+  claim @count_missing(start, end) == @count_missing(start, first) + end - first
+  claim @count_gaps(start, end) == @count_gaps(start, first) + 1
+}
+
+proof fn Seen.counts_up_to_run(self, at: Int) {
+  require 0 <= at < @runs.entries().size
+
+  spec start = @runs.entries()[0].value.first
+  spec run = @runs.entries()[at].value
+  claim @count_missing(start, run.last + 1) == run.last + 1 - start - @numbers_in_runs(at + 1)
+  claim @count_gaps(start, run.last + 1) == at
+
+  @runs.is_ascending_when_valid()
+  if at > 0 {
+    @counts_up_to_run(at - 1)
+    @counts_in_gap(start, @runs.entries()[at - 1].value.last + 1, run.first)
+  }
+
+  @counts_in_run(start, run.first, run.last + 1)
 }
