@@ -3,7 +3,9 @@
 // Reports are counted in two steps, so that they can be saved in between. `plan` works out what
 // would change, and `apply` changes it. The changes hold new totals and not amounts to add, so it
 // does no harm to apply them again.
-import sorted { Iter, SortedMap }
+part proofs/ledger
+
+import sorted { Entry, Iter, SortedMap }
 import ./hour { Hour }
 import ./prefix { Prefix }
 import ./sequences { Run, Seen, Sequence, Summary }
@@ -404,16 +406,69 @@ pub fn Ledger.hour_rows_after(self, hour: Hour, after: Prefix?, limit: Size) -> 
   first_rows(rest, limit).filter(row => row.slot.hour == hour)
 }
 
+spec fn is_inside(slot: Slot, hour: Hour, block: Prefix) -> Bool {
+  slot.hour == hour and slot.prefix.lies_in(block)
+}
+
+// `sum` is the sum of all the entries for `block` in `hour`, and is none only if there aren't any.
+spec fn is_sum_of(sum: Total?, entries: [Entry<Slot, Total>], hour: Hour, block: Prefix) -> Bool {
+  total = sum else Total {}
+  (sum is none) == entries.all(entry => not is_inside(entry.key, hour, block))
+    and total.sent
+      == entries.sum(entry => if is_inside(entry.key, hour, block) { entry.value.sent } else { 0 })
+    and total.received == entries.sum(entry => if is_inside(entry.key, hour, block) {
+      entry.value.received
+    } else {
+      0
+    })
+}
+
 // The next hour that has any totals, and the sum of those inside `block` if there are any.
 pub fn Ledger.block_total_after(self, block: Prefix, after: Hour?) -> (Hour, Total?)? {
+  claim every entry in @totals.entries() {
+    if after is not some(last) or last < entry.key.hour {
+      result is some((next, _)) and next <= entry.key.hour
+    }
+  }
+
+  claim if result is some((next, sum)) {
+    (after is not some(last) or last < next) and is_sum_of(sum, @totals.entries(), next, block)
+  }
+
   start = if after is some(last) { try Hour.of(last + 1) } else { 0 }
   var later = @totals.iter().at_least(Slot { hour: start, prefix: prefix.lowest })
   next = (try later.next()).key.hour
+  (next, @block_total(block, next))
+}
+
+fn Ledger.block_total(self, block: Prefix, hour: Hour) -> Total? {
+  claim is_sum_of(result, @totals.entries(), hour, block)
+
+  first = Slot { hour, prefix: block }
+  spec all = @totals.entries()
+  spec var at = sorted.count_below(all, first)
+  proof @totals.is_ascending_when_valid()
+  proof none_is_inside_before(all, hour, block)
+  proof others_add_nothing(none, all, 0, at, hour, block)
+
   var sum: Total? = none
-  for entry in @totals.iter().at_least(Slot { hour: next, prefix: block }) {
-    if entry.key.hour != next or not block.contains(entry.key.prefix) { break }
+  for entry in @totals.iter().at_least(first) {
+    invariant 0 <= at <= all.size and identical(_rest.entries(), all[at..])
+    invariant at >= sorted.count_below(all, first)
+    invariant is_sum_of(sum, all[..at], hour, block)
+
+    prove at < all.size and identical(entry, all[at])
+    if entry.key.hour != hour or not block.contains(entry.key.prefix) {
+      proof none_is_inside_after(all, at, hour, block)
+      proof others_add_nothing(sum, all, at, all.size, hour, block)
+      break
+    }
+
+    spec before = sum
     sum = entry.value.plus(sum else Total {})
+    proof one_more_is_added(before, sum, all, at, hour, block)
+    spec at += 1
   }
 
-  (next, sum)
+  sum
 }

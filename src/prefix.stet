@@ -1,5 +1,7 @@
 // Addresses, and the prefixes that they're cut down to. An address is sealed, so the only thing
 // that another module can do with one is to ask for its prefix.
+part proofs/prefix
+
 import addr
 import bytes { Bytes }
 import u128 { U128 }
@@ -155,9 +157,20 @@ pub Prefix is Shown {
 
 pub type BlockError = malformed | too_narrow
 
+// The address is in this block, but its flows are kept under a prefix that the block doesn't hold.
+spec fn Prefix.splits_prefix_of(self, address: U128, lengths: Lengths) -> Bool {
+  @is_v6 == not is_in_mapped_range(address)
+    and @bits == truncate(if @is_v6 { address } else { address.shl(96) }, @length)
+    and cut(address, lengths).length < @length
+}
+
 // Reads a block such as 10.1.0.0/16. It has to be made of whole prefixes, so that its total is
 // known.
 pub fn parse_block(text: Str, lengths: Lengths) -> Prefix fails BlockError {
+  claim if succeeds {
+    every bits: U128 { not result.splits_prefix_of(bits, lengths) }
+  }
+
   network = addr.parse_net(text) else fail :malformed
   (bits, length) = match network.first {
     :v4(number) => (U128 { low: 0xffff_0000_0000 | u64(number) }, Int(network.prefix_length) + 96)
@@ -167,10 +180,47 @@ pub fn parse_block(text: Str, lengths: Lengths) -> Prefix fails BlockError {
   first = cut(bits, lengths)
   own_length = if first.is_v6 { length } else { length - 96 }
   if own_length > first.length { fail :too_narrow }
+  prove every address: U128 {
+    if first.is_v6
+        and not is_in_mapped_range(address)
+        and truncate(address, own_length) == truncate(bits, own_length) {
+      bits_kept(address, lengths) >= own_length
+    }
+  } by {
+    truncating_keeps_the_range(address, own_length)
+    truncating_keeps_the_range(bits, own_length)
+  }
+
+  proof shorter_cut_wins(bits, own_length, first.length)
   Prefix { ..first, bits: truncate(first.bits, own_length), length: own_length }
 }
 
-// The prefixes that a block contains are next to each other in order, and none is before the block.
+spec fn host_mask(length: V6Length) -> U128 { u128.max_value.shr(length) }
+
+// The highest address in this block, at the top of its bits.
+spec fn Prefix.last(self) -> U128 { @bits.bit_or(host_mask(@length)) }
+
+// Every address of this prefix is one of `block`'s.
+pub spec fn Prefix.lies_in(self, block: Prefix) -> Bool {
+  @is_v6 == block.is_v6 and not @bits.less(block.bits) and not block.last().less(@last())
+}
+
 pub fn Prefix.contains(self, other: Prefix) -> Bool {
+  claim result == other.lies_in(self)
+
+  proof containing_is_covering(self, other)
   @is_v6 == other.is_v6 and @length <= other.length and @bits == truncate(other.bits, @length)
+}
+
+// The prefixes that a block contains are next to each other in order, and none is before the block.
+pub proof fn contents_are_together(block: Prefix, earlier: Prefix, inside: Prefix) {
+  claim if inside.lies_in(block) { block <= inside }
+  claim if inside.lies_in(block) and block <= earlier <= inside { earlier.lies_in(block) }
+
+  containing_is_covering(block, inside)
+  masks_truncate(block.bits, block.length)
+  masks_truncate(earlier.bits, earlier.length)
+  masks_truncate(inside.bits, inside.length)
+  longer_masks_less(block.length, earlier.length)
+  masked_ranges_nest(block.bits, host_mask(block.length), earlier.bits, host_mask(earlier.length))
 }
