@@ -50,14 +50,6 @@ spec fn Ledger.has_heard_from(self, exporter: Exporter) -> Bool {
   any sequence: Sequence { @holds(ReportId { exporter, sequence }) }
 }
 
-proof fn Ledger.lists_whom_it_has_heard_from(self, exporter: Exporter) {
-  claim @seen.has(exporter) == @has_heard_from(exporter)
-
-  if @seen.get(exporter) is some(seen) {
-    prove seen.span() is some(span) and @holds(ReportId { exporter, sequence: span.first })
-  }
-}
-
 fn Ledger.has(self, id: ReportId) -> Bool {
   claim result == @holds(id)
 
@@ -97,12 +89,6 @@ spec fn accepted(reports: [Report], verdicts: [Verdict]) -> [Flow] {
   last = reports.size - 1
   earlier = accepted(reports[..last], verdicts[..last])
   if verdicts[last] is :counted { earlier + reports[last].flows } else { earlier }
-}
-
-proof fn repeats_add_nothing(reports: [Report], verdicts: [Verdict]) {
-  claim if every verdict in verdicts { verdict is :repeat } {
-    accepted(reports, verdicts).size == 0
-  }
 }
 
 // `after` is `before` with `reports` counted. Each is a repeat exactly if it isn't the first with

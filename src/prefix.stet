@@ -137,15 +137,6 @@ pub proof fn host_bits_leave_no_trace(a: [u8], b: [u8], at: Int, lengths: Length
   }
 }
 
-proof fn truncating_commutes_with_unmapping(bits: U128, length: V4Length) {
-  claim truncate(bits.shl(96), length) == truncate(bits, 96 + length).shl(96)
-}
-
-proof fn truncating_keeps_the_range(bits: U128, length: V6Length) {
-  claim if length >= 16 { (truncate(bits, length).high >> 48) == (bits.high >> 48) }
-  claim if length >= 32 { (truncate(bits, length).high >> 32) == (bits.high >> 32) }
-}
-
 pub Prefix is Shown {
   fn text(self) -> Text {
     first: addr.Addr = if @is_v6 { :v6(@bits.high, @bits.low) } else { :v4(u32(@bits.high >> 32)) }

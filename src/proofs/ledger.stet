@@ -65,3 +65,19 @@ proof fn one_more_is_added(
     and total.received == (before?.received else 0) + all[at].value.received
   claim is_sum_of(after, all[..at + 1], hour, block)
 }
+
+// ## Counting
+
+proof fn repeats_add_nothing(reports: [Report], verdicts: [Verdict]) {
+  claim if every verdict in verdicts { verdict is :repeat } {
+    accepted(reports, verdicts).size == 0
+  }
+}
+
+proof fn Ledger.lists_whom_it_has_heard_from(self, exporter: Exporter) {
+  claim @seen.has(exporter) == @has_heard_from(exporter)
+
+  if @seen.get(exporter) is some(seen) {
+    prove seen.span() is some(span) and @holds(ReportId { exporter, sequence: span.first })
+  }
+}

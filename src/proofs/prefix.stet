@@ -50,3 +50,14 @@ proof fn shorter_cut_wins(bits: U128, short: V6Length, long: V6Length) {
 
   claim truncate(truncate(bits, long), short) == truncate(bits, short)
 }
+
+// ## Host bits
+
+proof fn truncating_commutes_with_unmapping(bits: U128, length: V4Length) {
+  claim truncate(bits.shl(96), length) == truncate(bits, 96 + length).shl(96)
+}
+
+proof fn truncating_keeps_the_range(bits: U128, length: V6Length) {
+  claim if length >= 16 { (truncate(bits, length).high >> 48) == (bits.high >> 48) }
+  claim if length >= 32 { (truncate(bits, length).high >> 32) == (bits.high >> 32) }
+}
