@@ -368,28 +368,84 @@ pub fn Ledger.gaps_above(self, exporter: Exporter, number: Sequence, limit: Size
 }
 
 fn first_rows(take rest: Iter<Slot, Total>, limit: Size) -> List<Row> {
+  proved require rest.is_valid() and not rest.is_reversed()
+  spec all = (old rest).entries()
+  claim result.size == min(limit, all.size)
+  claim every i, row in result { row.slot == all[i].key and row.total == all[i].value }
+  claim every entry in all { has_or_leaves_for_later(result, entry.key, limit) }
+
+  proof rest.is_ascending_when_valid()
   var rows = List<Row>()
   while rows.size < limit and rest.next() is some(entry) {
+    invariant rest.is_valid() and not rest.is_reversed()
+    invariant rows.size <= min(limit, all.size) and identical(rest.entries(), all[rows.size..])
+    invariant every i, row in rows { row.slot == all[i].key and row.total == all[i].value }
+
     rows.push(Row { slot: entry.key, total: entry.value })
   }
 
   rows
 }
 
+spec fn is_in_order(rows: [Row]) -> Bool {
+  every j in 0..rows.size {
+    every i in 0..j { rows[i].slot < rows[j].slot }
+  }
+}
+
+// `rows` are real totals, each once and in order.
+spec fn Ledger.has_rows(self, rows: [Row]) -> Bool {
+  is_in_order(rows) and every row in rows { @totals.get(row.slot) == row.total }
+}
+
+// A page has `slot`, unless it filled up before it got there.
+spec fn has_or_leaves_for_later(page: [Row], slot: Slot, limit: Size) -> Bool {
+  page.any(row => row.slot == slot) or (page.size == limit and page.all(row => row.slot < slot))
+}
+
 pub fn Ledger.rows_after(self, slot: Slot?, limit: Size) -> List<Row> {
-  first_rows(
-    if slot is some(after) { @totals.iter().greater_than(after) } else { @totals.iter() },
-    limit,
-  )
+  claim @has_rows(result)
+  claim if slot is some(last) {
+    every row in result { last < row.slot }
+  }
+
+  claim every entry in @totals.entries() {
+    if slot is not some(last) or last < entry.key {
+      has_or_leaves_for_later(result, entry.key, limit)
+    }
+  }
+
+  rest = if slot is some(after) { @totals.iter().greater_than(after) } else { @totals.iter() }
+  first_rows(rest, limit)
+}
+
+spec fn is_due(slot: Slot, hour: Hour, after: Prefix?) -> Bool {
+  slot.hour == hour and (after is not some(last) or last < slot.prefix)
 }
 
 pub fn Ledger.hour_rows_after(self, hour: Hour, after: Prefix?, limit: Size) -> List<Row> {
+  claim @has_rows(result)
+  claim every row in result { is_due(row.slot, hour, after) }
+  claim every entry in @totals.entries() {
+    if is_due(entry.key, hour, after) { has_or_leaves_for_later(result, entry.key, limit) }
+  }
+
   rest = match after {
     some(last) => @totals.iter().greater_than(Slot { hour, prefix: last })
     none => @totals.iter().at_least(Slot { hour, prefix: prefix.lowest })
   }
 
-  first_rows(rest, limit).filter(row => row.slot.hour == hour)
+  rows = first_rows(rest, limit)
+  page = rows.filter(row => row.slot.hour == hour)
+  prove @has_rows(rows)
+  proof filtering_keeps_order(rows, hour)
+  prove every row in rows { row.slot.hour >= hour }
+  prove every entry in @totals.entries() {
+    if is_due(entry.key, hour, after) { has_or_leaves_for_later(rows, entry.key, limit) }
+  }
+
+  prove if rows.all(row => row.slot.hour == hour) { page == rows }
+  page
 }
 
 spec fn is_inside(slot: Slot, hour: Hour, block: Prefix) -> Bool {

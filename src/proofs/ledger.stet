@@ -81,3 +81,10 @@ proof fn Ledger.lists_whom_it_has_heard_from(self, exporter: Exporter) {
     prove seen.span() is some(span) and @holds(ReportId { exporter, sequence: span.first })
   }
 }
+
+// ## Pages
+
+proof fn filtering_keeps_order(rows: [Row], hour: Hour) {
+  require is_in_order(rows)
+  claim is_in_order(rows.filter(row => row.slot.hour == hour))
+}
