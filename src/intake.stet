@@ -106,7 +106,9 @@ fn count(batch: Batch, edit events: Events) -> List<Ack> {
 }
 
 fn acknowledge(socket: net.Socket, acks: [Ack]) {
-  claim before Udp.reply(_, _, _) { wal.wait_synced returned true }
+  claim before Udp.reply(_, _, _) {
+    store.wait_until_saved returned true and wal.wait_synced returned true
+  }
 
   // Once it's on disk, each acknowledgment is sent once, to its own router.
   claim before Udp.reply(_, to, bytes) {

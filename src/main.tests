@@ -179,6 +179,18 @@ test "an operator isn't shown a total that a power cut could undo" {
   })
 }
 
+test "no query shows what a report that isn't saved has changed, even if that's a closed gap" {
+  with_collector(() => {
+    for sequence in [u64(1), 3] { _ = send(report(7, sequence)) }
+
+    set_disk_fault(:error)
+    _ = send(report(7, 2, [flow("10.0.0.1", "10.0.0.2", 5)]))
+    wait(2s)
+    command = each("HOUR 2027-01-07T09", "PREFIX 10.0.0.0/8", "EXPORTERS", "GAPS 7")
+    expect ask(command) == ["ERR the disk is failing, so try again later"]
+  })
+}
+
 test "a bad hour is refused, and a line that isn't a command closes the connection" {
   with_collector(() => {
     reply = write_bytes("operator", "HOUR noon\nhello\nHOUR 2027-01-07T09\n", 1s)

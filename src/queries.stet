@@ -47,6 +47,8 @@ fn parse_query(line: [u8], lengths: Lengths) -> Query fails Refusal {
 
 // Sends lines that were just read from the store, once a crash can't take them back.
 fn send_page(edit connection: Connection, lines: [Text]) {
+  claim before Connection.send(_, _) { store.wait_until_saved returned true }
+
   if not store.wait_until_saved() { fail Refusal.disk_failing }
   connection.send(lines.map(line => "{line}\n").join(""))
   connection.flush()
@@ -98,7 +100,11 @@ fn list_gaps(edit connection: Connection, exporter: Exporter) {
   }
 }
 
+fn send_end(edit connection: Connection) { connection.send("END\n") }
+
 fn answer(edit connection: Connection, query: Query) {
+  claim never uses Connection.send except [send_page, send_end]
+
   match query {
     :hour(wanted) => list_hour(edit connection, wanted)
     :prefix(block) => list_prefix(edit connection, block)
@@ -106,7 +112,7 @@ fn answer(edit connection: Connection, query: Query) {
     :gaps(exporter) => list_gaps(edit connection, exporter)
   }
 
-  connection.send("END\n")
+  send_end(edit connection)
 }
 
 pub fn handle_connection(edit connection: Connection, lengths: Lengths) {

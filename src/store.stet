@@ -99,7 +99,13 @@ fn Books.count(edit self, reports: [Report]) -> Counted fails NotCounted {
 
 // Waits until all that the store has shown so far would survive a power failure. Returns false if
 // the disk is failing.
-pub fn wait_until_saved() -> Bool { wal.wait_synced(wal.last_seq()) }
+pub fn wait_until_saved() -> Bool {
+  claim if result {
+    any wal.last_seq() returned newest { wal.wait_synced(newest) returned true }
+  }
+
+  wal.wait_synced(wal.last_seq())
+}
 
 fn Books.runs_after(self, exporter: Exporter?) -> (Exporter, List<Run>)? {
   @ledger.runs_after(exporter)
