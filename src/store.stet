@@ -132,6 +132,14 @@ fn Books.block_total_after(self, block: Prefix, after: Hour?) -> (Hour, Total?)?
 // Reports are still counted while this runs, so it may put some of their changes and not others.
 // That's safe because their records are replayed afterward, and hold totals and not amounts to add.
 fn write_checkpoint(checkpoint: wal.Checkpoint, lengths: Lengths) -> Bool {
+  // One that was cut short never takes the journal's place.
+  claim if result { wal.Checkpoint.yield_now never returned false }
+  claim if result { last Store.runs_after returned none }
+  claim if result { last Store.rows_after returned rows and rows.is_empty() }
+  claim before wal.Checkpoint.put(_, encoded) {
+    bytes.try_decode<Record>(encoded) is some(record) and record.lengths == lengths
+  }
+
   var exporter: Exporter? = none
   while Store.runs_after(exporter) is some((next, runs)) {
     exporter = next
