@@ -87,8 +87,25 @@ test "a data folder keeps the prefix lengths that it began with" {
   with_collector(() => {
     expect send(report(7, 1)) == counted(7, 1)
     send_sigterm()
-    result = scenarios.run_command("{arguments} --v4-prefix 16")
+    option = each("--v4-prefix 16", "--v6-prefix 64")
+    result = scenarios.run_command("{arguments} {option}")
     expect result.exit_code == 2 and result.stderr.contains("--v4-prefix 24 --v6-prefix 48")
+  })
+}
+
+test "addresses are cut to the lengths that the operator chose, before and after a restart" {
+  (options, v4_prefix, v6_prefix) = each(
+    ("--v4-prefix 9 --v6-prefix 20", "10.128.0.0/9", "2400:f000::/20"),
+    ("--v4-prefix 30 --v6-prefix 68", "10.255.255.252/30", "2400:ffff:ffff:ffff:f000::/68"),
+  )
+  scenarios.run(main, settings: "{arguments} {options}".words().list(), () => {
+    flows = [flow("10.255.255.255", "2400:ffff:ffff:ffff:ffff::1", 5)]
+    _ = send(report(7, 1, flows))
+    restart_after(each(Ending.all))
+    _ = send(report(7, 2, flows))
+    expect ask("HOUR 2027-01-07T09")
+      == ["{v4_prefix} sent=10 received=0", "{v6_prefix} sent=0 received=10", "END"]
+    expect ask("PREFIX {v6_prefix}") == ["2027-01-07T09 sent=0 received=10", "END"]
   })
 }
 
@@ -191,6 +208,17 @@ test "no query shows what a report that isn't saved has changed, even if that's 
   })
 }
 
+test "a line that's too long, or isn't text, is refused without being repeated" {
+  with_collector(() => {
+    (line, refusal) = each(
+      (concat(["PREFIX 10.1.2.3".repeat(20)]), "ERR the line is too long\n"),
+      (concat(["PREFIX 10.1.2.3", [0xff]]), "ERR no such command\n"),
+    )
+    reply = write_bytes("operator", concat([line, "\n"]), 1s)
+    expect reply.bytes() == refusal and reply.is_closed()
+  })
+}
+
 test "a bad hour is refused, and a line that isn't a command closes the connection" {
   with_collector(() => {
     reply = write_bytes("operator", "HOUR noon\nhello\nHOUR 2027-01-07T09\n", 1s)
@@ -247,7 +275,9 @@ test "a gap is listed until its reports arrive, even across a crash" {
 
     expect ask("GAPS 7") == ["first=11 last=11", "first=13 last=13", "END"]
     expect ask("GAPS 3") == ["END"]
-    expect ask("GAPS 4") == ["ERR no report has been counted from that exporter"]
+    for exporter in [4, 65_536 + 7] {
+      expect ask("GAPS {exporter}") == ["ERR no report has been counted from that exporter"]
+    }
   })
 }
 
@@ -319,6 +349,24 @@ test "a gap is logged once, when it opens" {
   })
 }
 
+test "every gap that one batch opens is logged" {
+  with_collector(() => {
+    _ = send(report(7, 10))
+    since = checkpoint()
+    for sequence in [u64(15), 7, 12] { post(report(7, sequence)) }
+
+    for sequence in [u64(1), 3] { post(report(8, sequence)) }
+
+    wait(1s)
+    expect since.log_lines() == [
+      "warn: gap exporter=7 first=8 last=9",
+      "warn: gap exporter=7 first=11 last=11",
+      "warn: gap exporter=7 first=13 last=14",
+      "warn: gap exporter=8 first=2 last=2",
+    ]
+  })
+}
+
 test "a rejected datagram is logged, and doesn't use up its sequence number" {
   with_collector(() => {
     since = checkpoint()
@@ -344,6 +392,23 @@ test "a flood of junk neither fills the log nor hides a gap" {
     wait(1s)
     _ = send("junk")
     expect since.was_logged("skipped_lines=50")
+  })
+}
+
+test "a flood of gaps neither fills the log nor hides a full disk" {
+  with_collector(() => {
+    since = checkpoint()
+    for i in 0..150 { post(report(7, u64(2 * i))) }
+
+    wait(200ms)
+    set_disk_fault(:full)
+    for _ in 0..3 {
+      post(report(8, 1))
+      wait(200ms)
+    }
+
+    expect since.log_lines().count(line => line.starts_with("warn: gap")) == 100
+    expect since.log_lines().count(line => line.contains("reports not counted")) == 3
   })
 }
 
