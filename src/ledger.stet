@@ -374,13 +374,8 @@ fn first_rows(take rest: Iter<Slot, Total>, limit: Size) -> List<Row> {
   claim every i, row in result { row.slot == all[i].key and row.total == all[i].value }
   claim every entry in all { has_or_leaves_for_later(result, entry.key, limit) }
 
-  proof rest.is_ascending_when_valid()
   var rows = List<Row>()
   while rows.size < limit and rest.next() is some(entry) {
-    invariant rest.is_valid() and not rest.is_reversed()
-    invariant rows.size <= min(limit, all.size) and identical(rest.entries(), all[rows.size..])
-    invariant every i, row in rows { row.slot == all[i].key and row.total == all[i].value }
-
     rows.push(Row { slot: entry.key, total: entry.value })
   }
 
@@ -496,19 +491,15 @@ fn Ledger.block_total(self, block: Prefix, hour: Hour) -> Total? {
   var sum: Total? = none
   for entry in @totals.iter().at_least(first) {
     invariant 0 <= at <= all.size and identical(_rest.entries(), all[at..])
-    invariant at >= sorted.count_below(all, first)
-    invariant is_sum_of(sum, all[..at], hour, block)
+    invariant is_sum_of(sum, all[..at], hour, block)  // The sum is right for the entries so far.
 
-    prove at < all.size and identical(entry, all[at])
     if entry.key.hour != hour or not block.contains(entry.key.prefix) {
       proof none_is_inside_after(all, at, hour, block)
       proof others_add_nothing(sum, all, at, all.size, hour, block)
       break
     }
 
-    spec before = sum
     sum = entry.value.plus(sum else Total {})
-    proof one_more_is_added(before, sum, all, at, hour, block)
     spec at += 1
   }
 

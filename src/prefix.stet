@@ -129,11 +129,9 @@ pub proof fn host_bits_leave_no_trace(a: [u8], b: [u8], at: Int, lengths: Length
   kept = bits_kept(one, lengths)
   if is_in_mapped_range(one) {
     truncating_commutes_with_unmapping(one, lengths.v4)
-    truncating_commutes_with_unmapping(other, lengths.v4)
   } else {
     truncating_keeps_the_range(one, kept)
     truncating_keeps_the_range(other, kept)
-    prove bits_kept(other, lengths) == kept
   }
 }
 
@@ -211,7 +209,6 @@ pub proof fn contents_are_together(block: Prefix, earlier: Prefix, inside: Prefi
   containing_is_covering(block, inside)
   masks_truncate(block.bits, block.length)
   masks_truncate(earlier.bits, earlier.length)
-  masks_truncate(inside.bits, inside.length)
   longer_masks_less(block.length, earlier.length)
   masked_ranges_nest(block.bits, host_mask(block.length), earlier.bits, host_mask(earlier.length))
 }

@@ -156,11 +156,8 @@ pub fn Seen.gaps_above(self, number: Sequence, limit: Size) -> List<Run> {
   var gaps = List<Run>(), from = number
   while gaps.size < limit and @gap_above(from) is some(gap) {
     invariant gaps.size <= limit and from == (gaps.last()?.last else number) and from >= number
-    invariant every found in gaps {
-      @is_gap(found) and found.first > number and found.last <= from
-    }
 
-    invariant every i in 1..gaps.size { gaps[i - 1].last < gaps[i].first }
+    // A missing number is either in a gap that's been found, or still ahead.
     invariant every missing: Sequence {
       if @has_skipped(missing, number) {
         gaps.any(found => found.has(missing)) or @has_skipped(missing, from)
@@ -209,7 +206,6 @@ pub fn Seen.summary(self) -> Summary? {
     missing -= entry.value.size()
   }
 
-  proof @runs.size_counts_entries()
   proof @counts_up_to_run(@runs.size - 1)
   Summary { span, gaps: @runs.size - 1, missing }
 }

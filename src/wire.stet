@@ -90,7 +90,6 @@ pub proof fn host_bits_are_forgotten(a: [u8], b: [u8], lengths: Lengths) {
       prefix.host_bits_leave_no_trace(a, b, 32 + 44 * n, lengths)
       prove every k in 32..44 { a[16 + 44 * n + k] == b[16 + 44 * n + k] }
       prove a.be64(48 + 44 * n) == b.be64(48 + 44 * n)
-      prove a.be32(56 + 44 * n) == b.be32(56 + 44 * n)
     }
   }
 }

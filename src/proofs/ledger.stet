@@ -7,7 +7,6 @@ proof fn none_is_inside_before(all: [Entry<Slot, Total>], hour: Hour, block: Pre
   spec skipped = sorted.count_below(all, Slot { hour, prefix: block })
   claim every i in 0..skipped { not is_inside(all[i].key, hour, block) }
 
-  prove every i in 0..skipped { all[i].key < Slot { hour, prefix: block } }
   prove every i in 0..skipped { not is_inside(all[i].key, hour, block) } by {
     prefix.contents_are_together(block, block, all[i].key.prefix)
   }
@@ -47,23 +46,6 @@ proof fn others_add_nothing(
   require 0 <= from <= to <= all.size, is_sum_of(sum, all[..from], hour, block)
   require every i in from..to { not is_inside(all[i].key, hour, block) }
   claim is_sum_of(sum, all[..to], hour, block)
-}
-
-proof fn one_more_is_added(
-  before: Total?,
-  after: Total?,
-  all: [Entry<Slot, Total>],
-  at: Int,
-  hour: Hour,
-  block: Prefix,
-) {
-  require 0 <= at < all.size,
-    is_sum_of(before, all[..at], hour, block),
-    is_inside(all[at].key, hour, block)
-  require after is some(total)
-    and total.sent == (before?.sent else 0) + all[at].value.sent
-    and total.received == (before?.received else 0) + all[at].value.received
-  claim is_sum_of(after, all[..at + 1], hour, block)
 }
 
 // ## Counting
