@@ -38,7 +38,9 @@ fn Batch.receive(edit self, socket: net.Socket, lengths: Lengths, edit events: E
     if answer is :ok(_, sender) {
       result
         and if wire.parse_report(datagram, lengths) returns report {
-          @reports == old @reports + [report] and @senders == old @senders + [sender]
+          @reports == old @reports + [report]
+            and @senders == old @senders + [sender]
+            and @flow_count == old @flow_count + report.flows.size
         } else {
           identical(self, old self)
         }
