@@ -5,6 +5,7 @@
 - **What does a router do when it reboots?** A sequence number is counted at most once, ever, so a router has to carry on from a higher number or take a new id. One that starts again from 1 has its reports taken for repeats.
 - **Who may send reports?** The spec has no keys, so anyone who can reach the UDP port can add to the totals, or use up a router's sequence numbers. Keep the port on a network that only routers reach.
 - **How long may a prefix be?** Only lengths that keep a whole address are refused (/32 and /128). A /31 or a /127 hides very little, and that's left to the operator.
+- **Does the campus put IPv4 addresses inside IPv6 ones in other ways?** Only 6to4 and Teredo prefixes are shortened. NAT64 or 6rd under a network's own prefix can't be told from the address, and there a long `--v6-prefix` (64 or more, for NAT64) can keep a whole IPv4 address.
 
 ## Rules that must always hold
 1. **Nobody's address is kept.** No full address reaches the log, the files or any reply.

@@ -54,17 +54,32 @@ Each new gap is also logged to standard error, as in `warn: gap exporter=7 first
 On one core it counted 430,000 flows a second. Each prefix takes about 120 bytes of memory and 45 of disk for each hour in which it has flows. `STET_MEMORY=8G` limits its memory, and it refuses new reports at 70% of that.
 
 ## What's proved
+**Addresses**
 - Truncating an address keeps exactly its top bits and zeroes the rest, and truncating twice is the same as truncating once.
-- A prefix is always shorter than a whole address, and has no bits set past its length. No datagram can crash the code that reads it into prefixes.
-- A report is counted exactly when no report with its exporter and sequence number has been counted before, in its own batch or an earlier one.
-- Counting a batch adds to each hour's total for each prefix exactly the bytes of the accepted flows in it. Applying that batch's changes again adds nothing.
-- Nothing is counted unless a write to the journal has succeeded, and nothing is acknowledged until a wait for the disk has.
-- Every gap that `GAPS` finds is wholly missing, and lies between two counted numbers.
+- A prefix is always shorter than a whole address, and has no bits set past its length. An address is cut to the length for its family, except that a 6to4 or Teredo one keeps no more of its IPv4 address than an IPv4 prefix does, and never all of it.
+- A datagram is taken for a report exactly when it has the layout above, and each field is read from its place. No datagram can crash that code.
+- Two datagrams that differ only in their addresses' bits past the prefix give the same report, or the same refusal. The one function that receives datagrams keeps only that report and its sender, and logs only that refusal.
 
 The compiler also checks that an address, once it's been read from its datagram, can be seen only by src/prefix.stet.
 
-The rest is only tested:
-- That the right things are written to the journal and come back from it, which is tried with simulated crashes, power cuts and bad disks, and by killing the real program under load.
-- That a datagram's fields are read from the right places, and that the right length is chosen for an address.
-- That queries find the right totals and every gap, and print them correctly.
-- That no address gets into the log, the files or a reply by some other way than a prefix.
+**Counting**
+- When the store counts a batch, a report is counted exactly when no report with its exporter and sequence number has been counted before, in that batch or an earlier one. Each hour's total for each prefix grows by exactly the bytes of the accepted flows in it.
+- A batch is refused only if memory is full or the write to the journal fails, and then nothing changes.
+- The store changes only after it has written one record to the journal. That record reads back, and replaying it makes just the change that counting made. Applying a batch's changes again adds nothing.
+- A checkpoint that's cut short isn't reported as complete.
+
+**Replies**
+- An acknowledgment has the layout above, carries its own report's verdict, and is addressed to the router that sent that report.
+- No acknowledgment, and no page of a query's lines, is sent until a wait for the journal's newest record has succeeded.
+- `GAPS`: each page has only whole gaps, in order, and passes over no number that's missing between two counted ones.
+- `EXPORTERS`: none is passed over, and `first`, `last`, `gaps` and `missing` are what counting one number at a time would give.
+- `HOUR`: each page has that hour's next totals, once each and in order, and leaves none out. So do a checkpoint's pages, for all hours.
+- `PREFIX`: no hour is passed over, and each sum is that of all the prefixes inside the block. A block is accepted only if it splits no prefix.
+
+These proofs are each about one step, such as one batch or one page. They rely on the claims of Stet's own libraries.
+
+## What's only tested
+- **Joining the steps.** That the options' lengths reach the parser, that batches and acknowledgments are passed between tasks intact, and that a query reads its command, asks for each page in turn and prints it correctly. The whole collector is compared with a plain list of reports, across restarts.
+- **Recovery.** That a checkpoint writes all that it reads, and that a checkpoint and the records after it bring everything back, even if reports arrived meanwhile. It's tried with simulated crashes, power cuts and bad disks, and by killing the real program under load.
+- **The log.** Which gaps are logged, and its limits.
+- **That no address gets out by another way.** The collector is run twice with different host bits, in datagrams and in operators' commands, and its log, files and replies have to be the same byte for byte. A router's own address is only searched for, as text.
