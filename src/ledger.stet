@@ -493,13 +493,18 @@ fn Ledger.block_total(self, block: Prefix, hour: Hour) -> Total? {
     invariant 0 <= at <= all.size and identical(_rest.entries(), all[at..])
     invariant is_sum_of(sum, all[..at], hour, block)  // The sum is right for the entries so far.
 
+    prove at < all.size and identical(entry, all[at])  // So the lemmas below are about this entry.
     if entry.key.hour != hour or not block.contains(entry.key.prefix) {
       proof none_is_inside_after(all, at, hour, block)
       proof others_add_nothing(sum, all, at, all.size, hour, block)
       break
     }
 
+    spec before = sum
     sum = entry.value.plus(sum else Total {})
+
+    // Without this the proof takes a long search.
+    proof one_more_is_added(before, sum, all, at, hour, block)
     spec at += 1
   }
 

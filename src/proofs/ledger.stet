@@ -48,6 +48,23 @@ proof fn others_add_nothing(
   claim is_sum_of(sum, all[..to], hour, block)
 }
 
+proof fn one_more_is_added(
+  before: Total?,
+  after: Total?,
+  all: [Entry<Slot, Total>],
+  at: Int,
+  hour: Hour,
+  block: Prefix,
+) {
+  require 0 <= at < all.size,
+    is_sum_of(before, all[..at], hour, block),
+    is_inside(all[at].key, hour, block)
+  require after is some(total)
+    and total.sent == (before?.sent else 0) + all[at].value.sent
+    and total.received == (before?.received else 0) + all[at].value.received
+  claim is_sum_of(after, all[..at + 1], hour, block)
+}
+
 // ## Counting
 
 proof fn repeats_add_nothing(reports: [Report], verdicts: [Verdict]) {
