@@ -119,6 +119,7 @@ fn acknowledge(socket: net.Socket, acks: [Ack]) {
       and bytes == wire.ack(ack.id, ack.verdict)
   }
 
+  claim store.wait_until_saved.calls.size == 1
   claim if store.wait_until_saved returned true { Udp.reply.calls.size == acks.size }
 
   if not store.wait_until_saved() { return }

@@ -100,9 +100,7 @@ fn Books.count(edit self, reports: [Report]) -> Counted fails NotCounted {
 // Waits until all that the store has shown so far would survive a power failure. Returns false if
 // the disk is failing.
 pub fn wait_until_saved() -> Bool {
-  claim if result {
-    any wal.last_seq() returned newest { wal.wait_synced(newest) returned true }
-  }
+  claim any wal.last_seq() returned newest { wal.wait_synced(newest) returned result }
 
   wal.wait_synced(wal.last_seq())
 }
@@ -132,8 +130,8 @@ fn Books.block_total_after(self, block: Prefix, after: Hour?) -> (Hour, Total?)?
 // Reports are still counted while this runs, so it may put some of their changes and not others.
 // That's safe because their records are replayed afterward, and hold totals and not amounts to add.
 fn write_checkpoint(checkpoint: wal.Checkpoint, lengths: Lengths) -> Bool {
-  // One that was cut short never takes the journal's place.
-  claim if result { wal.Checkpoint.yield_now never returned false }
+  // It reports success unless it was cut short, and only once it has read to the end.
+  claim result == (wal.Checkpoint.yield_now never returned false)
   claim if result { last Store.runs_after returned none }
   claim if result { last Store.rows_after returned rows and rows.is_empty() }
   claim before wal.Checkpoint.put(_, encoded) {
