@@ -4,6 +4,7 @@ import server/scenarios {
   checkpoint, kill, power_loss, send_sigterm, set_disk_fault, start, udp_connect_to, wait,
   write_bytes,
 }
+import ./hour
 import ./router { counted, flow, repeated, report }
 
 with scenarios
@@ -334,6 +335,61 @@ test "reports are still received while the disk is slow, and acknowledged once i
     wait(10s)
     expect write_bytes("first", [], 1s).bytes() == counted(7, 1)
     expect write_bytes("second", [], 1s).bytes() == counted(7, 2)
+  })
+}
+
+// ## A slow disk
+// While reports keep coming, the journal always has a record that isn't saved yet.
+
+// Sends a report every `pace`, each from a router of its own, and expects each to be acknowledged
+// within `patience`.
+fn keep_reporting(count: Size, pace: Duration, patience: Duration) {
+  replies = tasks.map_index(count, i => {
+    _ = tasks.sleep(pace * i)
+    udp_connect_to("steady-{i}", 8091)
+    write_bytes("steady-{i}", report(0, u64(i + 1)), patience).bytes()
+  })
+
+  expect replies == List.filled_by(count, i => counted(0, u64(i + 1)))
+}
+
+// Has that many exporters each report a flow, in an hour of its own.
+fn add_history(count: Size) {
+  for i in 0..count {
+    at = "{hour.format(i)}:00:00Z"
+    post(report(u16(i), 0, [flow("10.0.0.1", "10.0.0.2", 5, at)]))
+  }
+
+  wait(1s)
+}
+
+// Returns the lines that have come within `patience`.
+fn ask_within(patience: Duration, command: Str) -> List<Text> {
+  reply =
+    scenarios.write_bytes_until(command, "{command}\n", patience, sent => sent.contains("END\n"))
+  scenarios.close(command)
+  reply.bytes().utf8_lossy().lines().map(line => "{line}")
+}
+
+test "acknowledgments don't fall behind when a sync takes longer than a batch" {
+  with_collector(() => {
+    set_disk_fault(:slow(300ms))
+    keep_reporting(60, pace: 50ms, patience: 1.5s)
+  })
+}
+
+test "a query doesn't wait for a sync for each exporter or hour" {
+  with_collector(() => {
+    add_history(20)
+    set_disk_fault(:slow(300ms))
+    (command, size) = each(("EXPORTERS", 21), ("PREFIX 10.0.0.0/8", 21), ("PREFIX 11.0.0.0/8", 1))
+    _ = tasks.all(
+      () => keep_reporting(60, pace: 50ms, patience: 60s),
+      () => {
+        _ = tasks.sleep(500ms)
+        expect ask_within(1s, command).size == size
+      },
+    )
   })
 }
 
