@@ -393,6 +393,33 @@ test "a query doesn't wait for a sync for each exporter or hour" {
   })
 }
 
+type SyncMilliseconds = Int where 10 <= it <= 2_000
+type ReportsPerSync = Int where 1 <= it <= 4
+type HistorySize = Int where 1 <= it <= 12
+
+test "whatever the disk's speed, a report or a short query is answered within a few syncs" (
+  milliseconds: SyncMilliseconds,
+  per_sync: ReportsPerSync,
+  history: HistorySize,
+) {
+  set_time_limit(120s)
+  sync = Duration.from_ms(milliseconds)
+  patience = sync * 4 + 200ms
+  commands = ["HOUR 1970-01-01T00", "PREFIX 10.0.0.0/8", "PREFIX ::/0", "EXPORTERS", "GAPS 0"]
+  with_collector(() => {
+    add_history(history)
+    set_disk_fault(:slow(sync))
+    _ = tasks.all(
+      () => keep_reporting(10 * per_sync, pace: sync / per_sync, patience),
+      () => {
+        _ = tasks.sleep(sync)
+        endings = tasks.map(commands, command => ask_within(patience, command).last() == "END")
+        expect endings == commands.map(_ => true)
+      },
+    )
+  })
+}
+
 // ## The log
 
 test "a gap is logged once, when it opens" {
