@@ -143,7 +143,11 @@ pub fn run(socket: net.Socket, lengths: Lengths) {
     unsynced => tasks.cancel_when(
       () => count_batches(socket, lengths, acks => { _ = queue.try_put(unsynced, acks) }),
       () => {
-        while queue.pop(unsynced) is :ok(acks) { acknowledge(socket, acks) }
+        // All the batches in the queue share one wait. A wait for each would take a sync for each,
+        // since there's always a newer record while reports keep coming.
+        while queue.pop_many(unsynced, max_unsynced_batches) is :ok(batches) {
+          acknowledge(socket, batches.flat_map(acks => acks))
+        }
       },
     )
   )

@@ -393,6 +393,17 @@ test "a query doesn't wait for a sync for each exporter or hour" {
   })
 }
 
+test "exporters and hours that take several pages are each listed once" {
+  set_time_limit(120s)
+  with_collector(() => {
+    add_history(600)
+    expect ask("EXPORTERS")
+      == List.filled_by(600, i => "{i} first=0 last=0 gaps=0 missing=0") + ["END"]
+    expect ask("PREFIX 10.0.0.0/8")
+      == List.filled_by(600, i => "{hour.format(i)} sent=5 received=5") + ["END"]
+  })
+}
+
 type SyncMilliseconds = Int where 10 <= it <= 2_000
 type ReportsPerSync = Int where 1 <= it <= 4
 type HistorySize = Int where 1 <= it <= 12

@@ -11,7 +11,8 @@ import ./wire { Exporter }
 
 const max_line_size = 256
 
-// A long reply is read from the store a page at a time, so that it doesn't hold up the routers.
+// A long reply is read and sent a page at a time, so that it doesn't hold up the routers. Each page
+// may have to wait for a sync.
 const page_size = 512
 
 pub const options = listener.Options { files_per_connection: 0, memory_per_connection: 256 << 10 }
@@ -45,14 +46,27 @@ fn parse_query(line: [u8], lengths: Lengths) -> Query fails Refusal {
   }
 }
 
-// Sends lines that were just read from the store, once a crash can't take them back.
+fn let_others_run() {
+  if not tasks.yield_now() { fail listener.EndReason.aborted }
+}
+
+// Sends lines that were read from the store, once a crash can't take them back.
 fn send_page(edit connection: Connection, lines: [Text]) {
   claim before Connection.send(_, _) { store.wait_until_saved returned true }
 
   if not store.wait_until_saved() { fail Refusal.disk_failing }
   connection.send(lines.map(line => "{line}\n").join(""))
   connection.flush()
-  if not tasks.yield_now() { fail listener.EndReason.aborted }
+  let_others_run()
+}
+
+// For a reply whose lines are read one at a time.
+fn send_if_full(edit connection: Connection, edit lines: List<Text>) {
+  if lines.size < page_size {
+    let_others_run()
+  } else {
+    send_page(edit connection, replace(edit lines, []))
+  }
 }
 
 fn describe(total: Total) -> Text { "sent={total.sent} received={total.received}" }
@@ -67,26 +81,25 @@ fn list_hour(edit connection: Connection, wanted: Hour) {
 }
 
 fn list_prefix(edit connection: Connection, block: Prefix) {
-  var after: Hour? = none
+  var after: Hour? = none, lines = List<Text>()
   while Store.block_total_after(block, after) is some((next, sum)) {
     after = next
-    lines: List<Text> = if sum is some(total) {
-      ["{hour.format(next)} {describe(total)}"]
-    } else {
-      []
-    }
-
-    send_page(edit connection, lines)
+    if sum is some(total) { lines.push("{hour.format(next)} {describe(total)}") }
+    send_if_full(edit connection, edit lines)
   }
+
+  send_page(edit connection, lines)
 }
 
 fn list_exporters(edit connection: Connection) {
-  var after: Exporter? = none
+  var after: Exporter? = none, lines = List<Text>()
   while Store.summary_after(after) is some((exporter, Summary { span, gaps, missing })) {
     after = exporter
-    line = "{exporter} first={span.first} last={span.last} gaps={gaps} missing={missing}"
-    send_page(edit connection, [line])
+    lines.push("{exporter} first={span.first} last={span.last} gaps={gaps} missing={missing}")
+    send_if_full(edit connection, edit lines)
   }
+
+  send_page(edit connection, lines)
 }
 
 fn list_gaps(edit connection: Connection, exporter: Exporter) {
