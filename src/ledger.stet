@@ -399,7 +399,7 @@ spec fn has_or_leaves_for_later(page: [Row], slot: Slot, limit: Size) -> Bool {
 }
 
 pub fn Ledger.rows_after(self, slot: Slot?, limit: Size) -> List<Row> {
-  claim @has_rows(result)
+  claim result.size <= limit and @has_rows(result)
   claim if slot is some(last) {
     every row in result { last < row.slot }
   }
@@ -419,7 +419,7 @@ spec fn is_due(slot: Slot, hour: Hour, after: Prefix?) -> Bool {
 }
 
 pub fn Ledger.hour_rows_after(self, hour: Hour, after: Prefix?, limit: Size) -> List<Row> {
-  claim @has_rows(result)
+  claim result.size <= limit and @has_rows(result)
   claim every row in result { is_due(row.slot, hour, after) }
   claim every entry in @totals.entries() {
     if is_due(entry.key, hour, after) { has_or_leaves_for_later(result, entry.key, limit) }

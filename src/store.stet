@@ -106,6 +106,8 @@ pub fn wait_until_saved() -> Bool {
 }
 
 fn Books.runs_after(self, exporter: Exporter?) -> (Exporter, List<Run>)? {
+  claim if result is some((_, runs)) { runs.size <= rows_per_record }
+
   @ledger.runs_after(exporter)
 }
 
@@ -117,7 +119,11 @@ fn Books.gaps_above(self, exporter: Exporter, number: Sequence, limit: Size) -> 
   @ledger.gaps_above(exporter, number, limit)
 }
 
-fn Books.rows_after(self, slot: Slot?, limit: Size) -> List<Row> { @ledger.rows_after(slot, limit) }
+fn Books.rows_after(self, slot: Slot?, limit: Size) -> List<Row> {
+  claim result.size <= limit
+
+  @ledger.rows_after(slot, limit)
+}
 
 fn Books.hour_rows_after(self, hour: Hour, after: Prefix?, limit: Size) -> List<Row> {
   @ledger.hour_rows_after(hour, after, limit)
@@ -137,6 +143,10 @@ fn write_checkpoint(checkpoint: wal.Checkpoint, lengths: Lengths) -> Bool {
   claim before wal.Checkpoint.put(_, encoded) {
     bytes.try_decode<Record>(encoded) is some(record) and record.lengths == lengths
   }
+
+  // Memory may be nearly full, so it never copies more than a page out of the store.
+  claim never uses Store except [Store.runs_after, Store.rows_after]
+  claim before Store.rows_after(_, limit) { limit <= rows_per_record }
 
   var exporter: Exporter? = none
   while Store.runs_after(exporter) is some((next, runs)) {
