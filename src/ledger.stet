@@ -331,18 +331,23 @@ fn Ledger.exporters_after(self, exporter: Exporter?) -> Iter<Exporter, Seen> {
   if exporter is some(after) { @seen.iter().greater_than(after) } else { @seen.iter() }
 }
 
-// The next exporter, and the sequence numbers that have been counted for it.
-pub fn Ledger.runs_after(self, exporter: Exporter?) -> (Exporter, List<Run>)? {
-  claim @is_next_exporter(result?.0, exporter)
-  claim if result is some((next, runs)) {
-    every sequence: Sequence {
-      runs.any(run => run.has(sequence)) == @holds(ReportId { exporter: next, sequence })
-    }
+pub fn Ledger.next_exporter(self, after: Exporter?) -> Exporter? {
+  claim @is_next_exporter(result, after)
+
+  var rest = @exporters_after(after)
+  (try rest.next()).key
+}
+
+// A page of the sequence numbers that have been counted for `exporter`.
+pub fn Ledger.runs_from(self, exporter: Exporter, number: Sequence, limit: Size) -> List<Run> {
+  claim result.size <= limit
+  claim if @seen.get(exporter) is some(seen) {
+    seen.is_page_of_runs(result, number, limit)
+  } else {
+    result.is_empty()
   }
 
-  var rest = @exporters_after(exporter)
-  entry = try rest.next()
-  (entry.key, entry.value.list_runs())
+  (@seen.get(exporter) else return []).runs_from(number, limit)
 }
 
 pub fn Ledger.summary_after(self, exporter: Exporter?) -> (Exporter, Summary)? {

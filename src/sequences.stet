@@ -89,6 +89,43 @@ pub fn Seen.list_runs(self) -> List<Run> {
   @runs.values()
 }
 
+// `page` has only counted numbers. It has all of those from `from` up, unless it filled up first.
+pub spec fn Seen.is_page_of_runs(self, page: [Run], from: Sequence, limit: Size) -> Bool {
+  (every run in page {
+    every number: Sequence {
+      if run.has(number) { @holds(number) }
+    }
+  })
+    and every number: Sequence {
+      if number >= from and @holds(number) {
+        page.any(run => run.has(number))
+          or (page.size == limit and page.all(run => run.last < number))
+      }
+    }
+}
+
+// The first `limit` runs that end at `number` or above.
+pub fn Seen.runs_from(self, number: Sequence, limit: Size) -> List<Run> {
+  claim result.size <= limit and @is_page_of_runs(result, number, limit)
+
+  var runs = List<Run>(), from = number
+  while runs.size < limit and @run_reaching(from) is some(run) {
+    invariant runs.size <= limit and runs.all(found => found.last < from)
+    invariant every found in runs {
+      any entry in @runs.entries() { entry.value == found }
+    }
+
+    invariant every held: Sequence {
+      if number <= held < from and @holds(held) { runs.any(found => found.has(held)) }
+    }
+
+    runs.push(run)
+    from = run.last.checked_add(1) else break
+  }
+
+  runs
+}
+
 // ## Gaps
 
 pub fn Run.size(self) -> i128 { i128(@last) - @first + 1 }

@@ -21,7 +21,8 @@ pub type Books { lengths: Lengths, ledger: Ledger }
 
 pub shared port Store = Books {
   count,
-  runs_after,
+  next_exporter,
+  runs_from,
   summary_after,
   gaps_above,
   rows_after,
@@ -105,10 +106,12 @@ pub fn wait_until_saved() -> Bool {
   wal.wait_synced(wal.last_seq())
 }
 
-fn Books.runs_after(self, exporter: Exporter?) -> (Exporter, List<Run>)? {
-  claim if result is some((_, runs)) { runs.size <= rows_per_record }
+fn Books.next_exporter(self, after: Exporter?) -> Exporter? { @ledger.next_exporter(after) }
 
-  @ledger.runs_after(exporter)
+fn Books.runs_from(self, exporter: Exporter, number: Sequence, limit: Size) -> List<Run> {
+  claim result.size <= limit
+
+  @ledger.runs_from(exporter, number, limit)
 }
 
 fn Books.summary_after(self, exporter: Exporter?) -> (Exporter, Summary)? {
@@ -133,29 +136,41 @@ fn Books.block_total_after(self, block: Prefix, after: Hour?) -> (Hour, Total?)?
   @ledger.block_total_after(block, after)
 }
 
+// Returns false if it was cut short.
+fn put_runs(checkpoint: wal.Checkpoint, lengths: Lengths, exporter: Exporter) -> Bool {
+  var from: Sequence = 0
+  loop {
+    runs = Store.runs_from(exporter, from, rows_per_record)
+    changes = Changes { runs: runs.map(run => ExporterRun { exporter, run }) }
+    checkpoint.put(bytes.encode(Record { lengths, changes }))
+    if not checkpoint.yield_now() { return false }
+
+    // An empty page might never come, since a busy exporter's last run keeps growing.
+    if runs.size < rows_per_record { return true }
+    from = runs[rows_per_record - 1].last.checked_add(1) else return true
+  }
+}
+
 // Reports are still counted while this runs, so it may put some of their changes and not others.
 // That's safe because their records are replayed afterward, and hold totals and not amounts to add.
 fn write_checkpoint(checkpoint: wal.Checkpoint, lengths: Lengths) -> Bool {
   // It reports success unless it was cut short, and only once it has read to the end.
   claim result == (wal.Checkpoint.yield_now never returned false)
-  claim if result { last Store.runs_after returned none }
+  claim if result { last Store.next_exporter returned none }
   claim if result { last Store.rows_after returned rows and rows.is_empty() }
   claim before wal.Checkpoint.put(_, encoded) {
     bytes.try_decode<Record>(encoded) is some(record) and record.lengths == lengths
   }
 
   // Memory may be nearly full, so it never copies more than a page out of the store.
-  claim never uses Store except [Store.runs_after, Store.rows_after]
+  claim never uses Store except [Store.next_exporter, Store.runs_from, Store.rows_after]
+  claim before Store.runs_from(_, _, limit) { limit <= rows_per_record }
   claim before Store.rows_after(_, limit) { limit <= rows_per_record }
 
   var exporter: Exporter? = none
-  while Store.runs_after(exporter) is some((next, runs)) {
+  while Store.next_exporter(exporter) is some(next) {
     exporter = next
-    for part in runs.chunks(rows_per_record) {
-      changes = Changes { runs: part.map(run => ExporterRun { exporter: next, run }) }
-      checkpoint.put(bytes.encode(Record { lengths, changes }))
-      if not checkpoint.yield_now() { return false }
-    }
+    if not put_runs(checkpoint, lengths, next) { return false }
   }
 
   var slot: Slot? = none

@@ -19,8 +19,9 @@ fn parsed(exporter: Exporter, sequence: Int, prefixes: [Int]) -> Report {
   wire.parse_report(report(exporter, u64(sequence), flows), lengths) catch _ { panic("malformed") }
 }
 
-fn contents(ledger: Ledger) -> (List<Row>, List<Run>?, List<Run>?) {
-  (ledger.rows_after(none, 2 * prefix_count), ledger.runs_after(none)?.1, ledger.runs_after(1)?.1)
+fn contents(ledger: Ledger) -> (List<Row>, List<Run>, List<Run>) {
+  all = 2 * prefix_count
+  (ledger.rows_after(none, all), ledger.runs_from(1, 0, all), ledger.runs_from(2, 0, all))
 }
 
 // Counts batches until it's canceled, and returns them. Each closes a gap and adds to a total in
@@ -65,4 +66,27 @@ test "reports that are counted during a checkpoint are neither lost nor counted 
 
   Disk.restart(0)
   expect contents(open("data", lengths).0.ledger) == contents(expected)
+}
+
+test "a checkpoint keeps every run, wherever its pages end" {
+  set_time_limit(120s)
+  count = rows_per_record + each(-1, 0, 1)
+  first = each(u64(0), u64.max_value() - u64(2 * (count - 1)))
+  runs = List.filled_by(count, i => Run.of_one(first + u64(2 * i)))
+  (books, journal) = open("data", lengths)
+  with wal.Wal = take journal, Store = take books {
+    tasks.cancel_when(
+      () => {
+        _ = Store.count(runs.map(run => Report {
+          id: wire.ReportId { exporter: 1, sequence: run.first },
+          flows: [],
+        }))
+
+        expect wal.checkpoint_now()
+      },
+      () => run_journal(lengths),
+    )
+  }
+
+  expect open("data", lengths).0.ledger.runs_from(1, 0, count + 1) == runs
 }
