@@ -696,6 +696,16 @@ test "a batch's record is erased by a shutdown, or in about an hour" {
   })
 }
 
+test "a batch's record is erased after a crash, even if no other report comes" {
+  with_collector(() => {
+    _ = send(report(7, 1, [flow("192.0.2.1", "198.51.100.1", 7)]))
+    record = journal_records()[0]
+    restart_after(each(Ending.crash, :power_cut))
+    wait(65m, jumps: 10)
+    expect not is_on_disk(record)
+  })
+}
+
 test "whatever fails during a checkpoint, nothing is lost or counted again" {
   with_collector(() => {
     datagram = report(7, 1, spread(0, 1, 5))
