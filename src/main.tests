@@ -706,6 +706,41 @@ test "a batch's record is erased after a crash, even if no other report comes" {
   })
 }
 
+data Episode { has_report: Bool, ending: Ending?, is_disk_full: Bool }
+type Episodes = List<Episode> where it.size <= 3
+type LaterEndings = List<Ending> where it.size <= 2
+
+test "whatever came before, an hour with a working disk leaves no batch's record on it" (
+  episodes: Episodes,
+  later: LaterEndings,
+) {
+  set_time_limit(120s)
+  with_collector(() => {
+    var records = List<List<u8>>()
+    for i, episode in episodes {
+      if episode.has_report {
+        datagram = report(7, u64(i), [flow("192.0.2.1", "198.51.100.1", 7)])
+        expect send(datagram) == counted(7, u64(i))
+        records.push(journal_records().last() else panic("the report was saved"))
+      }
+
+      if episode.is_disk_full { set_disk_fault(:full, optional: true) }
+      if episode.ending is some(ending) { restart_after(ending) }
+      wait(1s)
+      set_disk_fault(:ok)
+      wait(5s)
+    }
+
+    for ending in later {
+      wait(65m / (later.size + 1), jumps: 4)
+      restart_after(ending)
+    }
+
+    wait(65m / (later.size + 1), jumps: 4)
+    expect not records.any(record => is_on_disk(record))
+  })
+}
+
 test "whatever fails during a checkpoint, nothing is lost or counted again" {
   with_collector(() => {
     datagram = report(7, 1, spread(0, 1, 5))
