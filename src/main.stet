@@ -23,9 +23,15 @@ data Options is cli.Cli {
   v6_prefix: V6Length = 48,  // how many bits of an IPv6 address to keep
 }
 
+// The journal's hourly checkpoint comes only if this run writes to it, so it could leave the last
+// run's batches on disk for good.
+fn erase_earlier_batches() {
+  while not wal.checkpoint_now() and tasks.sleep(10m) is :woke {}
+}
+
 fn serve(options: Options, lengths: Lengths) {
   // After a crash the journal needs a checkpoint, or a run of crashes would make it grow and grow.
-  if wal.is_checkpoint_due() { _ = wal.checkpoint_now() }
+  has_checkpoint = wal.is_checkpoint_due() and wal.checkpoint_now()
   socket = net.listen_udp(options.listen.host, options.listen.port)
   has_listened = listener.serve(
     "127.0.0.1",
@@ -34,7 +40,14 @@ fn serve(options: Options, lengths: Lengths) {
     port => logging.info("ready", [("query_port", "{port}")]),
     connection => queries.handle_connection(edit connection, lengths),
     queries.send_goodbye,
-    background: () => intake.run(socket, lengths),
+    background: () => {
+      _ = tasks.all(
+        () => intake.run(socket, lengths),
+        () => {
+          if not has_checkpoint { erase_earlier_batches() }
+        },
+      )
+    },
   )
   if not has_listened { fail config.exit_error(1, "can't listen for operators") }
 
