@@ -706,6 +706,27 @@ test "a batch's record is erased after a crash, even if no other report comes" {
   })
 }
 
+test "a run of crashes can't make the journal grow, since a long one is shortened before it's ready" {
+  set_time_limit(120s)
+  with_collector(() => {
+    _ = send(report(7, 1, spread(0, 1_400, 1)))
+    record = journal_records()[0]
+    kill()
+    scenarios.main_host().run_function(() => {
+      var journal = wal.open_blocking("data", "totals", _ => true)
+      for _ in 0..=(5 << 20) / record.size { journal.append(record) }
+      wal.ended(journal)
+    })
+
+    // The slow disk leaves no time for a checkpoint that's made in the background.
+    set_disk_fault(:slow(500ms))
+    start([])
+    kill()
+    set_disk_fault(:ok)
+    expect journal_records().size == 2  // The runs, and the totals.
+  })
+}
+
 data Episode { has_report: Bool, ending: Ending?, is_disk_full: Bool }
 type Episodes = List<Episode> where it.size <= 3
 type LaterEndings = List<Ending> where it.size <= 2

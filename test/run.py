@@ -13,6 +13,7 @@ HOURS = {1_799_312_400: "2027-01-07T09", 1_799_316_000: "2027-01-07T10"}
 COMMAND = [os.environ["PROGRAM"], "--listen", f"127.0.0.1:{PORT}", "--query-port", str(PORT + 1),
            "--data", "data"]
 rng = random.Random(1)
+os.umask(0)  # So that only the collector can make its files private.
 
 
 def start(**environment):
@@ -118,6 +119,11 @@ def check_no_address_is_written():
             assert trace not in written, f"{address} was written"
 
 
+def check_data_is_private():
+    for path in [pathlib.Path("data"), *pathlib.Path("data").iterdir()]:
+        assert path.stat().st_mode & 0o077 == 0, f"{path} is open to other users"
+
+
 def fill_memory():
     """Sends flows with new prefixes until a report isn't acknowledged, and returns how many were."""
     with socket.socket(socket.AF_INET, socket.SOCK_DGRAM) as router:
@@ -151,6 +157,7 @@ try:
     assert set(deliver(reports[::5] + largest).values()) == {1}, "a report was forgotten"
     check_totals()
     check_no_address_is_written()
+    check_data_is_private()
 
     server.terminate()
     assert server.wait(timeout=60) == 0
