@@ -40,7 +40,13 @@ pub data Changes { runs: List<ExporterRun> = [], rows: List<Row> = [] }
 // It has a verdict for each report, in order.
 pub data Plan { changes: Changes, verdicts: List<Verdict> }
 
-pub fn Ledger.new() -> Ledger { Ledger {} }
+pub fn Ledger.new() -> Ledger {
+  // The other claims say how much a total grows. This says what it grows from.
+  claim every slot: Slot { result.total(slot) == Total { sent: 0, received: 0 } }
+  claim every id: ReportId { not result.holds(id) }
+
+  Ledger {}
+}
 
 pub spec fn Ledger.holds(self, id: ReportId) -> Bool {
   @seen.get(id.exporter) is some(seen) and seen.holds(id.sequence)
