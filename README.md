@@ -37,7 +37,7 @@ Numbers are unsigned and big-endian, and the sizes in brackets are in bytes. An 
 | Flow | source (16), destination (16), bytes (8), time in Unix seconds (4) |
 | Acknowledgment | `FLA1`, exporter (2), sequence number (8), status (1), which is 0 for counted and 1 for a repeat |
 
-A report is acknowledged once it's on disk, which takes about a tenth of a second, so don't wait for one before you send the next. Send a report again if no acknowledgment comes. None comes for a malformed datagram, or while the disk is failing or memory is full, and the log says why.
+A report is acknowledged once it's on disk, which takes about a tenth of a second and up to a few of the disk's syncs, so don't wait for one before you send the next. Send a report again if no acknowledgment comes. None comes for a malformed datagram, or while the disk is failing or memory is full, and the log says why.
 
 ## For operators
 A command is one line. The reply is any number of lines, and then `END`, or `ERR` and a reason. Hours are in UTC, and totals are in bytes.
@@ -63,10 +63,11 @@ On one core it counted 430,000 flows a second. Each prefix takes about 120 bytes
 The compiler also checks that an address, once it's been read from its datagram, can be seen only by src/prefix.stet.
 
 **Counting**
+- A new ledger has no reports, and its totals are zero.
 - When the store counts a batch, a report is counted exactly when no report with its exporter and sequence number has been counted before, in that batch or an earlier one. Each hour's total for each prefix grows by exactly the bytes of the accepted flows in it.
 - A batch is refused only if memory is full or the write to the journal fails, and then nothing changes.
 - The store changes only after it has written one record to the journal. That record reads back, and replaying it makes just the change that counting made. Applying a batch's changes again adds nothing.
-- A checkpoint that's cut short isn't reported as complete.
+- A checkpoint that's cut short isn't reported as complete. It reads no more than 4,096 totals or runs of sequence numbers at a time. Each page of runs has only counted numbers, and passes over none.
 
 **Replies**
 - An acknowledgment has the layout above, carries its own report's verdict, and is addressed to the router that sent that report.
@@ -80,6 +81,8 @@ These proofs are each about one step, such as one batch or one page. They rely o
 
 ## What's only tested
 - **Joining the steps.** That the options' lengths reach the parser, that batches and acknowledgments are passed between tasks intact, and that a query reads its command, asks for each page in turn and prints it correctly. The whole collector is compared with a plain list of reports, across restarts.
-- **Recovery.** That a checkpoint writes all that it reads, and that a checkpoint and the records after it bring everything back, even if reports arrived meanwhile. It's tried with simulated crashes, power cuts and bad disks, and by killing the real program under load.
+- **Recovery.** That a checkpoint asks for each page in turn and writes all that it reads, and that a checkpoint and the records after it bring everything back, even if reports arrived meanwhile. It's tried with simulated crashes, power cuts and bad disks, and by killing the real program under load.
+- **Erasing.** That batches' records are gone from the journal in about an hour, even after crashes or a full disk, and that the files are private.
+- **Time and memory.** That reports and short queries are answered within a few syncs, however slow the disk, and that a checkpoint fits in the memory limit.
 - **The log.** Which gaps are logged, and its limits.
 - **That no address gets out by another way.** The collector is run twice with different host bits, in datagrams and in operators' commands, and its log, files and replies have to be the same byte for byte. A router's own address is only searched for, as text.
