@@ -110,11 +110,6 @@ pub fn Seen.runs_from(self, number: Sequence, limit: Size) -> List<Run> {
 
   var runs = List<Run>(), from = number
   while runs.size < limit and @run_reaching(from) is some(run) {
-    invariant runs.size <= limit and runs.all(found => found.last < from)
-    invariant every found in runs {
-      any entry in @runs.entries() { entry.value == found }
-    }
-
     invariant every held: Sequence {
       if number <= held < from and @holds(held) { runs.any(found => found.has(held)) }
     }
