@@ -53,6 +53,13 @@ Each new gap is also logged to standard error, as in `warn: gap exporter=7 first
 
 On one core it counted 430,000 flows a second. Each prefix takes about 120 bytes of memory and 45 of disk for each hour in which it has flows. `STET_MEMORY=8G` limits its memory, and it refuses new reports at 70% of that.
 
+## Limits
+- **Totals are kept for good,** for now, in memory and on disk. When memory runs short, new reports are refused until the collector gets more memory or a new data folder.
+- **A rebooted router must carry on from a higher number, or take a new id.** One that starts again from 1 has its reports taken for repeats.
+- **There are no keys, so only routers may be able to reach the UDP port.** Anyone who can reach it can add to the totals, use up a router's sequence numbers or fill the memory.
+- **Any length short of a whole address is the operator's choice.** A /31 or a /127 is accepted, and hides very little.
+- **Only 6to4 and Teredo prefixes are shortened.** A network with NAT64 or 6rd must choose a `--v6-prefix` that's short enough, or a prefix can name one IPv4 host. For NAT64 that means less than 64. For 6rd even the default can be too long: under 2001:db8::/32, with the campus's own /16 left out, the host x.y.2.77 is kept as 2001:db8:24d::/48.
+
 ## What's proved
 **Addresses**
 - Truncating an address keeps exactly its top bits and zeroes the rest, and truncating twice is the same as truncating once.
