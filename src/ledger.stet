@@ -17,7 +17,7 @@ pub Slot is Ordered
 // In bytes.
 pub data Total { sent: i128 = 0, received: i128 = 0 }
 
-fn Total.plus(self, other: Total) -> Total {
+pub fn Total.plus(self, other: Total) -> Total {
   Total { sent: @sent + other.sent, received: @received + other.received }
 }
 
