@@ -521,3 +521,20 @@ fn Ledger.block_total(self, block: Prefix, hour: Hour) -> Total? {
 
   sum
 }
+
+// `next` is the slot that follows the rows in the ledger, whatever its hour or prefix.
+pub data BlockPage { rows: List<Row>, next: Slot? }
+
+// The totals from `start` on, for as long as they're in its hour and inside `block`.
+pub fn Ledger.block_rows_from(self, start: Slot, block: Prefix, limit: Size) -> BlockPage {
+  var rows = List<Row>()
+  for entry in @totals.iter().at_least(start) {
+    if rows.size == limit or entry.key.hour != start.hour or not block.contains(entry.key.prefix) {
+      return BlockPage { rows, next: entry.key }
+    }
+
+    rows.push(Row { slot: entry.key, total: entry.value })
+  }
+
+  BlockPage { rows, next: none }
+}

@@ -70,3 +70,16 @@ test "replaying changes over a copy that already has some of them counts nothing
 
   expect restored.all_runs() == ledger.all_runs() and restored.all_rows() == ledger.all_rows()
 }
+
+test "a block's page ends at its limit, its block or its hour, and says which slot is next" {
+  rows = [(0, Few(0)), (0, 1), (0, 2), (5, 0), (7, 1)].map(((hour, number)) => Row {
+    slot: Slot { hour: Hour(hour), prefix: block(number) },
+    total: Total { sent: hour, received: number },
+  })
+
+  var ledger = Ledger.new()
+  ledger.apply(Changes { rows })
+  (from, limit, to) = each((0, 0, 0), (0, 1, 1), (0, 9, 2), (2, 9, 2), (3, 9, 4), (4, 9, 5))
+  expect ledger.block_rows_from(rows[from].slot, block(0).group(16), Size(limit))
+    == BlockPage { rows: rows[from..to], next: rows.get(to)?.slot }
+}

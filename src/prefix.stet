@@ -212,3 +212,18 @@ pub proof fn contents_are_together(block: Prefix, earlier: Prefix, inside: Prefi
   longer_masks_less(block.length, earlier.length)
   masked_ranges_nest(block.bits, host_mask(block.length), earlier.bits, host_mask(earlier.length))
 }
+
+// ## Groups
+
+// Reads the length of the groups to divide `block` into, such as /20.
+pub fn parse_group_length(text: Str, block: Prefix, lengths: Lengths) -> V6Length? {
+  length = V6Length.of(try (try text.strip_prefix("/")).to_u64())
+  longest = if block.is_v6 { lengths.v6 } else { lengths.v4 }
+  if length is some(bits) and block.length <= bits <= longest { bits } else { none }
+}
+
+// The block of that length that has this prefix in it. A shorter prefix is a group of its own.
+pub fn Prefix.group(self, length: V6Length) -> Prefix {
+  if @length <= length { return self }
+  Prefix { is_v6: @is_v6, bits: truncate(@bits, length), length }
+}

@@ -68,3 +68,34 @@ expect block(
 ) fails :too_narrow
 
 expect block(each("", "campus", "10.1.2.3/24", "10.0.0.0/33", "::/129")) fails :malformed
+
+fn group_of(address: Str, length: V6Length) -> Text {
+  "{Prefix.of(read_address(router.address(address), 0), Lengths { v4: 24, v6: 48 }).group(length)}"
+}
+
+expect group_of("10.1.31.7", 20) == "10.1.16.0/20"
+expect group_of("10.1.31.7", 24) == "10.1.31.0/24"
+expect group_of("10.1.31.7", 0) == "0.0.0.0/0"
+expect group_of("2001:db8:1f::1", 44) == "2001:db8:10::/44"
+expect group_of("2002:c000:24d::1", 44) == "2002:c000:200::/40"
+expect group_of("2002:c000:24d::1", 32) == "2002:c000::/32"
+
+fn group_length(text: Str, within: Str) -> V6Length? {
+  lengths = Lengths { v4: 24, v6: 48 }
+  parse_group_length(text, parse_block(within, lengths) catch _ { panic("not a block") }, lengths)
+}
+
+test "a group's length runs from its block's to the one that's kept for the family" {
+  (within, shortest, longest) = each(
+    ("10.1.0.0/16", 16, 24),
+    ("::ffff:10.1.0.0/112", 16, 24),
+    ("::/0", 0, 48),
+    ("2002:c000:200::/40", 40, 48),
+  )
+  for length in 0..=130 {
+    expect group_length("/{length}", within)
+      == if shortest <= length <= longest { V6Length(length) } else { none }
+  }
+}
+
+expect group_length(each("", "/", "20", "/+20", "/-0", "//20", "/20x"), "0.0.0.0/0") is none

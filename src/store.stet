@@ -4,7 +4,7 @@ import system
 import server/config
 import server/wal
 import ./hour { Hour }
-import ./ledger { Changes, ExporterRun, Ledger, Plan, Row, Slot, Total }
+import ./ledger { BlockPage, Changes, ExporterRun, Ledger, Plan, Row, Slot, Total }
 import ./prefix { Lengths, Prefix }
 import ./sequences { Run, Sequence, Summary }
 import ./wire { Exporter, Report, Verdict }
@@ -28,6 +28,7 @@ pub shared port Store = Books {
   rows_after,
   hour_rows_after,
   block_total_after,
+  block_rows_from,
 }
 
 pub data Counted { verdicts: List<Verdict>, new_gaps: List<ExporterRun> }
@@ -134,6 +135,10 @@ fn Books.hour_rows_after(self, hour: Hour, after: Prefix?, limit: Size) -> List<
 
 fn Books.block_total_after(self, block: Prefix, after: Hour?) -> (Hour, Total?)? {
   @ledger.block_total_after(block, after)
+}
+
+fn Books.block_rows_from(self, start: Slot, block: Prefix, limit: Size) -> BlockPage {
+  @ledger.block_rows_from(start, block, limit)
 }
 
 // Returns false if it was cut short.
