@@ -1,0 +1,143 @@
+// Reads the store for the TOP command.
+//
+// The store is in order of hour and then of prefix, and there may be no memory for a table of all
+// the groups. So this merges the hours: a cursor in each one moves through its groups in address
+// order, and a group is complete, and can be ranked, once every cursor has passed it. That reads
+// each total at most once, whatever is counted in the meantime.
+import tasks
+import ./hour { Hour }
+import ./ledger { BlockPage, Slot, Total }
+import ./prefix { Prefix, V6Length }
+import ./ranking { Contest, Group, Measure, Places, Ranking }
+import ./store { Store }
+
+pub data Question {
+  places: Places,
+  measure: Measure,
+  first: Hour,
+  last: Hour,
+  block: Prefix,
+  length: V6Length,
+  left_out: List<Prefix>,
+}
+
+pub type Canceled {}
+
+// Tests make these small. With more hours than `max_cursors`, each cursor has several, which is
+// slower if they have few groups in common.
+type Positive = Size where it > 0
+data Sizes { page_size: Positive = 512, max_cursors: Positive = 16_384 }
+
+// `group` is the lowest that's still to be read in the hours from `first` to `last`. No two cursors
+// share an hour, so the ones that are at the same group sort by time.
+data Cursor { group: Prefix, first: Hour, last: Hour }
+Cursor is Ordered
+
+fn read_page(start: Slot, block: Prefix, limit: Size) -> BlockPage {
+  if not tasks.yield_now() { fail Canceled {} }
+  Store.block_rows_from(start, block, limit)
+}
+
+// A cursor for just one hour, which is the first from `start` on with flows in the block.
+fn Question.cursor_from(self, start: Int) -> Cursor? {
+  var hour = start
+  while hour <= @last {
+    slot = try read_page(Slot { hour: Hour(hour), prefix: @block }, @block, 0).next
+    if slot.hour == hour and @block.contains(slot.prefix) {
+      return Cursor { group: slot.prefix.group(@length), first: slot.hour, last: slot.hour }
+    }
+
+    hour = max(slot.hour, hour + 1)
+  }
+
+  none
+}
+
+fn Question.count_hours(self) -> Size {
+  var count = 0, start: Int = @first
+  while @cursor_from(start) is some(cursor) {
+    count += 1
+    start = cursor.last + 1
+  }
+
+  count
+}
+
+// Shares the hours among `count` cursors. The last takes any that are new since they were counted.
+fn Question.place_cursors(self, count: Size, hours_each: Positive) -> List<Cursor> {
+  var cursors = List<Cursor>(), placed = 0, start: Int = @first
+  cursors.reserve(count)
+  while @cursor_from(start) is some(next) {
+    if placed % hours_each == 0 and cursors.size < count {
+      cursors.push(next)
+    } else if edit cursors.last() is some(cursor) {
+      cursor = Cursor { group: min(cursor.group, next.group), first: cursor.first, last: next.last }
+    }
+
+    placed += 1
+    start = next.last + 1
+  }
+
+  cursors
+}
+
+// Returns the group's traffic in that hour, if it had flows, and the slot that comes after it.
+fn Question.read_hour(self, group: Prefix, hour: Hour, page_size: Positive) -> (Total?, Slot?) {
+  var sum: Total? = none, start = Slot { hour, prefix: group }
+  while start.hour == hour and group.contains(start.prefix) {
+    page = read_page(start, group, page_size)
+    for row in page.rows {
+      if @left_out.any(block => block.contains(row.slot.prefix)) { continue }
+      sum = row.total.plus(sum else Total {})
+    }
+
+    start = page.next else return (sum, none)
+  }
+
+  (sum, start)
+}
+
+// Adds the cursor's hours to the group that it's at, and moves it to its next group if it has one.
+fn Question.advance(self, cursor: Cursor, edit group: Group?, page_size: Positive) -> Cursor? {
+  var next: Prefix? = none, hour: Int = cursor.first
+  while hour <= cursor.last {
+    (sum, after) = @read_hour(cursor.group, Hour(hour), page_size)
+    if sum is some(traffic) {
+      group = ranking.add_hour(group, cursor.group, Hour(hour), traffic, @measure)
+    }
+
+    slot = after else break
+    if slot.hour == hour and @block.contains(slot.prefix) {
+      found = slot.prefix.group(@length)
+      next = min(found, next else found)
+    }
+
+    hour = max(slot.hour, hour + 1)
+  }
+
+  Cursor { ..cursor, group: try next }
+}
+
+fn Question.merge(self, take placed: List<Cursor>, page_size: Positive) -> Ranking {
+  var cursors = Heap.of(placed, (a, b) => a < b)
+  var contest = Contest.new(@measure, @places), group: Group? = none
+  while cursors.pop((a, b) => a < b) is some(cursor) {
+    if @advance(cursor, edit group, page_size) is some(moved) {
+      cursors.push(moved, (a, b) => a < b)
+    }
+
+    if cursors.peek()?.group != cursor.group and group.take() is some(whole) {
+      contest.enter(whole)
+    }
+  }
+
+  contest.finish()
+}
+
+fn Question.rank_with(self, sizes: Sizes) -> Ranking {
+  hours = @count_hours()
+  hours_each = max(hours.ceil_div(sizes.max_cursors), 1)
+  @merge(@place_cursors(hours.ceil_div(hours_each), hours_each), sizes.page_size)
+}
+
+pub fn Question.rank(self) -> Ranking { @rank_with(Sizes {}) }
