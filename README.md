@@ -48,9 +48,34 @@ A command is one line. The reply is any number of lines, and then `END`, or `ERR
 | `PREFIX 192.0.0.0/16` | hour in which that prefix, or wider block, had flows | `2027-01-07T09 sent=1500 received=0` |
 | `EXPORTERS` | exporter | `7 first=1 last=9 gaps=1 missing=3` |
 | `GAPS 7` | run of that exporter's sequence numbers that's missing | `first=4 last=6` |
+| `TOP …` | one of the busiest blocks | See below |
 
 Each new gap is also logged to standard error, as in `warn: gap exporter=7 first=4 last=6`.
 
+### The busiest blocks
+
+    TOP count measure first last block /length [EXCEPT block ...]
+
+This takes the prefixes inside `block`, in the hours from `first` to `last`, both included, and merges them into groups of `/length`. It lists the `count` greatest (1 to 10000) by `sent`, `received` or `total`, with ties in address order. If our own block is 10.1.0.0/16, these find our twenty busiest /24s in a week, and the twenty busiest /16s outside:
+
+    TOP 20 total 2027-01-01T00 2027-01-07T23 10.1.0.0/16 /24
+    TOP 20 total 2027-01-01T00 2027-01-07T23 0.0.0.0/0 /16 EXCEPT 10.1.0.0/16
+
+A ranking is of one family, so for IPv6 ask again, as with `::/0 /32 EXCEPT 2001:db8::/32`. A reply looks like this:
+
+    10.1.0.0/20 sent=1200 received=0 share=46.1% peak=2027-01-07T09 peak_bytes=800
+    10.1.16.0/20 sent=300 received=400 share=26.9% peak=2027-01-07T10 peak_bytes=400
+    rest groups=1 sent=0 received=700
+    all groups=3 sent=1500 received=1100
+    END
+
+- `rest` is the groups that aren't listed, and `all` is every group that had flows, even of zero bytes.
+- `share` is the group's measure as a percentage of `all`'s, rounded down. `peak` is the earliest of the group's busiest hours, and `peak_bytes` is its measure in that hour.
+- `/length` runs from the block's own length to the one that's kept for its family. A 6to4 or Teredo prefix that's kept shorter is a group of its own.
+- Prefixes in an `EXCEPT` block are left out of every figure. A group that's partly left out keeps its name. The whole line has to fit in 256 bytes.
+- A ranking has every report that was acknowledged before the command came, and may have some later traffic. Hours with no flows cost no time, so `1970-01-01T00 2106-02-07T06` is fine.
+
+## Speed and memory
 On one core it counted 430,000 flows a second. Each prefix takes about 120 bytes of memory and 45 of disk for each hour in which it has flows. `STET_MEMORY=8G` limits its memory, and it refuses new reports at 70% of that.
 
 ## Limits

@@ -5,8 +5,10 @@ import server/listener { Connection }
 import ./hour { Hour }
 import ./ledger { Total }
 import ./prefix { Lengths, Prefix }
+import ./ranking { Group, Measure, Places, Ranking, Tally }
 import ./sequences { Sequence, Summary }
 import ./store { Store }
+import ./top { Question }
 import ./wire { Exporter }
 
 const max_line_size = 256
@@ -17,7 +19,7 @@ const page_size = 512
 
 pub const options = listener.Options { files_per_connection: 0, memory_per_connection: 256 << 10 }
 
-type Query = hour(Hour) | prefix(Prefix) | exporters | gaps(Exporter)
+type Query = hour(Hour) | prefix(Prefix) | exporters | gaps(Exporter) | top(Question)
 
 // None of these repeats what the operator typed, which might be an address.
 table Refusal      | message: Str {
@@ -27,19 +29,65 @@ table Refusal      | message: Str {
   too_narrow       | "totals aren't kept for so long a prefix"
   unknown_exporter | "no report has been counted from that exporter"
   disk_failing     | "the disk is failing, so try again later"
+
+  // The parts of a TOP command. These give no examples, since one might be just what was typed.
+  bad_count        | "the count must be a number from one to ten thousand"
+  bad_measure      | "the measure must be sent, received or total"
+  bad_first        | "the first hour must be YYYY-MM-DDTHH, and one that a flow can have"
+  bad_last         | "the last hour must be YYYY-MM-DDTHH, and one that a flow can have"
+  hours_swapped    | "the first hour is after the last"
+  bad_block        | "the block must be an address and a length, with no bits set past that length"
+  narrow_block     | "the block is longer than the prefixes that are kept"
+  bad_length       | "the length must be a slash and a number, from the block's own to the one that's kept"
+  not_except       | "only EXCEPT may follow the length"
+  empty_except     | "EXCEPT needs at least one block"
+  bad_except       | "an EXCEPT block must be an address and a length, with no bits set past that length"
+  narrow_except    | "an EXCEPT block is longer than the prefixes that are kept"
 }
 
 fn parse_exporter(text: Str) -> Exporter? { Exporter.of(try text.to_u64()) }
 
+fn parse_block(text: Str, lengths: Lengths, malformed: Refusal, too_narrow: Refusal) -> Prefix
+    fails Refusal {
+  prefix.parse_block(text, lengths) catch e {
+    fail match e {
+      :malformed => malformed
+      :too_narrow => too_narrow
+    }
+  }
+}
+
+fn parse_places(text: Str) -> Places? { Places.of(try text.to_u64()) }
+
+// Reads the words after TOP. A part that's missing is refused as an empty one.
+fn parse_question(words: [Str], lengths: Lengths) -> Question fails Refusal {
+  places = parse_places(words.get(0) else "") else fail :bad_count
+  measure = Measure.from_name(words.get(1) else "") else fail :bad_measure
+  first = hour.parse(words.get(2) else "") else fail :bad_first
+  last = hour.parse(words.get(3) else "") else fail :bad_last
+  if first > last { fail :hours_swapped }
+  block = parse_block(words.get(4) else "", lengths, :bad_block, :narrow_block)
+  length = prefix.parse_group_length(words.get(5) else "", block, lengths) else fail :bad_length
+  left_out: List<Prefix> = match words[6..] {
+    [] => []
+    ["EXCEPT"] => fail :empty_except
+    ["EXCEPT", ..] =>
+      words[7..].map(text => parse_block(text, lengths, :bad_except, :narrow_except))
+    else => fail :not_except
+  }
+
+  Question { places, measure, first, last, block, length, left_out }
+}
+
 fn parse_query(line: [u8], lengths: Lengths) -> Query fails Refusal {
+  // Bytes that aren't text just make their part of this command wrong.
+  if line.words().first() == "TOP" {
+    return :top(parse_question(line.utf8_lossy().words().list()[1..], lengths))
+  }
+
   match (line.utf8() else fail :unknown_command).words().list() {
     ["HOUR", text] => :hour(hour.parse(text) else fail :bad_hour)
-    ["PREFIX", text] => :prefix(prefix.parse_block(text, lengths) catch e {
-      fail match e {
-        :malformed => :bad_prefix
-        :too_narrow => :too_narrow
-      }
-    })
+    ["PREFIX", text] => :prefix(parse_block(text, lengths, :bad_prefix, :too_narrow))
     ["EXPORTERS"] => :exporters
     ["GAPS", text] => :gaps(parse_exporter(text) else fail :unknown_exporter)
     else => fail :unknown_command
@@ -113,6 +161,29 @@ fn list_gaps(edit connection: Connection, exporter: Exporter) {
   }
 }
 
+fn describe_group(group: Group, measure: Measure, all: Total) -> Text {
+  tenths = ranking.share(measure.of(group.traffic), measure.of(all))
+  peak = "peak={hour.format(group.peak)} peak_bytes={group.peak_bytes}"
+  "{group.prefix} {describe(group.traffic)} share={tenths / 10}.{tenths % 10}% {peak}"
+}
+
+fn describe_tally(tally: Tally) -> Text { "groups={tally.groups} {describe(tally.traffic)}" }
+
+fn list_top(edit connection: Connection, question: Question) {
+  Ranking { listed, rest, all } = question.rank() catch top.Canceled(_) {
+    fail listener.EndReason.aborted
+  }
+
+  var lines = List<Text>()
+  for group in listed {
+    lines.push(describe_group(group, question.measure, all.traffic))
+    send_if_full(edit connection, edit lines)
+  }
+
+  lines.append(["rest {describe_tally(rest)}", "all {describe_tally(all)}"])
+  send_page(edit connection, lines)
+}
+
 fn send_end(edit connection: Connection) { connection.send("END\n") }
 
 fn answer(edit connection: Connection, query: Query) {
@@ -123,6 +194,7 @@ fn answer(edit connection: Connection, query: Query) {
     :prefix(block) => list_prefix(edit connection, block)
     :exporters => list_exporters(edit connection)
     :gaps(exporter) => list_gaps(edit connection, exporter)
+    :top(question) => list_top(edit connection, question)
   }
 
   send_end(edit connection)

@@ -4,7 +4,6 @@ import system { FakeDisk }
 import server/wal
 import ./prefix { Lengths }
 import ./ranking { Tally }
-import ./router
 import ./wire { Flow, Report, ReportId }
 
 with Fs, Disk, FileInfo, FileControl = FakeDisk.new()
