@@ -6,11 +6,13 @@ import system
 import tasks
 import server/config
 import server/listener
+import server/mailbox
 import server/wal
 import ./intake
 import ./prefix { Lengths, V4Length, V6Length }
 import ./queries
 import ./store { Store }
+import ./workers
 
 // A datagram is seen only by the function that hands it to the parser.
 claim never uses Udp.receive except [intake.Batch.receive]
@@ -41,12 +43,9 @@ fn serve(options: Options, lengths: Lengths) {
     connection => queries.handle_connection(edit connection, lengths),
     queries.send_goodbye,
     background: () => {
-      _ = tasks.all(
-        () => intake.run(socket, lengths),
-        () => {
-          if not has_checkpoint { erase_earlier_batches() }
-        },
-      )
+      _ = tasks.all(() => intake.run(socket, lengths), workers.run, () => {
+        if not has_checkpoint { erase_earlier_batches() }
+      })
     },
   )
   if not has_listened { fail config.exit_error(1, "can't listen for operators") }
@@ -64,7 +63,7 @@ fn main() {
   options = cli.read<Options>("collector")
   lengths = Lengths { v4: options.v4_prefix, v6: options.v6_prefix }
   (books, journal) = store.open(options.data.path(), lengths)
-  with wal.Wal = take journal, Store = take books {
+  with wal.Wal = take journal, Store = take books, workers.Jobs = mailbox.new() {
     tasks.cancel_when(() => serve(options, lengths), () => store.run_journal(lengths))
   }
 }

@@ -421,6 +421,25 @@ test "a ranking that takes several pages lists each group once" {
   })
 }
 
+test "more operators than there are workers each get their own ranking while routers report" {
+  set_time_limit(120s)
+  after_the_morning(() => {
+    (replies, _) = tasks.all(
+      () => tasks.map_index(40, i => {
+        count = if i % 2 == 0 { 1 + i } else { 10_000 - i }
+        ask_within(5s, "TOP {count} total {morning} 10.1.0.0/16 /{20 + i % 3}")
+      }),
+      () => keep_reporting(5, pace: 1ms, patience: 1s),
+    )
+
+    for i, reply in replies {
+      count = if i % 2 == 0 { 1 + i } else { 10_000 }
+      expect reply == ask("TOP {count} total {morning} 10.1.0.0/16 /{20 + i % 3}")
+      expect reply.last_items(2) == top_two_reply.last_items(2)
+    }
+  })
+}
+
 // ## Gaps
 
 test "a gap is listed until its reports arrive, even across a crash" {

@@ -10,12 +10,16 @@ import ./sequences { Sequence, Summary }
 import ./store { Store }
 import ./top { Question }
 import ./wire { Exporter }
+import ./workers
 
 const max_line_size = 256
 
 // A long reply is read and sent a page at a time, so that it doesn't hold up the routers. Each page
 // may have to wait for a sync.
 const page_size = 512
+
+// A ranking's lines are long, and it may have taken much of the memory that was left.
+const ranking_page_size = 64
 
 pub const options = listener.Options { files_per_connection: 0, memory_per_connection: 256 << 10 }
 
@@ -169,25 +173,35 @@ fn describe_group(group: Group, measure: Measure, all: Total) -> Text {
 
 fn describe_tally(tally: Tally) -> Text { "groups={tally.groups} {describe(tally.traffic)}" }
 
+// All of a ranking has been read by now, so one wait covers it.
+fn send_ranking(edit connection: Connection, found: Ranking, measure: Measure) {
+  claim before Connection.send(_, _) { store.wait_until_saved returned true }
+
+  if not store.wait_until_saved() { fail Refusal.disk_failing }
+  for groups in found.listed.chunks(ranking_page_size) {
+    connection.send(
+      groups.map(group => "{describe_group(group, measure, found.all.traffic)}\n").join("")
+    )
+    connection.flush()
+    let_others_run()
+  }
+
+  connection.send("rest {describe_tally(found.rest)}\nall {describe_tally(found.all)}\n")
+}
+
 fn list_top(edit connection: Connection, question: Question) {
-  Ranking { listed, rest, all } = question.rank() catch top.Canceled(_) {
+  workers.with_ranking(
+    question,
+    found => send_ranking(edit connection, found, question.measure),
+  ) catch top.Canceled(_) {
     fail listener.EndReason.aborted
   }
-
-  var lines = List<Text>()
-  for group in listed {
-    lines.push(describe_group(group, question.measure, all.traffic))
-    send_if_full(edit connection, edit lines)
-  }
-
-  lines.append(["rest {describe_tally(rest)}", "all {describe_tally(all)}"])
-  send_page(edit connection, lines)
 }
 
 fn send_end(edit connection: Connection) { connection.send("END\n") }
 
 fn answer(edit connection: Connection, query: Query) {
-  claim never uses Connection.send except [send_page, send_end]
+  claim never uses Connection.send except [send_page, send_ranking, send_end]
 
   match query {
     :hour(wanted) => list_hour(edit connection, wanted)

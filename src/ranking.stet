@@ -52,7 +52,9 @@ pub type Contest { measure: Measure, places: Places, leaders: Heap<Group>, rest:
 pub data Ranking { listed: List<Group>, rest: Tally, all: Tally }
 
 pub fn Contest.new(measure: Measure, places: Places) -> Contest {
-  Contest { measure, places, leaders: Heap(), rest: Tally {}, all: Tally {} }
+  var leaders = Heap<Group>()
+  leaders.reserve(places)
+  Contest { measure, places, leaders, rest: Tally {}, all: Tally {} }
 }
 
 pub fn Contest.enter(edit self, group: Group) {

@@ -21,12 +21,13 @@ pub data Question {
   left_out: List<Prefix>,
 }
 
-pub type Canceled {}
+pub data Canceled {}
+
+pub type Positive = Size where it > 0
 
 // Tests make these small. With more hours than `max_cursors`, each cursor has several, which is
 // slower if they have few groups in common.
-type Positive = Size where it > 0
-data Sizes { page_size: Positive = 512, max_cursors: Positive = 16_384 }
+pub data Sizes { page_size: Positive = 512, max_cursors: Positive = 16_384 }
 
 // `group` is the lowest that's still to be read in the hours from `first` to `last`. No two cursors
 // share an hour, so the ones that are at the same group sort by time.
@@ -53,7 +54,8 @@ fn Question.cursor_from(self, start: Int) -> Cursor? {
   none
 }
 
-fn Question.count_hours(self) -> Size {
+// How many of the hours had flows in the block.
+pub fn Question.count_hours(self) -> Size {
   var count = 0, start: Int = @first
   while @cursor_from(start) is some(cursor) {
     count += 1
@@ -134,10 +136,14 @@ fn Question.merge(self, take placed: List<Cursor>, page_size: Positive) -> Ranki
   contest.finish()
 }
 
-fn Question.rank_with(self, sizes: Sizes) -> Ranking {
-  hours = @count_hours()
+// `hours` is what `count_hours` returned.
+pub fn Question.rank(self, hours: Size, sizes: Sizes = Sizes {}) -> Ranking {
   hours_each = max(hours.ceil_div(sizes.max_cursors), 1)
   @merge(@place_cursors(hours.ceil_div(hours_each), hours_each), sizes.page_size)
 }
 
-pub fn Question.rank(self) -> Ranking { @rank_with(Sizes {}) }
+// About how many bytes `rank` holds. The two sizes were measured.
+pub fn Question.memory_needed(self, hours: Size) -> Size {
+  (group_size, cursor_size) = (96, 48)
+  @places * group_size + min(hours, Sizes {}.max_cursors) * cursor_size
+}

@@ -142,8 +142,8 @@ test "a ranking is what the plain version gives, however its pages and cursors f
           }
 
           expected = question.plain_ranking(flows)
-          expect question.rank() == expected
-          expect question.rank_with(Sizes { page_size, max_cursors }) == expected
+          expect question.rank(question.count_hours()) == expected
+          expect question.rank(question.count_hours(), Sizes { page_size, max_cursors }) == expected
         }
       }
     }
@@ -183,7 +183,7 @@ test "a ranking has all that came before it, and nothing twice, while reports ar
   with wal.Wal = take journal, Store = take books {
     count(0, before)
     (found, _) = tasks.all(
-      () => question.rank_with(Sizes { page_size, max_cursors }),
+      () => question.rank(question.count_hours(), Sizes { page_size, max_cursors }),
       () => {
         for i in before.size..flows.size {
           _ = tasks.sleep(0s)
