@@ -166,7 +166,7 @@ fn list_gaps(edit connection: Connection, exporter: Exporter) {
 }
 
 fn describe_group(group: Group, measure: Measure, all: Total) -> Text {
-  tenths = ranking.share(measure.of(group.traffic), measure.of(all))
+  tenths = ranking.share(group.bytes, measure.of(all))
   peak = "peak={hour.format(group.peak)} peak_bytes={group.peak_bytes}"
   "{group.prefix} {describe(group.traffic)} share={tenths / 10}.{tenths % 10}% {peak}"
 }

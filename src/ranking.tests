@@ -30,7 +30,7 @@ test "a ranking is what sorting all the groups would give" (
   extra_places: Few,
 ) {
   groups = List.filled_by(all.size, i => add_hour(none, numbered(i), 0, all[i].traffic(), measure))
-  var contest = Contest.new(measure, 1 + extra_places)
+  var contest = Contest.new(1 + extra_places)
   for group in groups { contest.enter(group) }
 
   order = List.filled_by(all.size, i => i).sorted_by(i => (-all[i].size_by(measure), i))
@@ -57,7 +57,13 @@ test "a group's peak is the earliest of its busiest hours" (
   sizes = hours.map(drawn => drawn.size_by(measure))
   greatest = sizes.max() else panic("there's a first hour")
   peak = 5 + (sizes.find(greatest) else panic("it's one of them"))
-  expect group == Group { prefix: numbered(0), traffic: sum_of(hours), peak, peak_bytes: greatest }
+  expect group == Group {
+    prefix: numbered(0),
+    traffic: sum_of(hours),
+    bytes: sizes.sum(),
+    peak,
+    peak_bytes: greatest,
+  }
 }
 
 expect share(0, 0) == 0 and share(2, 3) == 666 and share(7, 7) == 1_000

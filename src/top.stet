@@ -122,7 +122,7 @@ fn Question.advance(self, cursor: Cursor, edit group: Group?, page_size: Positiv
 
 fn Question.merge(self, take placed: List<Cursor>, page_size: Positive) -> Ranking {
   var cursors = Heap.of(placed, (a, b) => a < b)
-  var contest = Contest.new(@measure, @places), group: Group? = none
+  var contest = Contest.new(@places), group: Group? = none
   while cursors.pop((a, b) => a < b) is some(cursor) {
     if @advance(cursor, edit group, page_size) is some(moved) {
       cursors.push(moved, (a, b) => a < b)
@@ -144,6 +144,6 @@ pub fn Question.rank(self, hours: Size, sizes: Sizes = Sizes {}) -> Ranking {
 
 // About how many bytes `rank` holds. The two sizes were measured.
 pub fn Question.memory_needed(self, hours: Size) -> Size {
-  (group_size, cursor_size) = (96, 48)
+  (group_size, cursor_size) = (104, 48)
   @places * group_size + min(hours, Sizes {}.max_cursors) * cursor_size
 }

@@ -98,7 +98,13 @@ fn Question.plain_ranking(self, flows: [Flow]) -> Ranking {
   listed = groups.first_items(@places).map(own => {
     by_hour = own.map(end => (-@size_of(own.filter(other => other.hour == end.hour)), end.hour))
     (negated, peak) = by_hour.min() else panic("a group has a flow")
-    Group { prefix: block("{own[0].group}"), traffic: traffic_of(own), peak, peak_bytes: -negated }
+    Group {
+      prefix: block("{own[0].group}"),
+      traffic: traffic_of(own),
+      bytes: @size_of(own),
+      peak,
+      peak_bytes: -negated,
+    }
   })
 
   rest = groups[listed.size..]
