@@ -527,8 +527,26 @@ pub data BlockPage { rows: List<Row>, next: Slot? }
 
 // The totals from `start` on, for as long as they're in its hour and inside `block`.
 pub fn Ledger.block_rows_from(self, start: Slot, block: Prefix, limit: Size) -> BlockPage {
+  // The rows and `next` are just what the ledger has from `start` on, with nothing between them.
+  spec later = @totals.entries()[sorted.count_below(@totals.entries(), start)..]
+  claim result.rows.size <= later.size and result.next == later.get(result.rows.size)?.key
+  claim every i, row in result.rows { row.slot == later[i].key and row.total == later[i].value }
+  claim if result.next is some(slot) { start <= slot }
+
+  claim result.rows.size <= limit
+  claim every row in result.rows { is_inside(row.slot, start.hour, block) }
+  claim if result.next is some(slot) and is_inside(slot, start.hour, block) {
+    result.rows.size == limit
+  }
+
+  proof @totals.is_ascending_when_valid()
+  proof first_not_below(@totals.entries(), start)
   var rows = List<Row>()
   for entry in @totals.iter().at_least(start) {
+    invariant rows.size <= min(limit, later.size) and identical(_rest.entries(), later[rows.size..])
+    invariant every i, row in rows { row.slot == later[i].key and row.total == later[i].value }
+    invariant every row in rows { is_inside(row.slot, start.hour, block) }
+
     if rows.size == limit or entry.key.hour != start.hour or not block.contains(entry.key.prefix) {
       return BlockPage { rows, next: entry.key }
     }

@@ -217,6 +217,10 @@ pub proof fn contents_are_together(block: Prefix, earlier: Prefix, inside: Prefi
 
 // Reads the length of the groups to divide `block` into, such as /20.
 pub fn parse_group_length(text: Str, block: Prefix, lengths: Lengths) -> V6Length? {
+  claim if result is some(bits) {
+    block.length <= bits <= if block.is_v6 { lengths.v6 } else { lengths.v4 }
+  }
+
   length = V6Length.of(try (try text.strip_prefix("/")).to_u64())
   longest = if block.is_v6 { lengths.v6 } else { lengths.v4 }
   if length is some(bits) and block.length <= bits <= longest { bits } else { none }
@@ -224,6 +228,31 @@ pub fn parse_group_length(text: Str, block: Prefix, lengths: Lengths) -> V6Lengt
 
 // The block of that length that has this prefix in it. A shorter prefix is a group of its own.
 pub fn Prefix.group(self, length: V6Length) -> Prefix {
+  claim @lies_in(result) and result.length == min(@length, length)
+  claim result.is_group(length)
+
+  proof truncating_twice_changes_nothing(@bits, length)
   if @length <= length { return self }
-  Prefix { is_v6: @is_v6, bits: truncate(@bits, length), length }
+  group = Prefix { is_v6: @is_v6, bits: truncate(@bits, length), length }
+  proof containing_is_covering(group, self)
+  group
+}
+
+pub spec fn Prefix.is_group(self, length: V6Length) -> Bool { @length <= length }
+
+// Once prefixes that are read in order have left a group, they never come back to it.
+pub proof fn groups_are_in_order(group: Prefix, later: Prefix, length: V6Length) {
+  require group.is_group(length), group <= later, not later.lies_in(group)
+
+  claim group < later.group(length)
+
+  containing_is_covering(group, later)
+  masks_truncate(group.bits, group.length)
+  masks_truncate(later.bits, group.length)
+  masks_truncate(later.bits, later.length)
+  masks_truncate(later.bits, length)
+  longer_masks_less(group.length, length)
+  longer_masks_less(later.length, group.length)
+  masking_keeps_order(group.bits, host_mask(group.length), later.bits, host_mask(length))
+  masked_ranges_nest(group.bits, host_mask(group.length), later.bits, host_mask(later.length))
 }

@@ -91,12 +91,12 @@ spec fn is_split_fairly(entered: [Group], listed: [Group], unlisted: [Group], pl
 
 // The lowest of the `leaders` is at the top of the heap.
 pub type Contest {
-  places: Places,
+  pub readonly places: Places,
   leaders: Heap<Group>,
   rest: Tally,
   all: Tally,
-  entered: ProofOnly<List<Group>> = proof_only([]),
-  unlisted: ProofOnly<List<Group>> = proof_only([]),
+  pub readonly entered: ProofOnly<List<Group>> = proof_only([]),
+  pub readonly unlisted: ProofOnly<List<Group>> = proof_only([]),
 }
   claim is_heap(@leaders.items(), (a, b) => outranks(b, a))
   claim is_split_fairly(@entered, @leaders.items(), @unlisted, @places)

@@ -138,6 +138,8 @@ fn Books.block_total_after(self, block: Prefix, after: Hour?) -> (Hour, Total?)?
 }
 
 fn Books.block_rows_from(self, start: Slot, block: Prefix, limit: Size) -> BlockPage {
+  claim if result.next is some(slot) { start <= slot }
+
   @ledger.block_rows_from(start, block, limit)
 }
 

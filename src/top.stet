@@ -36,11 +36,17 @@ Cursor is Ordered
 
 fn read_page(start: Slot, block: Prefix, limit: Size) -> BlockPage {
   if not tasks.yield_now() { fail Canceled {} }
-  Store.block_rows_from(start, block, limit)
+  page = Store.block_rows_from(start, block, limit)
+
+  // The store is proved not to, but a claim isn't known on this side of a port.
+  if page.next is some(slot) and slot < start { panic("the store never goes backward") }
+  page
 }
 
 // A cursor for just one hour, which is the first from `start` on with flows in the block.
 fn Question.cursor_from(self, start: Int) -> Cursor? {
+  claim if succeeds and result is some(cursor) { cursor.group.is_group(@length) }
+
   var hour = start
   while hour <= @last {
     slot = try read_page(Slot { hour: Hour(hour), prefix: @block }, @block, 0).next
@@ -67,9 +73,15 @@ pub fn Question.count_hours(self) -> Size {
 
 // Shares the hours among `count` cursors. The last takes any that are new since they were counted.
 fn Question.place_cursors(self, count: Size, hours_each: Positive) -> List<Cursor> {
+  claim if succeeds {
+    every cursor in result { cursor.group.is_group(@length) }
+  }
+
   var cursors = List<Cursor>(), placed = 0, start: Int = @first
   cursors.reserve(count)
   while @cursor_from(start) is some(next) {
+    invariant every cursor in cursors { cursor.group.is_group(@length) }
+
     if placed % hours_each == 0 and cursors.size < count {
       cursors.push(next)
     } else if edit cursors.last() is some(cursor) {
@@ -85,8 +97,14 @@ fn Question.place_cursors(self, count: Size, hours_each: Positive) -> List<Curso
 
 // Returns the group's traffic in that hour, if it had flows, and the slot that comes after it.
 fn Question.read_hour(self, group: Prefix, hour: Hour, page_size: Positive) -> (Total?, Slot?) {
+  claim if succeeds and result.1 is some(slot) and slot.hour == hour {
+    group <= slot.prefix and not slot.prefix.lies_in(group)
+  }
+
   var sum: Total? = none, start = Slot { hour, prefix: group }
   while start.hour == hour and group.contains(start.prefix) {
+    invariant Slot { hour, prefix: group } <= start
+
     page = read_page(start, group, page_size)
     for row in page.rows {
       if @left_out.any(block => block.contains(row.slot.prefix)) { continue }
@@ -101,8 +119,18 @@ fn Question.read_hour(self, group: Prefix, hour: Hour, page_size: Positive) -> (
 
 // Adds the cursor's hours to the group that it's at, and moves it to its next group if it has one.
 fn Question.advance(self, cursor: Cursor, edit group: Group?, page_size: Positive) -> Cursor? {
+  proved require cursor.group.is_group(@length)
+  claim if succeeds and result is some(moved) {
+    cursor.group < moved.group and moved.group.is_group(@length)
+  }
+
+  claim group == old group or group?.prefix == cursor.group
+
   var next: Prefix? = none, hour: Int = cursor.first
   while hour <= cursor.last {
+    invariant if next is some(later) { cursor.group < later and later.is_group(@length) }
+    invariant group == old group or group?.prefix == cursor.group
+
     (sum, after) = @read_hour(cursor.group, Hour(hour), page_size)
     if sum is some(traffic) {
       group = ranking.add_hour(group, cursor.group, Hour(hour), traffic, @measure)
@@ -110,6 +138,7 @@ fn Question.advance(self, cursor: Cursor, edit group: Group?, page_size: Positiv
 
     slot = after else break
     if slot.hour == hour and @block.contains(slot.prefix) {
+      proof prefix.groups_are_in_order(cursor.group, slot.prefix, @length)
       found = slot.prefix.group(@length)
       next = min(found, next else found)
     }
@@ -121,13 +150,32 @@ fn Question.advance(self, cursor: Cursor, edit group: Group?, page_size: Positiv
 }
 
 fn Question.merge(self, take placed: List<Cursor>, page_size: Positive) -> Ranking {
+  proved require every cursor in placed { cursor.group.is_group(@length) }
+  claim if succeeds { result.adds_up() }
+
+  // No group is ranked twice, or in parts, whatever is counted between two pages.
+  claim before Contest.enter(contest, group) {
+    every earlier in contest.entered { earlier.prefix < group.prefix }
+  }
+
   var cursors = Heap.of(placed, (a, b) => a < b)
   var contest = Contest.new(@places), group: Group? = none
   while cursors.pop((a, b) => a < b) is some(cursor) {
+    invariant is_heap(cursors.items(), (a, b) => a < b)
+    invariant every each in cursors.items() { each.group.is_group(@length) }
+    invariant every each in cursors.items() {
+      every done in contest.entered { done.prefix < each.group }
+    }
+
+    invariant if group is some(partial) {
+      cursors.size > 0 and partial.prefix == cursors.items()[0].group
+    }
+
     if @advance(cursor, edit group, page_size) is some(moved) {
       cursors.push(moved, (a, b) => a < b)
     }
 
+    proof heap_root_is_minimum(cursors.items(), (a, b) => a < b)
     if cursors.peek()?.group != cursor.group and group.take() is some(whole) {
       contest.enter(whole)
     }
@@ -138,6 +186,8 @@ fn Question.merge(self, take placed: List<Cursor>, page_size: Positive) -> Ranki
 
 // `hours` is what `count_hours` returned.
 pub fn Question.rank(self, hours: Size, sizes: Sizes = Sizes {}) -> Ranking {
+  claim if succeeds { result.adds_up() }
+
   hours_each = max(hours.ceil_div(sizes.max_cursors), 1)
   @merge(@place_cursors(hours.ceil_div(hours_each), hours_each), sizes.page_size)
 }

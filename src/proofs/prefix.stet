@@ -51,6 +51,14 @@ proof fn shorter_cut_wins(bits: U128, short: V6Length, long: V6Length) {
   claim truncate(truncate(bits, long), short) == truncate(bits, short)
 }
 
+// ## Groups
+
+proof fn masking_keeps_order(first: U128, mask: U128, other: U128, narrower: U128) {
+  require is_masked(first, mask), is_within(narrower.shr(1), narrower), is_within(narrower, mask)
+
+  claim if first.bit_or(mask).less(other) { first.less(other.bit_and(narrower.bit_not())) } by bits
+}
+
 // ## Host bits
 
 proof fn truncating_commutes_with_unmapping(bits: U128, length: V4Length) {
