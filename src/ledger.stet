@@ -540,12 +540,9 @@ pub fn Ledger.block_rows_from(self, start: Slot, block: Prefix, limit: Size) -> 
   }
 
   proof @totals.is_ascending_when_valid()
-  proof first_not_below(@totals.entries(), start)
   var rows = List<Row>()
   for entry in @totals.iter().at_least(start) {
     invariant rows.size <= min(limit, later.size) and identical(_rest.entries(), later[rows.size..])
-    invariant every i, row in rows { row.slot == later[i].key and row.total == later[i].value }
-    invariant every row in rows { is_inside(row.slot, start.hour, block) }
 
     if rows.size == limit or entry.key.hour != start.hour or not block.contains(entry.key.prefix) {
       return BlockPage { rows, next: entry.key }

@@ -231,7 +231,6 @@ pub fn Prefix.group(self, length: V6Length) -> Prefix {
   claim @lies_in(result) and result.length == min(@length, length)
   claim result.is_group(length)
 
-  proof truncating_twice_changes_nothing(@bits, length)
   if @length <= length { return self }
   group = Prefix { is_v6: @is_v6, bits: truncate(@bits, length), length }
   proof containing_is_covering(group, self)
@@ -248,11 +247,9 @@ pub proof fn groups_are_in_order(group: Prefix, later: Prefix, length: V6Length)
 
   containing_is_covering(group, later)
   masks_truncate(group.bits, group.length)
-  masks_truncate(later.bits, group.length)
   masks_truncate(later.bits, later.length)
   masks_truncate(later.bits, length)
   longer_masks_less(group.length, length)
-  longer_masks_less(later.length, group.length)
   masking_keeps_order(group.bits, host_mask(group.length), later.bits, host_mask(length))
   masked_ranges_nest(group.bits, host_mask(group.length), later.bits, host_mask(later.length))
 }

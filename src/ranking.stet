@@ -125,7 +125,6 @@ pub fn Contest.enter(edit self, group: Group) {
 
   @all.add(group)
   @entered = proof_only(@entered + [group])
-  proof outranking_is_an_order(@leaders.items() + [group])
   if @leaders.size < @places {
     @leaders.push(group, (a, b) => comes_first(b, a))
     return
@@ -155,7 +154,6 @@ pub fn Contest.finish(take self) -> Ranking {
 
   Contest { leaders, rest, all, .. } = take self
   var listed = leaders.into_list()
-  proof outranking_is_an_order(listed)
   listed.sort_with((a, b) => comes_first(a, b))
   proof parts_add_up(listed, before.unlisted, before.entered)
   Ranking { listed, rest, all }

@@ -80,8 +80,6 @@ fn Question.place_cursors(self, count: Size, hours_each: Positive) -> List<Curso
   var cursors = List<Cursor>(), placed = 0, start: Int = @first
   cursors.reserve(count)
   while @cursor_from(start) is some(next) {
-    invariant every cursor in cursors { cursor.group.is_group(@length) }
-
     if placed % hours_each == 0 and cursors.size < count {
       cursors.push(next)
     } else if edit cursors.last() is some(cursor) {
@@ -103,8 +101,6 @@ fn Question.read_hour(self, group: Prefix, hour: Hour, page_size: Positive) -> (
 
   var sum: Total? = none, start = Slot { hour, prefix: group }
   while start.hour == hour and group.contains(start.prefix) {
-    invariant Slot { hour, prefix: group } <= start
-
     page = read_page(start, group, page_size)
     for row in page.rows {
       if @left_out.any(block => block.contains(row.slot.prefix)) { continue }
@@ -128,9 +124,6 @@ fn Question.advance(self, cursor: Cursor, edit group: Group?, page_size: Positiv
 
   var next: Prefix? = none, hour: Int = cursor.first
   while hour <= cursor.last {
-    invariant if next is some(later) { cursor.group < later and later.is_group(@length) }
-    invariant group == old group or group?.prefix == cursor.group
-
     (sum, after) = @read_hour(cursor.group, Hour(hour), page_size)
     if sum is some(traffic) {
       group = ranking.add_hour(group, cursor.group, Hour(hour), traffic, @measure)

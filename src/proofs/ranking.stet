@@ -13,7 +13,4 @@ proof fn parts_add_up(listed: [Group], unlisted: [Group], entered: [Group]) {
     == entered.sum(group => group.traffic.sent)
   claim listed.sum(group => group.traffic.received) + unlisted.sum(group => group.traffic.received)
     == entered.sum(group => group.traffic.received)
-
-  permutation_sum(listed + unlisted, entered, group => group.traffic.sent)
-  permutation_sum(listed + unlisted, entered, group => group.traffic.received)
 }
