@@ -29,6 +29,10 @@ pub type Positive = Size where it > 0
 // slower if they have few groups in common.
 pub data Sizes { page_size: Positive = 512, max_cursors: Positive = 16_384 }
 
+// About a tenth of the millisecond that `yield_now` allows. If a dozen rankings each took all of
+// that, the routers' socket would overflow between its turns.
+const steps_per_turn = 128
+
 // `group` is the lowest that's still to be read in the hours from `first` to `last`. No two cursors
 // share an hour, so the ones that are at the same group sort by time.
 data Cursor { group: Prefix, first: Hour, last: Hour }
@@ -152,7 +156,7 @@ fn Question.merge(self, take placed: List<Cursor>, page_size: Positive) -> Ranki
   }
 
   var cursors = Heap.of(placed, (a, b) => a < b)
-  var contest = Contest.new(@places), group: Group? = none
+  var contest = Contest.new(@places), group: Group? = none, steps = 0
   while cursors.pop((a, b) => a < b) is some(cursor) {
     invariant is_heap(cursors.items(), (a, b) => a < b)
     invariant every each in cursors.items() { each.group.is_group(@length) }
@@ -172,6 +176,9 @@ fn Question.merge(self, take placed: List<Cursor>, page_size: Positive) -> Ranki
     if cursors.peek()?.group != cursor.group and group.take() is some(whole) {
       contest.enter(whole)
     }
+
+    steps += 1
+    if steps % steps_per_turn == 0 { _ = tasks.sleep(0s) }
   }
 
   contest.finish()
