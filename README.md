@@ -78,6 +78,8 @@ A ranking is of one family, so for IPv6 ask again, as with `::/0 /32 EXCEPT 2001
 ## Speed and memory
 On one core it counted 430,000 flows a second. Each prefix takes about 120 bytes of memory and 45 of disk for each hour in which it has flows. `STET_MEMORY=8G` limits its memory, and it refuses new reports at 70% of that.
 
+Ranking a busy week, of 168 hours with 84,000 prefixes each, took about 9 seconds by /24, and less with fewer groups. Rankings that run at once share the core. Each takes up to 2 MB, however much it covers, and large ones wait their turn if memory is short.
+
 ## Limits
 - **Totals are kept for good,** for now, in memory and on disk. When memory runs short, new reports are refused until the collector gets more memory or a new data folder.
 - **A rebooted router must carry on from a higher number, or take a new id.** One that starts again from 1 has its reports taken for repeats.
@@ -103,18 +105,27 @@ The compiler also checks that an address, once it's been read from its datagram,
 
 **Replies**
 - An acknowledgment has the layout above, carries its own report's verdict, and is addressed to the router that sent that report.
-- No acknowledgment, and no page of a query's lines, is sent until a wait for the journal's newest record has succeeded.
+- No acknowledgment, no ranking, and no page of another query's lines is sent until a wait for the journal's newest record has succeeded.
 - `GAPS`: each page has only whole gaps, in order, and passes over no number that's missing between two counted ones.
 - `EXPORTERS`: none is passed over, and `first`, `last`, `gaps` and `missing` are what counting one number at a time would give.
 - `HOUR`: each page has that hour's next totals, once each and in order, and leaves none out. So do a checkpoint's pages, for all hours.
 - `PREFIX`: no hour is passed over, and each sum is that of all the prefixes inside the block. A block is accepted only if it splits no prefix.
 
+**Rankings**
+- The listed groups and `rest` add up to `all`, in groups, bytes sent and bytes received, and no group is ranked twice. That holds whatever is counted while the ranking is made.
+- Of the groups that were read, each is either listed or in `rest`. As many are listed as `count` allows, greatest first and ties in address order, and none in `rest` outranks a listed one.
+- Adding an hour to a group adds its bytes, and moves the peak only if that hour is busier. A share is rounded down from the exact fraction.
+- A prefix lies inside its group, which has the length that was asked for, or the prefix's own if that's shorter. Each page that's read has the next totals in its hour and group, and passes over none.
+
+That every total is read and goes to its own group and hour, and that the count, measure and length in those steps are the command's, is only tested.
+
 These proofs are each about one step, such as one batch or one page. They rely on the claims of Stet's own libraries.
 
 ## What's only tested
 - **Joining the steps.** That the options' lengths reach the parser, that batches and acknowledgments are passed between tasks intact, and that a query reads its command, asks for each page in turn and prints it correctly. The whole collector is compared with a plain list of reports, across restarts.
+- **A ranking's figures.** Reading its command, choosing the hours and prefixes, `EXCEPT`, and printing. It's compared with a plain version that adds up the flows, with and without reports arriving meanwhile.
 - **Recovery.** That a checkpoint asks for each page in turn and writes all that it reads, and that a checkpoint and the records after it bring everything back, even if reports arrived meanwhile. It's tried with simulated crashes, power cuts and bad disks, and by killing the real program under load.
 - **Erasing.** That batches' records are gone from the journal in about an hour, even after crashes or a full disk, and that the files are private.
-- **Time and memory.** That reports and short queries are answered within a few syncs, however slow the disk, and that a checkpoint fits in the memory limit.
+- **Time and memory.** That reports and short queries are answered within a few syncs, however slow the disk, and that a checkpoint fits in the memory limit. That routers and other operators are answered while a dozen rankings run, and that those are all answered, within the limit, when memory is full.
 - **The log.** Which gaps are logged, and its limits.
 - **That no address gets out by another way.** The collector is run twice with different host bits, in datagrams and in operators' commands, and its log, files and replies have to be the same byte for byte. A router's own address is only searched for, as text.

@@ -140,7 +140,13 @@ def check_busy_week():
     took = time.monotonic() - began
     print(f"{OPERATORS} rankings took {took:.1f} s, and others waited up to {max(waits):.2f} s")
     assert max(waits) < took / 3
-    stop()
+
+    # A shutdown ends the rankings that are under way.
+    for _ in range(OPERATORS):
+        operators.submit(ask, f"TOP 10000 total {HISTORY} ::/0 /48")
+    time.sleep(0.2)
+    server.terminate()
+    assert server.wait(timeout=60) == 0
 
 
 def check_full_memory(hour_of):
