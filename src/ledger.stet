@@ -318,6 +318,37 @@ pub fn Ledger.gaps_opened_by(self, changes: Changes) -> List<ExporterRun> {
   gaps
 }
 
+// ## Forgetting
+
+// `after` is `before` without its totals for the hours before `first_kept`, and with all else.
+pub spec fn has_forgotten(before: Ledger, after: Ledger, first_kept: Hour) -> Bool {
+  identical(after.seen, before.seen) and every slot: Slot {
+    after.totals.get(slot) == if slot.hour < first_kept { none } else { before.totals.get(slot) }
+  }
+}
+
+// How many of the hours before `end` have totals.
+pub fn Ledger.count_hours_before(self, end: Hour) -> Size {
+  var count = 0, start: Hour = 0
+  loop {
+    var later = @totals.iter().at_least(Slot { hour: start, prefix: prefix.lowest })
+    next = (later.next() else return count).key.hour
+    if next >= end { return count }
+    count += 1
+    start = next + 1
+  }
+}
+
+// The sequence numbers stay, or a report that's sent again would be counted again.
+pub fn Ledger.forget_before(edit self, first_kept: Hour) {
+  claim has_forgotten(old self, self, first_kept)
+
+  @totals.remove_range(
+    Slot { hour: 0, prefix: prefix.lowest },
+    Slot { hour: first_kept, prefix: prefix.lowest },
+  )
+}
+
 // ## Reading in order
 // Each of these starts at the beginning if it's given none.
 

@@ -83,3 +83,22 @@ test "a block's page ends at its limit, its block or its hour, and says which sl
   expect ledger.block_rows_from(rows[from].slot, block(0).group(16), Size(limit))
     == BlockPage { rows: rows[from..to], next: rows.get(to)?.slot }
 }
+
+// The lowest prefix is the one that a flow from IPv4 has with `--v4-prefix 0`.
+test "forgetting counts and drops just the earlier hours, even at the ends of each range" {
+  hours: List<Hour> = [0, 1, 5, 1_193_045, 1_193_046]
+  rows = hours.flat_map(hour => [prefix.lowest, block(0), block(2)].map(each => Row {
+    slot: Slot { hour, prefix: each },
+    total: Total { sent: hour },
+  }))
+
+  runs: List<ExporterRun> = [ExporterRun { exporter: 7, run: Run.of_one(1) }]
+  var ledger = Ledger.new()
+  ledger.apply(Changes { runs, rows })
+  (first_kept, dropped) = each((0, 0), (1, 1), (2, 2), (5, 2), (6, 3), (1_193_046, 4))
+  expect ledger.count_hours_before(Hour(first_kept)) == dropped
+
+  ledger.forget_before(Hour(first_kept))
+  expect ledger.all_rows() == rows[3 * dropped..] and ledger.all_runs() == runs
+  expect ledger.count_hours_before(Hour(first_kept)) == 0
+}
