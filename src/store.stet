@@ -13,14 +13,16 @@ const journal_name = "totals"
 const rows_per_record = 4_096  // In a checkpoint, between which other tasks get a turn.
 
 // The journal and its checkpoints hold nothing else. A record has sequence numbers together with
-// the totals that include them, so a crash keeps both or neither.
-data Record { lengths: Lengths, changes: Changes }
+// the totals that include them, so a crash keeps both or neither. One with `forget_before` drops
+// the earlier hours instead, and has no changes.
+data Record { lengths: Lengths, changes: Changes, forget_before: Hour? = none }
 Record is Bytes
 
 pub type Books { lengths: Lengths, ledger: Ledger }
 
 pub shared port Store = Books {
   count,
+  forget_before,
   next_exporter,
   runs_from,
   summary_after,
@@ -56,7 +58,10 @@ pub fn open(folder: Path, lengths: Lengths) -> (Books, wal.Writer) {
 spec fn has_replayed(before: Books, after: Books, encoded: [u8]) -> Bool {
   bytes.try_decode<Record>(encoded) is some(record)
     and after.lengths == record.lengths
-    and ledger.has_applied(before.ledger, after.ledger, record.changes)
+    and match record.forget_before {
+      some(first_kept) => ledger.has_forgotten(before.ledger, after.ledger, first_kept)
+      none => ledger.has_applied(before.ledger, after.ledger, record.changes)
+    }
 }
 
 // Returns false if `encoded` isn't a record.
@@ -66,7 +71,11 @@ fn Books.replay(edit self, encoded: [u8]) -> Bool {
 
   record = bytes.try_decode<Record>(encoded) else return false
   @lengths = record.lengths
-  @ledger.apply(record.changes)
+  match record.forget_before {
+    some(first_kept) => @ledger.forget_before(first_kept)
+    none => @ledger.apply(record.changes)
+  }
+
   true
 }
 
@@ -97,6 +106,34 @@ fn Books.count(edit self, reports: [Report]) -> Counted fails NotCounted {
   _ = wal.write(bytes.encode(record)) catch reason { fail :disk(reason) }
   @ledger.apply(record.changes)
   Counted { verdicts, new_gaps }
+}
+
+// Drops the totals of the hours before `first_kept`, and returns how many of those hours had any.
+// Call `wait_until_saved` before you tell anyone, even that there were none.
+fn Books.forget_before(edit self, first_kept: Hour) -> Size fails system.FsError {
+  claim if fails { identical(self, old self) }
+  claim if succeeds {
+    ledger.has_forgotten(old @ledger, @ledger, first_kept)
+      and result == (old @ledger).count_hours_before(first_kept)
+  }
+
+  claim @lengths == old @lengths
+
+  // It refuses only when the disk does, however full the memory is.
+  claim fails == wal.write failed _
+
+  // The ledger changes only after one record is written, and just as replaying it would.
+  claim before Ledger.forget_before(_, _) { wal.write returned _ }
+  claim wal.write.calls.size <= 1
+  claim if not wal.write returned _ { identical(self, old self) }
+  claim every wal.write(encoded) returned _ { succeeds and has_replayed(old self, self, encoded) }
+
+  hours = @ledger.count_hours_before(first_kept)
+  if hours == 0 { return 0 }
+  record = Record { lengths: @lengths, changes: Changes {}, forget_before: first_kept }
+  _ = wal.write(bytes.encode(record))
+  @ledger.forget_before(first_kept)
+  hours
 }
 
 // Waits until all that the store has shown so far would survive a power failure. Returns false if
@@ -160,13 +197,16 @@ fn put_runs(checkpoint: wal.Checkpoint, lengths: Lengths, exporter: Exporter) ->
 
 // Reports are still counted while this runs, so it may put some of their changes and not others.
 // That's safe because their records are replayed afterward, and hold totals and not amounts to add.
+// Hours that are dropped meanwhile are dropped again, in their turn among those records.
 fn write_checkpoint(checkpoint: wal.Checkpoint, lengths: Lengths) -> Bool {
   // It reports success unless it was cut short, and only once it has read to the end.
   claim result == (wal.Checkpoint.yield_now never returned false)
   claim if result { last Store.next_exporter returned none }
   claim if result { last Store.rows_after returned rows and rows.is_empty() }
   claim before wal.Checkpoint.put(_, encoded) {
-    bytes.try_decode<Record>(encoded) is some(record) and record.lengths == lengths
+    bytes.try_decode<Record>(encoded) is some(record)
+      and record.lengths == lengths
+      and record.forget_before is none
   }
 
   // Memory may be nearly full, so it never copies more than a page out of the store.

@@ -1,3 +1,4 @@
+import codec
 import sim
 import system { FakeDisk }
 import tasks
@@ -89,4 +90,60 @@ test "a checkpoint keeps every run, wherever its pages end" {
   }
 
   expect open("data", lengths).0.ledger.runs_from(1, 0, count + 1) == runs
+}
+
+// One byte inside each of `count` prefixes.
+fn report_in(hour_of_day: Str, sequence: Int, count: Size) -> Report {
+  var report = parsed(1, sequence, List.filled_by(count, i => i))
+  for edit each_flow in report.flows { each_flow.hour = at(hour_of_day) }
+
+  report
+}
+
+fn at(hour_of_day: Str) -> Hour {
+  hour.parse("2020-03-01T{hour_of_day}") else panic("not an hour")
+}
+
+test "hours that are dropped during a checkpoint stay dropped, and their late flows stay too" {
+  set_time_limit(120s)
+  sim.set_max_delay(0ms)
+  pages_before_drop = each(0, 1, 2, 3)
+  var expected = List<Row>()
+  (books, journal) = open("data", lengths)
+  with wal.Wal = take journal, Store = take books {
+    tasks.cancel_when(
+      () => {
+        _ = Store.count([report_in("08", 1, prefix_count), report_in("09", 2, prefix_count)])
+        _ = tasks.all(
+          () => { expect wal.checkpoint_now() },
+          () => {
+            while Store.rows_after.calls.size < pages_before_drop { _ = tasks.sleep(0s) }
+            _ = Store.count([report_in("08", 3, 2)])
+            expect Store.forget_before(at("09")) == 1
+            _ = Store.count([report_in("08", 4, 1)])
+            expect Store.rows_after.calls.all(call => call.result?.size != 0)  // It isn't over.
+          },
+        )
+
+        expect wait_until_saved()
+        expected = Store.rows_after(none, 2 * prefix_count)
+      },
+      () => run_journal(lengths),
+    )
+  }
+
+  expect expected.map(row => row.slot.hour) == [at("08")] + List.filled(prefix_count, at("09"))
+  expect expected.all(row => row.total == Total { sent: 1, received: 1 })
+  Disk.restart(0)
+  expect contents(open("data", lengths).0.ledger).0 == expected
+}
+
+test "a record that was written before hours could be dropped is still replayed" {
+  digits = "82574463ec8227ca0dd71830181882af9909f7a202e4372d96820c9a8fad1ab8b506831b8dc5b5f0"
+    + "de621f00000000000200c000181800821e361ecd0019dc05820c9a8fad1ab8b506831b8dc5b5f0de621f00000000006433c600181800821e361ecd19dc0500a1020764a6e682c090f8bb010107"
+  var books = Books { lengths, ledger: Ledger.new() }
+  expect books.replay(codec.from_hex(digits) else panic("not hex"))
+  expect books.runs_from(7, 0, 9) == [Run.of_one(1)]
+  expect books.hour_rows_after(at("08"), none, 9).map(row => ("{row.slot.prefix}", row.total))
+    == [("192.0.2.0/24", Total { sent: 1_500 }), ("198.51.100.0/24", Total { received: 1_500 })]
 }
