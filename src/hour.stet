@@ -12,6 +12,8 @@ pub fn containing(unix_seconds: u32) -> Hour {
   Int(unix_seconds) / seconds_per_hour
 }
 
+pub fn start(hour: Hour) -> Moment { Moment.from_seconds(hour * seconds_per_hour) }
+
 // As in 2027-01-07T09.
 pub fn format(hour: Hour) -> Text {
   "{time.Date.from_day_number(hour / 24)}T{(hour % 24).zero_pad(2)}"

@@ -17,6 +17,9 @@ import ./workers
 // A datagram is seen only by the function that hands it to the parser.
 claim never uses Udp.receive except [intake.Batch.receive]
 
+// Nothing is dropped unless an operator asks.
+claim never uses Store.forget_before except [queries.forget]
+
 data Options is cli.Cli {
   listen: net.Address,       // where routers send their reports, over UDP
   query_port: net.Port,      // where operators connect, over TCP and on this machine only

@@ -1,5 +1,6 @@
 // These tests run the real main on a simulated network, disk and clock.
 import addr
+import time
 import server/scenarios {
   checkpoint, kill, power_loss, send_sigterm, set_disk_fault, start, udp_connect_to, wait,
   write_bytes,
@@ -437,6 +438,161 @@ test "more operators than there are workers each get their own ranking while rou
       expect reply == ask("TOP {count} total {morning} 10.1.0.0/16 /{20 + i % 3}")
       expect reply.last_items(2) == top_two_reply.last_items(2)
     }
+  })
+}
+
+// ## Forgetting
+
+// One flow, in an hour of 2020-03-01.
+fn old_flow(hour_of_day: Str, source: Str, destination: Str, bytes: u64) -> List<u8> {
+  flow(source, destination, bytes, at: "2020-03-01T{hour_of_day}:00:00Z")
+}
+
+fn first_old_report() -> List<u8> {
+  report(7, 1, [
+    old_flow("08", "10.1.1.5", "198.51.100.9", 500),
+    old_flow("10", "10.1.2.6", "10.1.17.1", 400),
+    old_flow("10", "2001:db8:6::1", "2001:db8:5::2", 10),
+    old_flow("11", "10.1.17.2", "203.0.113.4", 300),
+  ])
+}
+
+fn set_clock(text: Str) {
+  scenarios.move_clock((time.parse(text) else panic("not a time")) - Clock.now())
+}
+
+fn with_old_hours(scene: fn()) {
+  with_collector(() => {
+    set_clock("2027-01-07T09:30:00Z")
+    expect send(first_old_report()) == counted(7, 1)
+    expect send(report(7, 3, [old_flow("13", "10.1.1.5", "198.51.100.9", 200)])) == counted(7, 3)
+    scene()
+  })
+}
+
+fn forgot(hours: Int) -> List<Text> { ["forgot hours={hours}", "END"] }
+
+const eight_oclock: List<Text> = [
+  "10.1.1.0/24 sent=500 received=0",
+  "198.51.100.0/24 sent=0 received=500",
+  "END",
+]
+
+fn expect_hours_from_eleven() {
+  for command in ["HOUR 2020-03-01T08", "HOUR 2020-03-01T10", "PREFIX 2001:db8::/32"] {
+    expect ask(command) == ["END"]
+  }
+
+  expect ask("PREFIX 10.1.0.0/16")
+    == ["2020-03-01T11 sent=300 received=0", "2020-03-01T13 sent=200 received=0", "END"]
+  expect ask("TOP 1 total 2020-03-01T00 2020-03-01T23 10.1.0.0/16 /24") == [
+    "10.1.17.0/24 sent=300 received=0 share=60.0% peak=2020-03-01T11 peak_bytes=300",
+    "rest groups=1 sent=200 received=0",
+    "all groups=2 sent=500 received=0",
+    "END",
+  ]
+}
+
+test "a mistake in FORGET gets one line and drops nothing, and the connection stays open" {
+  mistakes: List<(List<u8>, Text)> = [
+    (concat(["FORGET"]), "the second word must"),
+    (concat(["FORGET 2020-03-01T11"]), "the second word must"),
+    (concat(["FORGET AFTER 2020-03-01T11"]), "the second word must"),
+    (concat(["FORGET BEFORE"]), "the hour must"),
+    (concat(["FORGET BEFORE 2020-03-01T24"]), "the hour must"),
+    (concat(["FORGET BEFORE 10.1.2.77"]), "the hour must"),
+    (concat([" FORGET BEFORE 2020-03-01T11", [0xff]]), "the hour must"),
+    (concat(["FORGET BEFORE 2020-03-01T11 now"]), "nothing may follow"),
+    (concat(["FORGET BEFORE 2072-03-01T11"]), "the hour is later"),
+  ]
+  with_old_hours(() => {
+    for (line, reason) in mistakes {
+      reply = write_bytes("operator", concat([line, "\n"]), 1s).bytes()
+      expect reply.starts_with("ERR {reason}") and reply.count(byte => byte == '\n') == 1
+      expect not line.words().any(word => reply.contains(word))
+    }
+
+    expect write_bytes("operator", "FORGET BEFORE 2020-03-01T08\n", 1s).bytes()
+      == "forgot hours=0\nEND\n"
+    expect ask("HOUR 2020-03-01T08") == eight_oclock
+  })
+}
+
+test "dropped hours stay dropped after a restart, and the others go on counting" {
+  with_old_hours(() => {
+    expect ask("FORGET BEFORE 2020-03-01T11") == forgot(2)
+    expect_hours_from_eleven()
+
+    restart_after(each(Ending.all))
+    expect_hours_from_eleven()
+    expect ask("FORGET BEFORE 2020-03-01T11") == forgot(0)
+    expect ask("FORGET BEFORE 2020-03-01T09") == forgot(0)
+
+    expect send(report(7, 4, [old_flow("11", "10.1.17.9", "203.0.113.4", 50)])) == counted(7, 4)
+    expect ask("HOUR 2020-03-01T11")
+      == ["10.1.17.0/24 sent=350 received=0", "203.0.113.0/24 sent=0 received=350", "END"]
+
+    expect ask("FORGET BEFORE 2020-03-01T14") == forgot(2)
+    expect ask("PREFIX 0.0.0.0/0") == ["END"]
+    restart_after(:stop)
+    expect ask("PREFIX 0.0.0.0/0") == ["END"]
+  })
+}
+
+test "FORGET may name the current hour, from its start to its end, and no later one" {
+  with_old_hours(() => {
+    expect send(report(7, 4, [flow("10.0.0.1", "10.0.0.2", 5)])) == counted(7, 4)
+    set_clock(each("2027-01-07T09:00:00Z", "2027-01-07T09:59:58Z"))
+    expect ask("FORGET BEFORE 2027-01-07T10")
+      == ["ERR the hour is later than the collector's clock"]
+    expect ask("FORGET BEFORE 2027-01-07T09") == forgot(4)
+    expect ask("PREFIX 0.0.0.0/0") == ["2027-01-07T09 sent=5 received=5", "END"]
+  })
+}
+
+test "a dropped report is still a repeat, and a late one counts from zero in its dropped hour" {
+  with_old_hours(() => {
+    expect ask("FORGET BEFORE 2020-03-01T14") == forgot(4)
+    expect ask("GAPS 7") == ["first=2 last=2", "END"]
+    expect send(report(7, 2, [old_flow("08", "10.1.1.5", "10.1.1.6", 1)])) == counted(7, 2)
+    restart_after(each(Ending.all))
+    expect send(first_old_report()) == repeated(7, 1)
+    expect ask("PREFIX 0.0.0.0/0") == ["2020-03-01T08 sent=1 received=1", "END"]
+    expect ask("FORGET BEFORE 2020-03-01T09") == forgot(1)
+  })
+}
+
+test "FORGET drops nothing while the disk is full, and works once it has room" {
+  with_old_hours(() => {
+    set_disk_fault(:full)
+    expect ask("FORGET BEFORE 2020-03-01T11") == ["ERR the disk is failing, so try again later"]
+    set_disk_fault(:ok)
+    wait(5s)
+    expect ask("HOUR 2020-03-01T08") == eight_oclock
+    expect ask("FORGET BEFORE 2020-03-01T11") == forgot(2)
+  })
+}
+
+test "whatever fails, FORGET drops all of its hours or none, and all once it has said END" {
+  with_old_hours(() => {
+    before = ask("PREFIX 10.1.0.0/16")
+    reply = simulate(() => ask("FORGET BEFORE 2020-03-01T11"))
+    wait(5s)
+    restart_after(:power_cut)
+    if reply.has("END") or ask("PREFIX 10.1.0.0/16") != before { expect_hours_from_eleven() }
+  })
+}
+
+test "operators who forget at once are told of each hour once, while routers report" {
+  with_old_hours(() => {
+    (replies, _) = tasks.all(
+      () => tasks.map(["09", "11", "10"], at => ask_within(5s, "FORGET BEFORE 2020-03-01T{at}")),
+      () => keep_reporting(5, pace: 1ms, patience: 1s),
+    )
+
+    expect replies.sum(reply => [0, 1, 2].find_where(n => reply == forgot(n)) else panic("{reply}"))
+      == 2
+    expect_hours_from_eleven()
   })
 }
 

@@ -23,7 +23,7 @@ const ranking_page_size = 64
 
 pub const options = listener.Options { files_per_connection: 0, memory_per_connection: 256 << 10 }
 
-type Query = hour(Hour) | prefix(Prefix) | exporters | gaps(Exporter) | top(Question)
+type Query = hour(Hour) | prefix(Prefix) | exporters | gaps(Exporter) | top(Question) | forget(Hour)
 
 // None of these repeats what the operator typed, which might be an address.
 table Refusal      | message: Str {
@@ -47,6 +47,12 @@ table Refusal      | message: Str {
   empty_except     | "EXCEPT needs at least one block"
   bad_except       | "an EXCEPT block must be an address and a length, with no bits set past that length"
   narrow_except    | "an EXCEPT block is longer than the prefixes that are kept"
+
+  // The parts of a FORGET command, which give no examples either.
+  not_before       | "the second word must be BEFORE"
+  bad_first_kept   | "the hour must be YYYY-MM-DDTHH, and one that a flow can have"
+  after_first_kept | "nothing may follow the hour"
+  future_hour      | "the hour is later than the collector's clock"
 }
 
 fn parse_exporter(text: Str) -> Exporter? { Exporter.of(try text.to_u64()) }
@@ -83,10 +89,22 @@ fn parse_question(words: [Str], lengths: Lengths) -> Question fails Refusal {
   Question { places, measure, first, last, block, length, left_out }
 }
 
+// Reads the words after FORGET.
+fn parse_first_kept(words: [Str]) -> Hour fails Refusal {
+  if words.first() != "BEFORE" { fail :not_before }
+  first_kept = hour.parse(words.get(1) else "") else fail :bad_first_kept
+  if words.size > 2 { fail :after_first_kept }
+  first_kept
+}
+
 fn parse_query(line: [u8], lengths: Lengths) -> Query fails Refusal {
-  // Bytes that aren't text just make their part of this command wrong.
+  // Bytes that aren't text just make their part of these commands wrong.
   if line.words().first() == "TOP" {
     return :top(parse_question(line.utf8_lossy().words().list()[1..], lengths))
+  }
+
+  if line.words().first() == "FORGET" {
+    return :forget(parse_first_kept(line.utf8_lossy().words().list()[1..]))
   }
 
   match (line.utf8() else fail :unknown_command).words().list() {
@@ -198,6 +216,24 @@ fn list_top(edit connection: Connection, question: Question) {
   }
 }
 
+fn forget(edit connection: Connection, first_kept: Hour) {
+  // The hour that's under way, and any later one, is never dropped.
+  claim before Store.forget_before(end) {
+    end == first_kept and any Clock.now() returned now { end * 3_600 <= now.seconds() }
+  }
+
+  // It returns, for END to be sent, only once the drop is on disk.
+  claim if succeeds {
+    Store.forget_before returned _ and store.wait_until_saved returned true
+  }
+
+  claim before store.wait_until_saved() { Store.forget_before returned _ }
+
+  if hour.start(first_kept) > Clock.now() { fail Refusal.future_hour }
+  hours = Store.forget_before(first_kept) catch _ { fail Refusal.disk_failing }
+  send_page(edit connection, ["forgot hours={hours}"])
+}
+
 fn send_end(edit connection: Connection) { connection.send("END\n") }
 
 fn answer(edit connection: Connection, query: Query) {
@@ -209,6 +245,7 @@ fn answer(edit connection: Connection, query: Query) {
     :exporters => list_exporters(edit connection)
     :gaps(exporter) => list_gaps(edit connection, exporter)
     :top(question) => list_top(edit connection, question)
+    :forget(first_kept) => forget(edit connection, first_kept)
   }
 
   send_end(edit connection)
