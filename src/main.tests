@@ -1058,6 +1058,29 @@ test "a batch's record is erased after a crash, even if no other report comes" {
   })
 }
 
+fn bytes_on_disk() -> Int { files_on_disk().values().sum(contents => contents.size) }
+
+test "the disk space of dropped hours comes back at a shutdown, or in about an hour" {
+  set_time_limit(120s)
+  with_collector(() => {
+    set_clock("2027-01-07T10:00:00Z")
+    _ = send(report(7, 1, spread(0, 1_400, 1)))
+    restart_after(:stop)  // So that the drop is all that this run writes.
+    wait(5s)
+    before = bytes_on_disk()
+    expect ask("FORGET BEFORE 2027-01-07T10") == forgot(1)
+    ending: Ending? = each(none, some(Ending.stop), some(Ending.crash))
+    if ending is :stop {
+      send_sigterm()
+    } else {
+      if ending is :crash { restart_after(:crash) }
+      wait(65m, jumps: 10)
+    }
+
+    expect bytes_on_disk() < before / 10
+  })
+}
+
 test "a run of crashes can't make the journal grow, since a long one is shortened before it's ready" {
   set_time_limit(120s)
   with_collector(() => {
@@ -1139,6 +1162,7 @@ table Host | address: Str   | prefix: Str   | block: Str {
 
 table DrawnHour | text: Str {
   earliest      | "1970-01-01T00"
+  last_night    | "2027-01-06T23"
   today         | "2027-01-07T09"
   latest        | "2106-02-07T06"
 }
@@ -1149,7 +1173,7 @@ data DrawnFlow { source: Host, destination: Host, at: DrawnHour, bytes: u64 }
 type DrawnFlows = List<DrawnFlow> where it.size <= 3
 data DrawnReport { exporter: DrawnExporter, sequence: DrawnSequence, flows: DrawnFlows }
 type DrawnBatch = List<DrawnReport> where it.size <= 5
-data Step { batch: DrawnBatch, ending: Ending? }
+data Step { batch: DrawnBatch, forget_before: DrawnHour?, ending: Ending? }
 type Steps = List<Step> where it.size <= 5
 
 fn DrawnReport.datagram(self) -> List<u8> {
@@ -1238,12 +1262,31 @@ fn Model.send_batch(edit self, batch: [DrawnReport]) {
   expect since.log_lines().filter(line => line.starts_with("warn: gap")) == lines
 }
 
+// The reports stay on the list, without their flows in the earlier hours.
+fn Model.forget_before(edit self, first_kept: DrawnHour) {
+  flows = @accepted.flat_map(each => each.flows)
+  hours =
+    DrawnHour.all.count(at => at.text < first_kept.text and flows.any(drawn => drawn.at == at))
+  reply = ask("FORGET BEFORE {first_kept.text}")
+  if first_kept is :latest {
+    expect reply == ["ERR the hour is later than the collector's clock"]
+    return
+  }
+
+  expect reply == forgot(hours)
+  for edit each in @accepted {
+    each.flows = DrawnFlows(each.flows.filter(drawn => drawn.at.text >= first_kept.text))
+  }
+}
+
 test "every reply and logged gap is what a plain list of the reports gives" (steps: Steps) {
   set_time_limit(120s)
   with_collector(() => {
+    set_clock("2027-01-07T09:00:00Z")
     var model = Model {}
     for step in steps {
       model.send_batch(step.batch)
+      if step.forget_before is some(first_kept) { model.forget_before(first_kept) }
       if step.ending is some(ending) { restart_after(ending) }
       model.expect_same_answers()
     }
