@@ -18,11 +18,15 @@ const rows_per_record = 4_096  // In a checkpoint, between which other tasks get
 data Record { lengths: Lengths, changes: Changes, forget_before: Hour? = none }
 Record is Bytes
 
-pub type Books { lengths: Lengths, ledger: Ledger }
+// `drops` has the first hour that each drop kept, oldest first, back to this run's start or a
+// little before. It lets a reader find out that it has been overtaken.
+pub type Books { lengths: Lengths, ledger: Ledger, drops: List<Hour> = [] }
 
 pub shared port Store = Books {
   count,
   forget_before,
+  count_drops,
+  was_dropped,
   next_exporter,
   runs_from,
   summary_after,
@@ -72,7 +76,7 @@ fn Books.replay(edit self, encoded: [u8]) -> Bool {
   record = bytes.try_decode<Record>(encoded) else return false
   @lengths = record.lengths
   match record.forget_before {
-    some(first_kept) => @ledger.forget_before(first_kept)
+    some(first_kept) => @drop_before(first_kept)
     none => @ledger.apply(record.changes)
   }
 
@@ -118,6 +122,7 @@ fn Books.forget_before(edit self, first_kept: Hour) -> Size fails system.FsError
   }
 
   claim @lengths == old @lengths
+  claim @drops == if succeeds and result > 0 { old @drops + [first_kept] } else { old @drops }
 
   // It refuses only when the disk does, however full the memory is.
   claim fails == wal.write failed _
@@ -132,8 +137,20 @@ fn Books.forget_before(edit self, first_kept: Hour) -> Size fails system.FsError
   if hours == 0 { return 0 }
   record = Record { lengths: @lengths, changes: Changes {}, forget_before: first_kept }
   _ = wal.write(bytes.encode(record))
-  @ledger.forget_before(first_kept)
+  @drop_before(first_kept)
   hours
+}
+
+fn Books.drop_before(edit self, first_kept: Hour) {
+  @ledger.forget_before(first_kept)
+  @drops.push(first_kept)
+}
+
+fn Books.count_drops(self) -> Size { @drops.size }
+
+// Whether `hour` has been dropped since `count_drops` returned `since`.
+fn Books.was_dropped(self, hour: Hour, since: Size) -> Bool {
+  @drops[since..].any(first_kept => hour < first_kept)
 }
 
 // Waits until all that the store has shown so far would survive a power failure. Returns false if

@@ -189,7 +189,13 @@ pub fn Question.rank(self, hours: Size, sizes: Sizes = Sizes {}) -> Ranking {
   claim if succeeds { result.adds_up() }
 
   hours_each = max(hours.ceil_div(sizes.max_cursors), 1)
-  @merge(@place_cursors(hours.ceil_div(hours_each), hours_each), sizes.page_size)
+  loop {
+    since = Store.count_drops()
+    found = @merge(@place_cursors(hours.ceil_div(hours_each), hours_each), sizes.page_size)
+
+    // Otherwise the groups that were read first have hours that the others lack.
+    if not Store.was_dropped(@first, since) { return found }
+  }
 }
 
 // About how many bytes `rank` holds. The two sizes were measured.

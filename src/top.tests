@@ -217,3 +217,47 @@ fn senders(found: Ranking) -> List<(Prefix, i128, Hour, i128)> {
     .filter(group => group.traffic.sent > 0)
     .map(group => (group.prefix, group.traffic.sent, group.peak, group.peak_bytes))
 }
+
+// ## While hours are dropped
+
+type Pages = Size where it <= 200
+
+test "a ranking that a drop overtakes has all of the dropped hours or none of them" (
+  drawn: ManyFlows,
+  first_kept: OneOfSeven,
+  pages_before_drop: Pages,
+) {
+  set_time_limit(120s)
+  sim.set_max_delay(0ms)
+
+  // There are enough groups that the ranking has to let other tasks run.
+  flows = drawn.map(each => each.flow()) + List.filled_by(2 * steps_per_turn, i => {
+    own = block("11.0.{i}.0/24")
+    Flow { source: own, destination: own, bytes: 1, hour: hours[i % 7] }
+  })
+
+  question = Question {
+    places: 3,
+    measure: :total,
+    first: hours[1],
+    last: hours[6],
+    block: block("0.0.0.0/0"),
+    length: 24,
+    left_out: [],
+  }
+
+  (books, journal) = store.open("data", lengths)
+  with wal.Wal = take journal, Store = take books {
+    count(0, flows)
+    (found, _) = tasks.all(
+      () => question.rank(question.count_hours()),
+      () => {
+        while Store.block_rows_from.calls.size < pages_before_drop { _ = tasks.sleep(0s) }
+        _ = Store.forget_before(hours[first_kept])
+      },
+    )
+
+    expect found == question.plain_ranking(flows.filter(flow => flow.hour >= hours[first_kept]))
+      or found == question.plain_ranking(flows)
+  }
+}
