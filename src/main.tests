@@ -573,6 +573,46 @@ test "FORGET drops nothing while the disk is full, and works once it has room" {
   })
 }
 
+test "nobody is told that an hour is gone while a power cut could bring it back" {
+  with_old_hours(() => {
+    set_disk_fault(:error)
+    expect not ask_within(3s, "FORGET BEFORE 2020-03-01T11").has("END")
+    command = each(
+      "FORGET BEFORE 2020-03-01T11",
+      "HOUR 2020-03-01T08",
+      "PREFIX 2001:db8::/32",
+      "TOP 1 sent 2020-03-01T08 2020-03-01T10 10.0.0.0/8 /8",
+    )
+    expect ask(command) == ["ERR the disk is failing, so try again later"]
+    expect ask("HOUR 2020-03-01T12") == ["END"]  // It has always been empty.
+  })
+}
+
+test "a long reply to HOUR ends with ERR if its own hour is dropped partway, and is whole if not" {
+  set_time_limit(120s)
+  with_old_hours(() => {
+    set_clock("2027-01-07T10:00:00Z")
+    _ = send(report(7, 4, spread(0, 1_100, 9)))
+    lines = List.filled_by(1_100, i => "10.{i / 256}.{i % 256}.0/24 sent=9 received=9")
+    (first_kept, hours, expected) = each(
+      ("09", 4, lines + ["END"]),
+      ("10", 5, lines[..512] + ["ERR that hour was dropped while it was being listed"]),
+    )
+
+    // The first page has to wait for this report to be saved.
+    set_disk_fault(:slow(500ms))
+    post(report(7, 5))
+    wait(150ms)
+    _ = tasks.all(
+      () => { expect ask_within(5s, "HOUR 2027-01-07T09") == expected },
+      () => {
+        _ = tasks.sleep(100ms)
+        expect ask_within(5s, "FORGET BEFORE 2027-01-07T{first_kept}") == forgot(hours)
+      },
+    )
+  })
+}
+
 test "whatever fails, FORGET drops all of its hours or none, and all once it has said END" {
   with_old_hours(() => {
     before = ask("PREFIX 10.1.0.0/16")

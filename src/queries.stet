@@ -33,6 +33,7 @@ table Refusal      | message: Str {
   too_narrow       | "totals aren't kept for so long a prefix"
   unknown_exporter | "no report has been counted from that exporter"
   disk_failing     | "the disk is failing, so try again later"
+  hour_dropped     | "that hour was dropped while it was being listed"
 
   // The parts of a TOP command. These give no examples, since one might be just what was typed.
   bad_count        | "the count must be a number from one to ten thousand"
@@ -142,11 +143,19 @@ fn send_if_full(edit connection: Connection, edit lines: List<Text>) {
 fn describe(total: Total) -> Text { "sent={total.sent} received={total.received}" }
 
 fn list_hour(edit connection: Connection, wanted: Hour) {
+  since = Store.count_drops()
   var after: Prefix? = none
   loop {
     rows = Store.hour_rows_after(wanted, after, page_size)
-    after = (rows.last() else return).slot.prefix
+
+    // An empty page has to wait for the disk only if a drop may be why it's empty.
+    if rows.is_empty() and not Store.was_dropped(wanted, 0) { return }
     send_page(edit connection, rows.map(row => "{row.slot.prefix} {describe(row.total)}"))
+    if rows.size < page_size { return }
+
+    // END would pass off part of the hour as all of it.
+    if Store.was_dropped(wanted, since) { fail Refusal.hour_dropped }
+    after = rows[page_size - 1].slot.prefix
   }
 }
 
