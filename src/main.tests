@@ -504,6 +504,10 @@ test "a mistake in FORGET gets one line and drops nothing, and the connection st
     (concat([" FORGET BEFORE 2020-03-01T11", [0xff]]), "the hour must"),
     (concat(["FORGET BEFORE 2020-03-01T11 now"]), "nothing may follow"),
     (concat(["FORGET BEFORE 2072-03-01T11"]), "the hour is later"),
+    (concat(["FORGET BEFORE 2020-03-01T11", " 10.1.2.77".repeat(30)]), "the line is too long"),
+
+    // The end of this one isn't taken for a line of its own.
+    (concat(["FORGET", " ".repeat(20_000), "FORGET BEFORE 2020-03-01T11"]), "the line is too long"),
   ]
   with_old_hours(() => {
     for (line, reason) in mistakes {
@@ -992,6 +996,7 @@ fn traces_of(sources: [Text], destinations: [Text], ending: Ending) -> Traces {
         "TOP 1 sent {morning} ::/0 /0 EXCEPT {address}/{whole_length}",
         "HOUR {address}",
         "GAPS {address}",
+        "FORGET BEFORE {address}",
         address,
       ])
     }

@@ -54,6 +54,7 @@ table Refusal      | message: Str {
   bad_first_kept   | "the hour must be YYYY-MM-DDTHH, and one that a flow can have"
   after_first_kept | "nothing may follow the hour"
   future_hour      | "the hour is later than the collector's clock"
+  long_forget      | "the line is too long"
 }
 
 fn parse_exporter(text: Str) -> Exporter? { Exporter.of(try text.to_u64()) }
@@ -260,11 +261,23 @@ fn answer(edit connection: Connection, query: Query) {
   send_end(edit connection)
 }
 
+// A line that's too long ends the connection, unless it's a mistake in a FORGET command.
+fn read_line(edit connection: Connection) -> List<u8> {
+  connection.read_line(max_line_size) catch :too_long {
+    start = connection.buffered().first_items(max_line_size + 1)
+    if start.words().first() != "FORGET" { fail listener.EndReason.too_long }
+    connection.skip_line()
+    fail Refusal.long_forget
+  }
+}
+
 pub fn handle_connection(edit connection: Connection, lengths: Lengths) {
   loop {
     connection.mark_idle()
-    line = connection.read_line(max_line_size)
-    answer(edit connection, parse_query(line, lengths)) catch Refusal(refusal) {
+    answer(
+      edit connection,
+      parse_query(read_line(edit connection), lengths),
+    ) catch Refusal(refusal) {
       connection.send("ERR {refusal.message}\n")
 
       // The client may be speaking some other protocol.
