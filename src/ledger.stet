@@ -327,10 +327,30 @@ pub spec fn has_forgotten(before: Ledger, after: Ledger, first_kept: Hour) -> Bo
   }
 }
 
+spec fn Ledger.has_totals_in(self, hour: Int) -> Bool {
+  any entry in @totals.entries() { entry.key.hour == hour }
+}
+
 // How many of the hours before `end` have totals.
+spec fn Ledger.hours_before(self, end: Int) -> Int {
+  claim result >= 0
+
+  if end <= 0 {
+    0
+  } else {
+    @hours_before(end - 1) + if @has_totals_in(end - 1) { 1 } else { 0 }
+  }
+}
+
 pub fn Ledger.count_hours_before(self, end: Hour) -> Size {
+  claim result == @hours_before(end)
+  claim if result == 0 { has_forgotten(self, self, end) }  // So there's nothing to save.
+
   var count = 0, start: Hour = 0
   loop {
+    invariant start <= end and count == @hours_before(start)
+    invariant if count == 0 { start == 0 }
+
     var later = @totals.iter().at_least(Slot { hour: start, prefix: prefix.lowest })
     next = (later.next() else return count).key.hour
     if next >= end { return count }

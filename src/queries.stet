@@ -248,6 +248,9 @@ fn send_end(edit connection: Connection) { connection.send("END\n") }
 
 fn answer(edit connection: Connection, query: Query) {
   claim never uses Connection.send except [send_page, send_ranking, send_end]
+  claim before send_end(_) {
+    if query is :forget(first_kept) { forget(_, first_kept) returned _ }
+  }
 
   match query {
     :hour(wanted) => list_hour(edit connection, wanted)
