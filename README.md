@@ -49,6 +49,7 @@ A command is one line. The reply is any number of lines, and then `END`, or `ERR
 | `EXPORTERS` | exporter | `7 first=1 last=9 gaps=1 missing=3` |
 | `GAPS 7` | run of that exporter's sequence numbers that's missing | `first=4 last=6` |
 | `TOP …` | one of the busiest blocks | See below |
+| `FORGET BEFORE 2027-01-07T09` | command, once the earlier hours are dropped | `forgot hours=2` |
 
 Each new gap is also logged to standard error, as in `warn: gap exporter=7 first=4 last=6`.
 
@@ -75,13 +76,34 @@ A ranking is of one family, so for IPv6 ask again, as with `::/0 /32 EXCEPT 2001
 - Prefixes in an `EXCEPT` block are left out of every figure. A group that's partly left out keeps its name. The whole line has to fit in 256 bytes.
 - A ranking has every report that was acknowledged before the command came, and may have some later traffic. Hours with no flows cost no time, so `1970-01-01T00 2106-02-07T06` is fine.
 
+### Dropping old hours
+`FORGET BEFORE hour` drops the totals of every earlier hour, and says how many of those hours had any. The hour may be the current one by the collector's clock, but no later. Once `END` has come, no restart or crash brings them back. To keep thirty days, have cron run this each night. It exits with 1 unless it gets `END`.
+
+```sh
+#!/bin/bash
+exec 3<>/dev/tcp/127.0.0.1/9996 || exit 1
+echo "FORGET BEFORE $(date -u -d '30 days ago' +%Y-%m-%dT%H)" >&3
+while read -r line <&3; do
+  echo "$line"
+  case $line in END) exit 0 ;; ERR*) break ;; esac
+done
+exit 1
+```
+
+- It works when memory is full, and new reports can use the room at once. The disk space comes back with the next checkpoint, which is within about an hour, or at a clean stop.
+- Sequence numbers are kept, so a report from a dropped hour is still a repeat. A new report's flows in a dropped hour are counted from zero, and stay until the next `FORGET`.
+- A long reply to `HOUR` ends with `ERR` if that hour is dropped partway.
+
 ## Speed and memory
 On one core it counted 430,000 flows a second. Each prefix takes about 120 bytes of memory and 45 of disk for each hour in which it has flows. `STET_MEMORY=8G` limits its memory, and it refuses new reports at 70% of that.
 
 Ranking a busy week, of 168 hours with 84,000 prefixes each, took about 9 seconds by /24, and less with fewer groups. Rankings that run at once share the core. Each takes up to 2 MB, however much it covers, and large ones wait their turn if memory is short.
 
+Dropping a busy week took 0.02 seconds, and dropping 499,000 small hours took 0.4. Everything else waits for that long. With thirty busy days kept, the checkpoint at a clean stop took 15 seconds. One that takes over 20 is left for the next start.
+
 ## Limits
-- **Totals are kept for good,** for now, in memory and on disk. When memory runs short, new reports are refused until the collector gets more memory or a new data folder.
+- **Totals are kept until an operator drops them,** in memory and on disk. When memory runs short, new reports are refused until `FORGET` makes room or the collector gets more memory. `FORGET` can't drop the current hour, later ones or gaps, and it can't be saved on a disk that's completely full.
+- **A build from before `FORGET` can't open a data folder that this one has written.** This one opens theirs.
 - **A rebooted router must carry on from a higher number, or take a new id.** One that starts again from 1 has its reports taken for repeats.
 - **There are no keys, so only routers may be able to reach the UDP port.** Anyone who can reach it can add to the totals, use up a router's sequence numbers or fill the memory.
 - **Any length short of a whole address is the operator's choice.** A /31 or a /127 is accepted, and hides very little.
@@ -103,6 +125,13 @@ The compiler also checks that an address, once it's been read from its datagram,
 - The store changes only after it has written one record to the journal. That record reads back, and replaying it makes just the change that counting made. Applying a batch's changes again adds nothing.
 - A checkpoint that's cut short isn't reported as complete. It reads no more than 4,096 totals or runs of sequence numbers at a time. Each page of runs has only counted numbers, and passes over none.
 
+**Forgetting**
+- When the store drops the hours before a given one, it removes every total in them, and keeps every other total and every sequence number as it was. It returns how many of those hours had totals.
+- It refuses only if the write to the journal fails, and then nothing changes. Otherwise it changes only after it has written one record, and replaying that record drops just the same hours.
+- Only the function that answers `FORGET` asks the store to drop anything, and never with an hour that starts after the clock's time. `END` is sent only once the store has done so, and a wait for the journal's newest record has then succeeded.
+
+That the hour is the one that was typed, and that the current hour is accepted, is only tested.
+
 **Replies**
 - An acknowledgment has the layout above, carries its own report's verdict, and is addressed to the router that sent that report.
 - No acknowledgment, no ranking, and no page of another query's lines is sent until a wait for the journal's newest record has succeeded.
@@ -122,10 +151,11 @@ That every total is read and goes to its own group and hour, and that the count,
 These proofs are each about one step, such as one batch or one page. They rely on the claims of Stet's own libraries.
 
 ## What's only tested
-- **Joining the steps.** That the options' lengths reach the parser, that batches and acknowledgments are passed between tasks intact, and that a query reads its command, asks for each page in turn and prints it correctly. The whole collector is compared with a plain list of reports, across restarts.
+- **Joining the steps.** That the options' lengths reach the parser, that batches and acknowledgments are passed between tasks intact, and that a query reads its command, asks for each page in turn and prints it correctly. The whole collector is compared with a plain list of reports, across restarts and drops.
+- **Queries during a drop.** That a ranking has all of the dropped hours or none, that `HOUR` never ends part of an hour with `END`, and that no reply shows an hour as gone before that's on disk.
 - **A ranking's figures.** Reading its command, choosing the hours and prefixes, `EXCEPT`, and printing. It's compared with a plain version that adds up the flows, with and without reports arriving meanwhile.
-- **Recovery.** That a checkpoint asks for each page in turn and writes all that it reads, and that a checkpoint and the records after it bring everything back, even if reports arrived meanwhile. It's tried with simulated crashes, power cuts and bad disks, and by killing the real program under load.
-- **Erasing.** That batches' records are gone from the journal in about an hour, even after crashes or a full disk, and that the files are private.
-- **Time and memory.** That reports and short queries are answered within a few syncs, however slow the disk, and that a checkpoint fits in the memory limit. That routers and other operators are answered while a dozen rankings run, and that those are all answered, within the limit, when memory is full.
+- **Recovery.** That a checkpoint asks for each page in turn and writes all that it reads, and that a checkpoint and the records after it bring everything back, even if reports arrived or hours were dropped meanwhile. It's tried with simulated crashes, power cuts and bad disks, and by killing the real program under load.
+- **Erasing.** That batches' records are gone from the journal in about an hour, even after crashes or a full disk, that dropped hours give back their disk space, and that the files are private.
+- **Time and memory.** That reports and short queries are answered within a few syncs, however slow the disk, and that a checkpoint fits in the memory limit. That routers and other operators are answered while a dozen rankings run, and that those are all answered, within the limit, when memory is full. That `FORGET` works when memory is full, that the room is used again, and that others are answered while a week is dropped.
 - **The log.** Which gaps are logged, and its limits.
 - **That no address gets out by another way.** The collector is run twice with different host bits, in datagrams and in operators' commands, and its log, files and replies have to be the same byte for byte. A router's own address is only searched for, as text.
