@@ -1126,6 +1126,27 @@ test "the disk space of dropped hours comes back at a shutdown, or in about an h
   })
 }
 
+test "the disk space comes back in about an hour even if a checkpoint had just copied those hours" {
+  set_time_limit(120s)
+  with_collector(() => {
+    set_clock("2027-01-07T10:00:00Z")
+    _ = send(report(7, 1, spread(0, 1_400, 1)))
+    send_sigterm()
+    before = bytes_on_disk()
+
+    // The checkpoint that follows a start is held up by its syncs.
+    set_disk_fault(:slow(1s))
+    start([])
+    wait(each(100ms, 1.5s))
+    expect ask_within(20s, "FORGET BEFORE 2027-01-07T10") == forgot(1)
+    set_disk_fault(:ok)
+    wait(10s)
+    expect bytes_on_disk() > before / 2  // So that checkpoint did have them.
+    wait(65m, jumps: 10)
+    expect bytes_on_disk() < before / 10
+  })
+}
+
 test "a run of crashes can't make the journal grow, since a long one is shortened before it's ready" {
   set_time_limit(120s)
   with_collector(() => {
