@@ -110,6 +110,10 @@ Dropping a busy week took 0.02 seconds, and dropping 499,000 small hours took 0.
 - **Only 6to4 and Teredo prefixes are shortened.** A network with NAT64 or 6rd must choose a `--v6-prefix` that's short enough, or a prefix can name one IPv4 host. For NAT64 that means less than 64. For 6rd even the default can be too long: under 2001:db8::/32, with the campus's own /16 left out, the host x.y.2.77 is kept as 2001:db8:24d::/48.
 
 ## What's proved
+Reports are counted in *batches*, into a *store* in memory. Each change is first written to a *journal* on disk, which is replayed after a restart and now and then replaced by a *checkpoint* of the whole store. Long replies are read a *page* at a time.
+
+Each proof is about one step, such as one batch or one page, and relies on the claims of Stet's own libraries. That the steps join up into a right reply, and that a restart brings back just what was there, is only tested.
+
 **Addresses**
 - Truncating an address keeps exactly its top bits and zeroes the rest, and truncating twice is the same as truncating once.
 - A prefix is always shorter than a whole address, and has no bits set past its length. An address is cut to the length for its family, except that a 6to4 or Teredo one keeps no more of its IPv4 address than an IPv4 prefix does, and never all of it.
@@ -119,26 +123,27 @@ Dropping a busy week took 0.02 seconds, and dropping 499,000 small hours took 0.
 The compiler also checks that an address, once it's been read from its datagram, can be seen only by src/prefix.stet.
 
 **Counting**
-- A new ledger has no reports, and its totals are zero.
+- A new store has no reports, and its totals are zero.
 - When the store counts a batch, a report is counted exactly when no report with its exporter and sequence number has been counted before, in that batch or an earlier one. Each hour's total for each prefix grows by exactly the bytes of the accepted flows in it.
 - A batch is refused only if memory is full or the write to the journal fails, and then nothing changes.
-- The store changes only after it has written one record to the journal. That record reads back, and replaying it makes just the change that counting made. Applying a batch's changes again adds nothing.
-- A checkpoint that's cut short isn't reported as complete. It reads no more than 4,096 totals or runs of sequence numbers at a time. Each page of runs has only counted numbers, and passes over none.
+- A batch changes the store only after one record of it has been written to the journal. Replaying that record makes just the same change, and making the change twice adds nothing.
+- A checkpoint that's cut short isn't reported as complete. It reads no more than 4,096 totals or runs of sequence numbers at a time. Each page of sequence numbers has only counted ones, and passes over none.
 
 **Forgetting**
 - When the store drops the hours before a given one, it removes every total in them, and keeps every other total and every sequence number as it was. It returns how many of those hours had totals.
-- It refuses only if the write to the journal fails, and then nothing changes. Otherwise it changes only after it has written one record, and replaying that record drops just the same hours.
-- Only the function that answers `FORGET` asks the store to drop anything, and never with an hour that starts after the clock's time. `END` is sent only once the store has done so, and a wait for the journal's newest record has then succeeded.
+- The store refuses a drop only if the write to the journal fails, and then nothing changes. It drops hours only after it has written one record, and replaying that record drops just the same hours.
+- Only the code that answers `FORGET` asks the store to drop hours, and never the current hour, by the collector's clock, or a later one.
+- `FORGET` gets `END` only after the hours are dropped and the journal has confirmed that this is on disk.
 
-That the hour is the one that was typed, and that the current hour is accepted, is only tested.
+Reading the command is only tested: that the hour is the one that was typed, that the current hour may be named, and that any other line drops nothing. It isn't proved that `FORGET` gets an answer when memory is full.
 
 **Replies**
 - An acknowledgment has the layout above, carries its own report's verdict, and is addressed to the router that sent that report.
-- No acknowledgment, no ranking, and no page of another query's lines is sent until a wait for the journal's newest record has succeeded.
+- No acknowledgment, ranking or page of a reply is sent until the journal has confirmed that what it shows is on disk.
 - `GAPS`: each page has only whole gaps, in order, and passes over no number that's missing between two counted ones.
-- `EXPORTERS`: none is passed over, and `first`, `last`, `gaps` and `missing` are what counting one number at a time would give.
+- `EXPORTERS`: each step finds the very next exporter, and its `first`, `last`, `gaps` and `missing` are exact.
 - `HOUR`: each page has that hour's next totals, once each and in order, and leaves none out. So do a checkpoint's pages, for all hours.
-- `PREFIX`: no hour is passed over, and each sum is that of all the prefixes inside the block. A block is accepted only if it splits no prefix.
+- `PREFIX`: each step passes over no hour that the store has at that moment, and adds up all the prefixes inside the block. A block is accepted only if it splits no prefix.
 
 **Rankings**
 - The listed groups and `rest` add up to `all`, in groups, bytes sent and bytes received, and no group is ranked twice. That holds whatever is counted while the ranking is made.
@@ -147,8 +152,6 @@ That the hour is the one that was typed, and that the current hour is accepted, 
 - A prefix lies inside its group, which has the length that was asked for, or the prefix's own if that's shorter. Each page that's read has the next totals in its hour and group, and passes over none.
 
 That every total is read and goes to its own group and hour, and that the count, measure and length in those steps are the command's, is only tested.
-
-These proofs are each about one step, such as one batch or one page. They rely on the claims of Stet's own libraries.
 
 ## What's only tested
 - **Joining the steps.** That the options' lengths reach the parser, that batches and acknowledgments are passed between tasks intact, and that a query reads its command, asks for each page in turn and prints it correctly. The whole collector is compared with a plain list of reports, across restarts and drops.
