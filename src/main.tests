@@ -554,15 +554,58 @@ test "FORGET may name the current hour, from its start to its end, and no later 
   })
 }
 
-test "a dropped report is still a repeat, and a late one counts from zero in its dropped hour" {
+test "a dropped report is still a repeat, and a late one leaves its dropped hour empty" {
   with_old_hours(() => {
     expect ask("FORGET BEFORE 2020-03-01T14") == forgot(4)
     expect ask("GAPS 7") == ["first=2 last=2", "END"]
     expect send(report(7, 2, [old_flow("08", "10.1.1.5", "10.1.1.6", 1)])) == counted(7, 2)
     restart_after(each(Ending.all))
     expect send(first_old_report()) == repeated(7, 1)
-    expect ask("PREFIX 0.0.0.0/0") == ["2020-03-01T08 sent=1 received=1", "END"]
-    expect ask("FORGET BEFORE 2020-03-01T09") == forgot(1)
+    expect ask("PREFIX 0.0.0.0/0") == ["END"]
+    expect ask("FORGET BEFORE 2020-03-01T09") == forgot(0)
+  })
+}
+
+test "late reports count only in the hours that are kept, whatever is named or restarted later" {
+  with_old_hours(() => {
+    expect ask("FORGET BEFORE 2020-03-01T11") == forgot(2)
+    since = checkpoint()
+    late = report(7, 2, [
+      flow("10.1.2.6", "10.1.17.1", 25, at: "2020-03-01T10:59:59Z"),
+      flow("10.1.2.6", "10.1.17.1", 5, at: "2020-03-01T11:00:00Z"),
+    ])
+    expect send(late) == counted(7, 2)
+    expect send(late) == repeated(7, 2)
+    expect ask("HOUR 2020-03-01T10") == ["END"]
+    expect ask("EXPORTERS") == ["7 first=1 last=3 gaps=0 missing=0", "END"]
+    expect ask("PREFIX 10.1.2.0/24") == ["2020-03-01T11 sent=5 received=0", "END"]
+    expect since.log_lines() == ["warn: flows in dropped hours left out exporter=7 flows=1"]
+
+    expect ask("FORGET BEFORE 2020-03-01T09") == forgot(0)
+    for (ending, number) in [(Ending.crash, u64(4)), (:stop, 5)] {
+      restart_after(ending)
+      expect send(report(7, number, [old_flow("10", "10.1.2.6", "10.1.17.1", 1_000)]))
+        == counted(7, number)
+    }
+
+    expect ask("TOP 1 total 2020-03-01T00 2020-03-01T23 10.1.0.0/16 /24") == [
+      "10.1.17.0/24 sent=300 received=5 share=59.8% peak=2020-03-01T11 peak_bytes=305",
+      "rest groups=2 sent=205 received=0",
+      "all groups=3 sent=505 received=5",
+      "END",
+    ]
+
+    expect ask("FORGET BEFORE 2020-03-01T12") == forgot(1)
+    expect ask("FORGET BEFORE 2020-03-01T13") == forgot(0)
+    expect ask("FORGET BEFORE 2072-03-01T11")
+      == ["ERR the hour is later than the collector's clock"]
+    restart_after(:crash)
+    flows = [
+      old_flow("12", "10.1.1.5", "198.51.100.9", 7),
+      old_flow("13", "10.1.1.5", "198.51.100.9", 9),
+    ]
+    expect send(report(7, 6, flows)) == counted(7, 6)
+    expect ask("PREFIX 10.1.0.0/16") == ["2020-03-01T13 sent=209 received=0", "END"]
   })
 }
 
