@@ -369,6 +369,22 @@ pub fn Ledger.forget_before(edit self, first_kept: Hour) {
   )
 }
 
+// Only here to be proved. Neither a later drop nor any changes put a total in a dropped hour.
+pub fn dropped_hours_stay_empty(
+  take ledger: Ledger,
+  first_kept: Hour,
+  named_later: Hour,
+  changes: Changes,
+  slot: Slot,
+) -> Bool {
+  claim result
+
+  ledger.forget_before(first_kept)
+  ledger.forget_before(named_later)
+  ledger.apply(changes)
+  slot.hour >= first_kept or ledger.totals.get(slot) is none
+}
+
 // ## Reading in order
 // Each of these starts at the beginning if it's given none.
 

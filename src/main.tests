@@ -1291,7 +1291,15 @@ fn DrawnReport.datagram(self) -> List<u8> {
   }))
 }
 
-type Model { accepted: List<DrawnReport> = [] }
+// `cutoffs` has the hour that each FORGET named, if it gave END.
+type Model { accepted: List<DrawnReport> = [], cutoffs: List<DrawnHour> = [] }
+
+fn Model.is_dropped(self, at: DrawnHour) -> Bool { @cutoffs.any(cutoff => at.text < cutoff.text) }
+
+fn Model.flows_shown_in(self, at: DrawnHour) -> List<DrawnFlow> {
+  if @is_dropped(at) { return [] }
+  @accepted.flat_map(each => each.flows).filter(drawn => drawn.at == at)
+}
 
 fn Model.numbers(self, exporter: u16) -> List<u64> {
   @accepted.filter(each => each.exporter == exporter).map(each => u64(each.sequence)).sorted()
@@ -1308,7 +1316,7 @@ fn Model.gaps(self, exporter: u16) -> List<(u64, u64)> {
 }
 
 fn Model.total_line(self, label: Str, at: DrawnHour, is_wanted: fn(Host) -> Bool) -> Text? {
-  flows = @accepted.flat_map(each => each.flows).filter(drawn => drawn.at == at)
+  flows = @flows_shown_in(at)
   sent = flows.filter(drawn => is_wanted(drawn.source)).map(drawn => i128(drawn.bytes))
   received = flows.filter(drawn => is_wanted(drawn.destination)).map(drawn => i128(drawn.bytes))
   if sent.is_empty() and received.is_empty() { return none }
@@ -1348,9 +1356,15 @@ fn Model.send_batch(edit self, batch: [DrawnReport]) {
   (before, since) = (copy self, checkpoint())
   for i, drawn in batch { post(drawn.datagram(), router: "router-{i}") }
 
+  var left_out = List<Text>()
   for i, drawn in batch {
     is_repeat = @numbers(drawn.exporter).has(drawn.sequence)
     if not is_repeat { @accepted.push(drawn) }
+    late = drawn.flows.count(each => @is_dropped(each.at))
+    if not is_repeat and late > 0 {
+      left_out.push("warn: flows in dropped hours left out exporter={drawn.exporter} flows={late}")
+    }
+
     expect send([], router: "router-{i}")
       == if is_repeat {
         repeated(drawn.exporter, drawn.sequence)
@@ -1369,13 +1383,12 @@ fn Model.send_batch(edit self, batch: [DrawnReport]) {
   }
 
   expect since.log_lines().filter(line => line.starts_with("warn: gap")) == lines
+  expect since.log_lines().filter(line => line.contains("left out")) == left_out
 }
 
-// The reports stay on the list, without their flows in the earlier hours.
 fn Model.forget_before(edit self, first_kept: DrawnHour) {
-  flows = @accepted.flat_map(each => each.flows)
   hours =
-    DrawnHour.all.count(at => at.text < first_kept.text and flows.any(drawn => drawn.at == at))
+    DrawnHour.all.count(at => at.text < first_kept.text and not @flows_shown_in(at).is_empty())
   reply = ask("FORGET BEFORE {first_kept.text}")
   if first_kept is :latest {
     expect reply == ["ERR the hour is later than the collector's clock"]
@@ -1383,9 +1396,7 @@ fn Model.forget_before(edit self, first_kept: DrawnHour) {
   }
 
   expect reply == forgot(hours)
-  for edit each in @accepted {
-    each.flows = DrawnFlows(each.flows.filter(drawn => drawn.at.text >= first_kept.text))
-  }
+  @cutoffs.push(first_kept)
 }
 
 test "every reply and logged gap is what a plain list of the reports gives" (steps: Steps) {
