@@ -1,20 +1,20 @@
 # Notes
 
 ## Open questions
-- **Should a late flow bring back an hour that was dropped?** For now it does. Its report is acknowledged as counted, and nothing is dropped unless an operator asks, so the hour has just the late flows until the next `FORGET`. Such an hour looks like a quiet one.
+There are none. The earlier ones are settled.
 
 ## Rules that must always hold
 1. **Nobody's address is kept.** No full address reaches the log, the files or any reply.
 2. **A prefix is exactly the top bits of its address.** The rest are zero, and cutting it a second time changes nothing.
 3. **No report is counted twice,** however often it arrives, and whenever the collector crashes.
-4. **The totals add up.** An hour's total for a prefix is the sum of the flows in it that were accepted since that hour was last dropped. A report counts whole or not at all.
+4. **The totals add up.** An hour's total for a prefix is the sum of the accepted flows in it. A report counts whole or not at all.
 5. **What the collector has told anyone stays true.** An acknowledged report, a total that an operator has seen, or an hour that an operator has seen to be gone, survives a crash. Only `FORGET` takes a total away.
 6. **A gap is a report that's really missing.** It's listed until that report arrives, and no longer.
 7. **A ranking adds up,** even while reports arrive. Every byte is in exactly one listed group or in `rest`, and they make `all`.
 8. **No group in `rest` outranks a listed one.**
 9. **A ranking agrees with `HOUR`.** When no reports are arriving, every figure is what adding up the `HOUR` replies would give. One that a `FORGET` overtakes starts again.
 10. **`FORGET` drops only the hours before the one that it names,** which is never later than the collector's clock. That hour and all later ones keep every byte.
-11. **Once a `FORGET` has been answered with `END`, no restart or crash undoes it.**
+11. **A dropped hour stays dropped.** Once `FORGET` has given `END`, even with `hours=0`, every earlier hour stays empty, whatever reports, commands, restarts or crashes follow. So an hour that's shown has all of its accepted flows. A late report still counts as a whole, and its flows in dropped hours are gone with those hours.
 
 ## Other rules
 - A 6to4 or Teredo address has an IPv4 address near its top. Its prefix is shortened, if need be, to keep no more of that than an IPv4 prefix does. So by default a 6to4 prefix is a /40.
@@ -25,10 +25,10 @@
 - `FORGET` drops all of its hours at one moment. An `HOUR` reply of several pages ends with `ERR` if its hour is dropped partway, so that part of an hour isn't taken for all of it. A `PREFIX` reply goes on, and may have only the earliest of the dropped hours.
 - `FORGET` keeps the sequence numbers. So a report from a dropped hour is still a repeat, `EXPORTERS` and `GAPS` don't change, and memory that's full of gaps isn't freed.
 - An hour whose flows were all of zero bytes had totals, and counts in `hours=`.
-- `FORGET` has to write to the journal. If the disk is full, it gets `ERR` and drops nothing. If it gets `ERR` because a sync failed, or gets no reply, either all of its hours were dropped or none, and it's safe to send it again.
+- `FORGET` has to write to the journal, unless an earlier one named that hour or a later one. If the disk is full, it gets `ERR` and drops nothing. If it gets `ERR` because a sync failed, or gets no reply, either all of its hours were dropped or none, and it's safe to send it again.
 - A block that's written as IPv4 inside IPv6, such as `::ffff:10.1.0.0/112`, is the IPv4 block, so `TOP` takes an IPv4 `/length` for it. No IPv6 block, even `::/0`, has IPv4 prefixes in it.
 - Up to 32 rankings are made at once, and others wait their turn. Large ones, with a count in the hundreds or many hundreds of hours, also share a sixteenth of the memory limit. Each takes up to 2 MB of that until its reply has been sent, and waits if there's no room. It counts toward the 70% at which reports are refused.
 - An exporter may start at any number. A gap lies between its lowest and highest counted numbers, so reports that were lost at either end don't show until another arrives beyond them.
-- The log takes 100 lines about gaps at once, and then one a second, and the next line says how many were skipped. Rejected datagrams and reports that could not be saved each have the same limit.
+- The log takes 100 lines about gaps at once, and then one a second, and the next line says how many were skipped. Rejected datagrams, reports with flows in dropped hours and reports that could not be saved each have the same limit.
 - Between checkpoints, the journal has the totals that each tenth of a second changed, which on a quiet network can show that two prefixes talked. A checkpoint erases that: after each start, about hourly or sooner, and at a clean stop if it takes under 20 seconds. If the one after a start fails, it's tried again every ten minutes.
 - An operator's connection is closed after a minute of silence, or after a line that isn't a command. A line whose first word is `TOP` or `FORGET` is a command, even if the rest isn't text, and its `ERR` names the first part that's wrong or missing. A line of over 256 bytes gets `ERR`, and closes the connection unless it begins with the word `FORGET`. But a connection that opens with an HTTP request line, such as `TOP / HTTP/1.1` or `FORGET / HTTP/1.1`, is closed with no reply.

@@ -77,7 +77,7 @@ A ranking is of one family, so for IPv6 ask again, as with `::/0 /32 EXCEPT 2001
 - A ranking has every report that was acknowledged before the command came, and may have some later traffic. Hours with no flows cost no time, so `1970-01-01T00 2106-02-07T06` is fine.
 
 ### Dropping old hours
-`FORGET BEFORE hour` drops the totals of every earlier hour, and says how many of those hours had any. The hour may be the current one by the collector's clock, but no later. Once `END` has come, no restart or crash brings them back. To keep thirty days, have cron run this each night. It exits with 1 unless it gets `END`.
+`FORGET BEFORE hour` drops the totals of every earlier hour, and says how many of those hours had any. The hour may be the current one by the collector's clock, but no later. Once `END` has come, every earlier hour stays empty for good, even if it had no totals. No restart, crash, late report or other `FORGET` changes that. To keep thirty days, have cron run this each night. It exits with 1 unless it gets `END`.
 
 ```sh
 #!/bin/bash
@@ -91,7 +91,7 @@ exit 1
 ```
 
 - It works when memory is full, and new reports can use the room at once. The disk space comes back with the next checkpoint, which is within about an hour, or at a clean stop.
-- Sequence numbers are kept, so a report from a dropped hour is still a repeat. A new report's flows in a dropped hour are counted from zero, and stay until the next `FORGET`.
+- Sequence numbers are kept, so a report from a dropped hour is still a repeat. A late report is acknowledged as counted, and closes its gap. Its flows in kept hours count, and the others are left out and logged, as in `warn: flows in dropped hours left out exporter=7 flows=1`.
 - A long reply to `HOUR` ends with `ERR` if that hour is dropped partway.
 
 ## Speed and memory
@@ -103,7 +103,7 @@ Dropping a busy week took 0.02 seconds, and dropping 499,000 small hours took 0.
 
 ## Limits
 - **Totals are kept until an operator drops them,** in memory and on disk. When memory runs short, new reports are refused until `FORGET` makes room or the collector gets more memory. `FORGET` can't drop the current hour, later ones or gaps, and it can't be saved on a disk that's completely full.
-- **A build from before `FORGET` can't open a data folder that this one has written.** This one opens theirs.
+- **A build from before `FORGET` can't open a data folder that this one has written.** This one opens theirs, and those of any other earlier build. But it may not know which hours an earlier build dropped, so send the last `FORGET` again after an upgrade.
 - **A rebooted router must carry on from a higher number, or take a new id.** One that starts again from 1 has its reports taken for repeats.
 - **There are no keys, so only routers may be able to reach the UDP port.** Anyone who can reach it can add to the totals, use up a router's sequence numbers or fill the memory.
 - **Any length short of a whole address is the operator's choice.** A /31 or a /127 is accepted, and hides very little.
@@ -124,13 +124,14 @@ The compiler also checks that an address, once it's been read from its datagram,
 
 **Counting**
 - A new store has no reports, and its totals are zero.
-- When the store counts a batch, a report is counted exactly when no report with its exporter and sequence number has been counted before, in that batch or an earlier one. Each hour's total for each prefix grows by exactly the bytes of the accepted flows in it.
+- When the store counts a batch, a report is counted exactly when no report with its exporter and sequence number has been counted before, in that batch or an earlier one. Each kept hour's total for each prefix grows by exactly the bytes of the accepted flows in it.
 - A batch is refused only if memory is full or the write to the journal fails, and then nothing changes.
 - A batch changes the store only after one record of it has been written to the journal. Replaying that record makes just the same change, and making the change twice adds nothing.
 - A checkpoint that's cut short isn't reported as complete. It reads no more than 4,096 totals or runs of sequence numbers at a time. Each page of sequence numbers has only counted ones, and passes over none.
 
 **Forgetting**
 - When the store drops the hours before a given one, it removes every total in them, and keeps every other total and every sequence number as it was. It returns how many of those hours had totals.
+- The store never has a total in an hour that it has dropped, whatever it counts, replays or drops afterward.
 - The store refuses a drop only if the write to the journal fails, and then nothing changes. It drops hours only after it has written one record, and replaying that record drops just the same hours.
 - Only the code that answers `FORGET` asks the store to drop hours, and never the current hour, by the collector's clock, or a later one.
 - `FORGET` gets `END` only after the hours are dropped and the journal has confirmed that this is on disk.
@@ -160,5 +161,5 @@ That every total is read and goes to its own group and hour, and that the count,
 - **Recovery.** That a checkpoint asks for each page in turn and writes all that it reads, and that a checkpoint and the records after it bring everything back, even if reports arrived or hours were dropped meanwhile. It's tried with simulated crashes, power cuts and bad disks, and by killing the real program under load.
 - **Erasing.** That batches' records are gone from the journal in about an hour, even after crashes or a full disk, that dropped hours give back their disk space, and that the files are private.
 - **Time and memory.** That reports and short queries are answered within a few syncs, however slow the disk, and that a checkpoint fits in the memory limit. That routers and other operators are answered while a dozen rankings run, and that those are all answered, within the limit, when memory is full. That `FORGET` works when memory is full, that the room is used again, and that others are answered while a week is dropped.
-- **The log.** Which gaps are logged, and its limits.
+- **The log.** Which gaps and left-out flows are logged, and its limits.
 - **That no address gets out by another way.** The collector is run twice with different host bits, in datagrams and in operators' commands, and its log, files and replies have to be the same byte for byte. A router's own address is only searched for, as text.

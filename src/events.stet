@@ -4,7 +4,7 @@ import logging
 import rate_limit { Bucket, BucketLimit }
 import ./ledger { ExporterRun }
 import ./store { NotCounted }
-import ./wire { Malformed }
+import ./wire { Exporter, Malformed }
 
 const pace = BucketLimit { n: 1, per: 1s, burst: 100 }
 
@@ -25,10 +25,15 @@ fn Throttle.warn(edit self, message: LogLine, take fields: List<(LogLine, LogLin
 }
 
 // Each kind has its own throttle, so that junk can't hide a gap or a full disk.
-pub type Events { rejections: Throttle, gaps: Throttle, refusals: Throttle }
+pub type Events { rejections: Throttle, gaps: Throttle, late_flows: Throttle, refusals: Throttle }
 
 pub fn Events.new() -> Events {
-  Events { rejections: Throttle.new(), gaps: Throttle.new(), refusals: Throttle.new() }
+  Events {
+    rejections: Throttle.new(),
+    gaps: Throttle.new(),
+    late_flows: Throttle.new(),
+    refusals: Throttle.new(),
+  }
 }
 
 pub fn Events.rejected(edit self, problem: Malformed) {
@@ -43,6 +48,13 @@ pub fn Events.gap_opened(edit self, gap: ExporterRun) {
     ("exporter", "{gap.exporter}"),
     ("first", "{gap.run.first}"),
     ("last", "{gap.run.last}"),
+  ])
+}
+
+pub fn Events.left_out(edit self, exporter: Exporter, flows: Size) {
+  @late_flows.warn("flows in dropped hours left out", [
+    ("exporter", "{exporter}"),
+    ("flows", "{flows}"),
   ])
 }
 

@@ -93,12 +93,17 @@ fn count(batch: Batch, edit events: Events) -> List<Ack> {
     batch.senders.get(i) == ack.to and batch.reports.get(i)?.id == ack.id
   }
 
-  Counted { verdicts, new_gaps } = Store.count(batch.reports) catch cause {
+  Counted { verdicts, new_gaps, first_kept } = Store.count(batch.reports) catch cause {
     events.not_counted(batch.reports.size, cause)
     return []
   }
 
   for gap in new_gaps { events.gap_opened(gap) }
+
+  for i, report in batch.reports {
+    late = report.flows.count(flow => flow.hour < first_kept)
+    if verdicts[i] is :counted and late > 0 { events.left_out(report.id.exporter, late) }
+  }
 
   List.filled_by(verdicts.size, i => Ack {
     to: batch.senders[i],

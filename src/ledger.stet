@@ -25,10 +25,14 @@ pub fn Total.plus(self, other: Total) -> Total {
 pub type Ledger {
   seen: SortedMap<Exporter, Seen> = SortedMap.new(),
   totals: SortedMap<Slot, Total> = SortedMap.new(),
+  pub readonly first_kept: Hour = 0,  // The hours before this one have been dropped for good.
 }
   claim @seen.is_valid() and @totals.is_valid()
   claim every exporter: Exporter {
     if @seen.get(exporter) is some(seen) { not seen.is_empty() }
+  }
+  claim every slot: Slot {
+    if slot.hour < @first_kept { @totals.get(slot) is none }
   }
 
 pub data ExporterRun { exporter: Exporter, run: Run }
@@ -44,6 +48,7 @@ pub fn Ledger.new() -> Ledger {
   // The other claims say how much a total grows. This says what it grows from.
   claim every slot: Slot { result.total(slot) == Total { sent: 0, received: 0 } }
   claim every id: ReportId { not result.holds(id) }
+  claim result.first_kept == 0
 
   Ledger {}
 }
@@ -69,12 +74,14 @@ fn Ledger.mark_seen(edit self, exporter: Exporter, run: Run) {
     @holds(id) == ((old self).holds(id) or (id.exporter == exporter and run.has(id.sequence)))
   }
 
-  claim identical(@totals, old @totals)
+  claim identical(@totals, old @totals) and @first_kept == old @first_kept
 
   @seen.get_or_insert(exporter, Seen.new()).add(run)
 }
 
 // ## What the claims mean by a sum
+
+spec fn Ledger.keeps(self, slot: Slot) -> Bool { slot.hour >= @first_kept }
 
 spec fn sent_in(flow: Flow, slot: Slot) -> Int {
   if flow.hour == slot.hour and flow.source == slot.prefix { flow.bytes } else { 0 }
@@ -98,7 +105,8 @@ spec fn accepted(reports: [Report], verdicts: [Verdict]) -> [Flow] {
 }
 
 // `after` is `before` with `reports` counted. Each is a repeat exactly if it isn't the first with
-// its exporter and sequence number, all are remembered, and the totals have grown by the others.
+// its exporter and sequence number, all are remembered, and the kept hours' totals have grown by
+// the others.
 pub spec fn has_counted(
   before: Ledger,
   after: Ledger,
@@ -114,18 +122,24 @@ pub spec fn has_counted(
     and (every id: ReportId {
       after.holds(id) == (before.holds(id) or reports.any(report => report.id == id))
     })
+    and after.first_kept == before.first_kept
     and every slot: Slot {
-      has_grown_by(before.total(slot), after.total(slot), accepted(reports, verdicts), slot)
+      if before.keeps(slot) {
+        has_grown_by(before.total(slot), after.total(slot), accepted(reports, verdicts), slot)
+      }
     }
 }
 
-// `after` is `before` with `changes` applied, and nothing else.
+// `after` is `before` with `changes` applied to the hours that it keeps, and nothing else.
 pub spec fn has_applied(before: Ledger, after: Ledger, changes: Changes) -> Bool {
   (every id: ReportId {
     after.holds(id) == (before.holds(id) or marks(changes.runs, id))
   })
+    and after.first_kept == before.first_kept
     and every slot: Slot {
-      after.total(slot) == (set_by(changes.rows, slot) else before.total(slot))
+      if before.keeps(slot) {
+        after.total(slot) == (set_by(changes.rows, slot) else before.total(slot))
+      }
     }
 }
 
@@ -137,11 +151,15 @@ fn Ledger.total_after(self, draft: Ledger, slot: Slot) -> Total {
 }
 
 fn Ledger.plan_flow(self, edit draft: Ledger, flow: Flow) {
-  claim identical(draft.seen, old draft.seen)
+  proved require draft.first_kept == 0
+  claim identical(draft.seen, old draft.seen) and draft.first_kept == 0
   claim every slot: Slot {
-    has_grown_by(@total_after(old draft, slot), @total_after(draft, slot), [flow], slot)
+    if @keeps(slot) {
+      has_grown_by(@total_after(old draft, slot), @total_after(draft, slot), [flow], slot)
+    }
   }
 
+  if flow.hour < @first_kept { return }
   source = Slot { hour: flow.hour, prefix: flow.source }
   var total = @total_after(draft, source)
   total.sent += flow.bytes
@@ -154,6 +172,8 @@ fn Ledger.plan_flow(self, edit draft: Ledger, flow: Flow) {
 }
 
 fn Ledger.plan_report(self, edit draft: Ledger, report: Report) -> Verdict {
+  proved require draft.first_kept == 0
+  claim draft.first_kept == 0
   claim (result is :repeat) == (@holds(report.id) or (old draft).holds(report.id))
   claim if result is :repeat { identical(draft, old draft) }
   claim if result is :counted {
@@ -164,7 +184,9 @@ fn Ledger.plan_report(self, edit draft: Ledger, report: Report) -> Verdict {
 
   claim if result is :counted {
     every slot: Slot {
-      has_grown_by(@total_after(old draft, slot), @total_after(draft, slot), report.flows, slot)
+      if @keeps(slot) {
+        has_grown_by(@total_after(old draft, slot), @total_after(draft, slot), report.flows, slot)
+      }
     }
   }
 
@@ -235,12 +257,14 @@ pub fn Ledger.plan(self, reports: [Report]) -> Plan {
   }
 
   claim every slot: Slot {
-    has_grown_by(
-      @total(slot),
-      set_by(result.changes.rows, slot) else @total(slot),
-      accepted(reports, result.verdicts),
-      slot,
-    )
+    if @keeps(slot) {
+      has_grown_by(
+        @total(slot),
+        set_by(result.changes.rows, slot) else @total(slot),
+        accepted(reports, result.verdicts),
+        slot,
+      )
+    }
   }
 
   // So a batch with no new report has nothing to save.
@@ -248,7 +272,7 @@ pub fn Ledger.plan(self, reports: [Report]) -> Plan {
 
   var draft = Ledger.new(), verdicts = List<Verdict>()
   for at, report in reports {
-    invariant verdicts.size == at
+    invariant verdicts.size == at and draft.first_kept == 0
     invariant every i in 0..at {
       (verdicts[i] is :repeat)
         == (@holds(reports[i].id) or any earlier in reports[..i] { earlier.id == reports[i].id })
@@ -259,7 +283,14 @@ pub fn Ledger.plan(self, reports: [Report]) -> Plan {
     }
 
     invariant every slot: Slot {
-      has_grown_by(@total(slot), @total_after(draft, slot), accepted(reports[..at], verdicts), slot)
+      if @keeps(slot) {
+        has_grown_by(
+          @total(slot),
+          @total_after(draft, slot),
+          accepted(reports[..at], verdicts),
+          slot,
+        )
+      }
     }
 
     verdicts.push(@plan_report(edit draft, report))
@@ -283,10 +314,13 @@ pub fn Ledger.apply(edit self, changes: Changes) {
 
   for at, row in changes.rows {
     invariant every slot: Slot {
-      @total(slot) == (set_by(changes.rows[..at], slot) else (old self).total(slot))
+      if @keeps(slot) {
+        @total(slot) == (set_by(changes.rows[..at], slot) else (old self).total(slot))
+      }
     }
 
-    _ = @totals.put(row.slot, row.total)
+    // A replay can come to changes that were planned before their hour was dropped.
+    if row.slot.hour >= @first_kept { _ = @totals.put(row.slot, row.total) }
   }
 }
 
@@ -320,11 +354,14 @@ pub fn Ledger.gaps_opened_by(self, changes: Changes) -> List<ExporterRun> {
 
 // ## Forgetting
 
-// `after` is `before` without its totals for the hours before `first_kept`, and with all else.
+// `after` is `before` without its totals for the hours before `first_kept`, and with all else. It
+// keeps none of those hours, nor any that `before` had dropped.
 pub spec fn has_forgotten(before: Ledger, after: Ledger, first_kept: Hour) -> Bool {
-  identical(after.seen, before.seen) and every slot: Slot {
-    after.totals.get(slot) == if slot.hour < first_kept { none } else { before.totals.get(slot) }
-  }
+  identical(after.seen, before.seen)
+    and after.first_kept == max(before.first_kept, first_kept)
+    and every slot: Slot {
+      after.totals.get(slot) == if slot.hour < first_kept { none } else { before.totals.get(slot) }
+    }
 }
 
 spec fn Ledger.has_totals_in(self, hour: Int) -> Bool {
@@ -344,7 +381,7 @@ spec fn Ledger.hours_before(self, end: Int) -> Int {
 
 pub fn Ledger.count_hours_before(self, end: Hour) -> Size {
   claim result == @hours_before(end)
-  claim if result == 0 { has_forgotten(self, self, end) }  // So there's nothing to save.
+  claim if end <= @first_kept { result == 0 }
 
   var count = 0, start: Hour = 0
   loop {
@@ -367,6 +404,7 @@ pub fn Ledger.forget_before(edit self, first_kept: Hour) {
     Slot { hour: 0, prefix: prefix.lowest },
     Slot { hour: first_kept, prefix: prefix.lowest },
   )
+  @first_kept = max(@first_kept, first_kept)
 }
 
 // Only here to be proved. Neither a later drop nor any changes put a total in a dropped hour.

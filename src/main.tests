@@ -609,6 +609,18 @@ test "late reports count only in the hours that are kept, whatever is named or r
   })
 }
 
+test "FORGET on a new folder lasts, and leaves the prefix lengths open" {
+  with_collector(() => {
+    set_clock("2027-01-07T09:30:00Z")
+    expect ask("FORGET BEFORE 2020-03-01T11") == forgot(0)
+    if each(true, false) { send_sigterm() } else { kill() }
+    scenarios.main_host().start_service("{arguments} --v4-prefix 16")
+    wait(1s)
+    expect send(first_old_report()) == counted(7, 1)
+    expect ask("PREFIX 10.1.0.0/16") == ["2020-03-01T11 sent=300 received=0", "END"]
+  })
+}
+
 test "FORGET drops nothing while the disk is full, and works once it has room" {
   with_old_hours(() => {
     set_disk_fault(:full)
@@ -934,6 +946,21 @@ test "a flood of gaps neither fills the log nor hides a full disk" {
 
     expect since.log_lines().count(line => line.starts_with("warn: gap")) == 100
     expect since.log_lines().count(line => line.contains("reports not counted")) == 3
+  })
+}
+
+test "a flood of late flows neither fills the log nor hides a gap" {
+  with_old_hours(() => {
+    expect ask("FORGET BEFORE 2020-03-01T11") == forgot(2)
+    since = checkpoint()
+    late = [old_flow("08", "10.1.1.5", "10.1.1.6", 1)]
+    for i in 0..150 { post(report(8, u64(i), late)) }
+
+    _ = send(report(7, 5))
+    expect since.log_lines().size == 101 and since.was_logged("warn: gap")
+    wait(1s)
+    _ = send(report(8, 150, late))
+    expect since.was_logged("exporter=8 flows=1 skipped_lines=50")
   })
 }
 

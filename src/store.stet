@@ -14,17 +14,18 @@ const rows_per_record = 4_096  // In a checkpoint, between which other tasks get
 
 // The journal and its checkpoints hold nothing else. A record has sequence numbers together with
 // the totals that include them, so a crash keeps both or neither. One with `forget_before` drops
-// the earlier hours instead, and has no changes.
+// the earlier hours for good instead, and has no changes.
 data Record { lengths: Lengths, changes: Changes, forget_before: Hour? = none }
 Record is Bytes
 
-// `drops` has the first hour that each drop kept, oldest first, back to this run's start or a
-// little before. It lets a reader find out that it has been overtaken.
+// `drops` has the first hour that was kept by each drop that removed totals, oldest first, back to
+// this run's start or a little before. It lets a reader find out that it has been overtaken.
 pub type Books { lengths: Lengths, ledger: Ledger, drops: List<Hour> = [] }
 
 pub shared port Store = Books {
   count,
   forget_before,
+  first_kept,
   count_drops,
   was_dropped,
   next_exporter,
@@ -37,7 +38,9 @@ pub shared port Store = Books {
   block_rows_from,
 }
 
-pub data Counted { verdicts: List<Verdict>, new_gaps: List<ExporterRun> }
+// The reports' flows in the hours before `first_kept` were left out.
+pub data Counted { verdicts: List<Verdict>, new_gaps: List<ExporterRun>, first_kept: Hour }
+
 pub type NotCounted = out_of_memory | disk(system.FsError)
 
 // Opens the journal in `folder`, and replays it.
@@ -60,12 +63,12 @@ pub fn open(folder: Path, lengths: Lengths) -> (Books, wal.Writer) {
 
 // Whether `encoded` is a record, and `after` is `before` with just that record applied.
 spec fn has_replayed(before: Books, after: Books, encoded: [u8]) -> Bool {
-  bytes.try_decode<Record>(encoded) is some(record)
-    and after.lengths == record.lengths
-    and match record.forget_before {
-      some(first_kept) => ledger.has_forgotten(before.ledger, after.ledger, first_kept)
-      none => ledger.has_applied(before.ledger, after.ledger, record.changes)
-    }
+  bytes.try_decode<Record>(encoded) is some(record) and match record.forget_before {
+    some(first_kept) => after.lengths == before.lengths
+      and ledger.has_forgotten(before.ledger, after.ledger, first_kept)
+    none => after.lengths == record.lengths
+      and ledger.has_applied(before.ledger, after.ledger, record.changes)
+  }
 }
 
 // Returns false if `encoded` isn't a record.
@@ -74,10 +77,13 @@ fn Books.replay(edit self, encoded: [u8]) -> Bool {
   claim if result { has_replayed(old self, self, encoded) } else { identical(self, old self) }
 
   record = bytes.try_decode<Record>(encoded) else return false
-  @lengths = record.lengths
   match record.forget_before {
-    some(first_kept) => @drop_before(first_kept)
-    none => @ledger.apply(record.changes)
+    // It may come before any report, so it doesn't settle the folder's lengths.
+    some(first_kept) => _ = @drop_before(first_kept)
+    none => {
+      @lengths = record.lengths
+      @ledger.apply(record.changes)
+    }
   }
 
   true
@@ -103,16 +109,17 @@ fn Books.count(edit self, reports: [Report]) -> Counted fails NotCounted {
   claim every wal.write(encoded) returned _ { succeeds and has_replayed(old self, self, encoded) }
 
   Plan { changes, verdicts } = @ledger.plan(reports)
-  if changes.runs.is_empty() { return Counted { verdicts, new_gaps: [] } }
+  first_kept = @ledger.first_kept
+  if changes.runs.is_empty() { return Counted { verdicts, new_gaps: [], first_kept } }
   if not config.has_memory_for_growth() { fail :out_of_memory }
   new_gaps = @ledger.gaps_opened_by(changes)
   record = Record { lengths: @lengths, changes }
   _ = wal.write(bytes.encode(record)) catch reason { fail :disk(reason) }
   @ledger.apply(record.changes)
-  Counted { verdicts, new_gaps }
+  Counted { verdicts, new_gaps, first_kept }
 }
 
-// Drops the totals of the hours before `first_kept`, and returns how many of those hours had any.
+// Drops the hours before `first_kept` for good, and returns how many of them had totals.
 // Call `wait_until_saved` before you tell anyone, even that there were none.
 fn Books.forget_before(edit self, first_kept: Hour) -> Size fails system.FsError {
   claim if fails { identical(self, old self) }
@@ -133,18 +140,24 @@ fn Books.forget_before(edit self, first_kept: Hour) -> Size fails system.FsError
   claim if not wal.write returned _ { identical(self, old self) }
   claim every wal.write(encoded) returned _ { succeeds and has_replayed(old self, self, encoded) }
 
-  hours = @ledger.count_hours_before(first_kept)
-  if hours == 0 { return 0 }
-  record = Record { lengths: @lengths, changes: Changes {}, forget_before: first_kept }
-  _ = wal.write(bytes.encode(record))
+  if first_kept <= @ledger.first_kept { return 0 }
+  _ = wal.write(bytes.encode(drop_record(@lengths, first_kept)))
   @drop_before(first_kept)
+}
+
+fn drop_record(lengths: Lengths, first_kept: Hour) -> Record {
+  Record { lengths, changes: Changes {}, forget_before: first_kept }
+}
+
+// Returns how many of the hours had totals.
+fn Books.drop_before(edit self, first_kept: Hour) -> Size {
+  hours = @ledger.count_hours_before(first_kept)
+  @ledger.forget_before(first_kept)
+  if hours > 0 { @drops.push(first_kept) }
   hours
 }
 
-fn Books.drop_before(edit self, first_kept: Hour) {
-  @ledger.forget_before(first_kept)
-  @drops.push(first_kept)
-}
+fn Books.first_kept(self) -> Hour { @ledger.first_kept }
 
 fn Books.count_drops(self) -> Size { @drops.size }
 
@@ -223,13 +236,25 @@ fn write_checkpoint(checkpoint: wal.Checkpoint, lengths: Lengths) -> Bool {
   claim before wal.Checkpoint.put(_, encoded) {
     bytes.try_decode<Record>(encoded) is some(record)
       and record.lengths == lengths
-      and record.forget_before is none
+      and if record.forget_before is some(end) {
+        last Store.first_kept returned kept and end == kept
+      }
   }
 
   // Memory may be nearly full, so it never copies more than a page out of the store.
-  claim never uses Store except [Store.next_exporter, Store.runs_from, Store.rows_after]
+  claim never uses Store except [
+    Store.first_kept,
+    Store.next_exporter,
+    Store.runs_from,
+    Store.rows_after,
+  ]
   claim before Store.runs_from(_, _, limit) { limit <= rows_per_record }
   claim before Store.rows_after(_, limit) { limit <= rows_per_record }
+
+  first_kept = Store.first_kept()
+  if first_kept > 0 {
+    checkpoint.put(bytes.encode(drop_record(lengths, first_kept)))
+  }
 
   var exporter: Exporter? = none
   while Store.next_exporter(exporter) is some(next) {

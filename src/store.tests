@@ -104,7 +104,7 @@ fn at(hour_of_day: Str) -> Hour {
   hour.parse("2020-03-01T{hour_of_day}") else panic("not an hour")
 }
 
-test "hours that are dropped during a checkpoint stay dropped, and their late flows stay too" {
+test "hours that are dropped during a checkpoint stay dropped, whatever flows come for them" {
   set_time_limit(120s)
   sim.set_max_delay(0ms)
   pages_before_drop = each(0, 1, 2, 3)
@@ -132,7 +132,7 @@ test "hours that are dropped during a checkpoint stay dropped, and their late fl
     )
   }
 
-  expect expected.map(row => row.slot.hour) == [at("08")] + List.filled(prefix_count, at("09"))
+  expect expected.map(row => row.slot.hour) == List.filled(prefix_count, at("09"))
   expect expected.all(row => row.total == Total { sent: 1, received: 1 })
   Disk.restart(0)
   expect contents(open("data", lengths).0.ledger).0 == expected
@@ -146,4 +146,22 @@ test "a record that was written before hours could be dropped is still replayed"
   expect books.runs_from(7, 0, 9) == [Run.of_one(1)]
   expect books.hour_rows_after(at("08"), none, 9).map(row => ("{row.slot.prefix}", row.total))
     == [("192.0.2.0/24", Total { sent: 1_500 }), ("198.51.100.0/24", Total { received: 1_500 })]
+}
+
+// Builds that let a late flow bring its hour back wrote such journals.
+test "a record's totals aren't replayed into an hour that an earlier record dropped" {
+  late = Ledger.new().plan([report_in("08", 1, 1), report_in("09", 2, 1)]).changes
+  var books = Books { lengths, ledger: Ledger.new() }
+  for record in [drop_record(lengths, at("09")), Record { lengths, changes: late }] {
+    expect books.replay(bytes.encode(record))
+  }
+
+  expect books.rows_after(none, 9).map(row => row.slot.hour) == [at("09")]
+  expect books.runs_from(1, 0, 9) == [Run { first: 1, last: 2 }]
+}
+
+test "flows in a dropped hour aren't written to the journal" {
+  var ledger = Ledger.new()
+  ledger.forget_before(at("09"))
+  expect ledger.plan([report_in("08", 1, 1)]).changes.rows.is_empty()
 }
