@@ -6,6 +6,7 @@
 part proofs/ledger
 
 import sorted { Entry, Iter, SortedMap }
+import server/config
 import ./hour { Hour }
 import ./prefix { Prefix }
 import ./sequences { Run, Seen, Sequence, Summary }
@@ -350,6 +351,73 @@ pub fn Ledger.gaps_opened_by(self, changes: Changes) -> List<ExporterRun> {
   }
 
   gaps
+}
+
+// ## Memory
+// How much memory a new total takes depends on where it falls. Most take about their own size, but
+// one in the midst of others can split a block of hundreds, and a batch can split every block.
+
+// The two differ at most in how they're laid out in memory.
+pub spec fn has_same_contents(a: Ledger, b: Ledger) -> Bool {
+  identical(a.seen, b.seen)
+    and a.first_kept == b.first_kept
+    and every slot: Slot { a.totals.get(slot) == b.totals.get(slot) }
+}
+
+// `after` is `before` with a total of zero in each of `added`, where it had none.
+pub spec fn has_made_room(before: Ledger, after: Ledger, added: [Slot]) -> Bool {
+  identical(after.seen, before.seen)
+    and after.first_kept == before.first_kept
+    and every slot: Slot {
+      if added.has(slot) {
+        before.totals.get(slot) is none and after.totals.get(slot) == Total {}
+      } else {
+        after.totals.get(slot) == before.totals.get(slot)
+      }
+    }
+}
+
+// Puts a zero in each of the rows' slots that's new, so that applying them will take no more
+// memory, and returns those slots. Either apply the rows next, or call `give_back`. It returns none
+// as soon as the memory has no room for `spare` more bytes.
+pub fn Ledger.make_room(edit self, rows: [Row], spare: Size) -> List<Slot>? {
+  claim (result is none) == config.has_memory_for_growth returned false
+  claim if result is some(added) {
+    has_made_room(old self, self, added)
+      and every slot in added { rows.any(row => row.slot == slot) }
+  } else {
+    has_same_contents(old self, self)
+  }
+
+  var added = List<Slot>()
+  for row in rows {
+    invariant has_made_room(old self, self, added)
+
+    if row.slot.hour < @first_kept or @totals.has(row.slot) { continue }
+    _ = @totals.put(row.slot, Total {})
+    added.push(row.slot)
+    if not config.has_memory_for_growth(spare) {
+      @give_back(added)
+      return none
+    }
+  }
+
+  added
+}
+
+pub fn Ledger.give_back(edit self, added: [Slot]) {
+  claim identical(@seen, old @seen) and @first_kept == old @first_kept
+  claim every slot: Slot {
+    @totals.get(slot) == if added.has(slot) { none } else { (old @totals).get(slot) }
+  }
+
+  for at, each in added {
+    invariant every slot: Slot {
+      @totals.get(slot) == if added[..at].has(slot) { none } else { (old @totals).get(slot) }
+    }
+
+    _ = @totals.remove(each)
+  }
 }
 
 // ## Forgetting

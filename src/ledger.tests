@@ -1,3 +1,4 @@
+import runtime
 import ./prefix { Lengths }
 import ./router
 
@@ -101,4 +102,21 @@ test "forgetting counts and drops just the earlier hours, even at the ends of ea
   ledger.forget_before(Hour(first_kept))
   expect ledger.all_rows() == rows[3 * dropped..] and ledger.all_runs() == runs
   expect ledger.count_hours_before(Hour(first_kept)) == 0
+}
+
+test "room that runs out or is given back leaves no total behind, not even a zero" (
+  earlier: List<DrawnReport>,
+  batch: List<DrawnReport>,
+  is_short: Bool,
+) {
+  var ledger = Ledger.new()
+  ledger.apply(ledger.plan(earlier.map(drawn => drawn.report())).changes)
+  before = ledger.all_rows()
+  rows = ledger.plan(batch.map(drawn => drawn.report())).changes.rows
+  runtime.simulate_memory_shortage(is_short)
+  added = ledger.make_room(rows, 0)
+  has_new_slot = rows.any(row => not before.any(had => had.slot == row.slot))
+  expect (added is none) == (is_short and has_new_slot)
+  if added is some(slots) { ledger.give_back(slots) }
+  expect ledger.all_rows() == before
 }

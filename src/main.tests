@@ -77,6 +77,16 @@ test "a report isn't acknowledged while the disk is full, and is counted when it
   })
 }
 
+test "a report that the disk refuses leaves no trace in its hour" {
+  with_collector(() => {
+    set_disk_fault(:full)
+    expect send(report(7, 1, [flow("10.0.0.1", "10.0.1.1", 5)])).is_empty()
+    set_disk_fault(:ok)
+    wait(5s)
+    expect ask("HOUR 2027-01-07T09") == ["END"]
+  })
+}
+
 test "neither a report nor its repeat is acknowledged while syncs fail" {
   with_collector(() => {
     set_disk_fault(:error)

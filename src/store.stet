@@ -12,6 +12,9 @@ import ./wire { Exporter, Report, Verdict }
 const journal_name = "totals"
 const rows_per_record = 4_096  // In a checkpoint, between which other tasks get a turn.
 
+// The most that a run of sequence numbers can add to the memory, by splitting a block of them.
+const max_bytes_per_run = 16 << 10
+
 // The journal and its checkpoints hold nothing else. A record has sequence numbers together with
 // the totals that include them, so a crash keeps both or neither. One with `forget_before` drops
 // the earlier hours for good instead, and has no changes.
@@ -89,10 +92,16 @@ fn Books.replay(edit self, encoded: [u8]) -> Bool {
   true
 }
 
+spec fn is_unchanged(before: Books, after: Books) -> Bool {
+  after.lengths == before.lengths
+    and after.drops == before.drops
+    and ledger.has_same_contents(before.ledger, after.ledger)
+}
+
 // Counts the reports that are new. If it fails, none was counted. Call `wait_until_saved` before
 // you tell anyone the verdicts.
 fn Books.count(edit self, reports: [Report]) -> Counted fails NotCounted {
-  claim if fails { identical(self, old self) }
+  claim if fails { is_unchanged(old self, self) }
   claim if succeeds {
     ledger.has_counted(old @ledger, @ledger, reports, result.verdicts)
   }
@@ -105,16 +114,24 @@ fn Books.count(edit self, reports: [Report]) -> Counted fails NotCounted {
   // The ledger changes only after one record is written, and just as replaying it would.
   claim before Ledger.apply(_, _) { wal.write returned _ }
   claim wal.write.calls.size <= 1
-  claim if not wal.write returned _ { identical(self, old self) }
+  claim if not wal.write returned _ { is_unchanged(old self, self) }
   claim every wal.write(encoded) returned _ { succeeds and has_replayed(old self, self, encoded) }
 
   Plan { changes, verdicts } = @ledger.plan(reports)
   first_kept = @ledger.first_kept
   if changes.runs.is_empty() { return Counted { verdicts, new_gaps: [], first_kept } }
-  if not config.has_memory_for_growth() { fail :out_of_memory }
+  run_bytes = changes.runs.size * max_bytes_per_run
+  if not config.has_memory_for_growth(run_bytes) { fail :out_of_memory }
+
+  // A record can't be taken back, so the memory that it needs is taken before it's written.
+  added = @ledger.make_room(changes.rows, run_bytes) else fail :out_of_memory
   new_gaps = @ledger.gaps_opened_by(changes)
   record = Record { lengths: @lengths, changes }
-  _ = wal.write(bytes.encode(record)) catch reason { fail :disk(reason) }
+  _ = wal.write(bytes.encode(record)) catch reason {
+    @ledger.give_back(added)
+    fail :disk(reason)
+  }
+
   @ledger.apply(record.changes)
   Counted { verdicts, new_gaps, first_kept }
 }
