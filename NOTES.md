@@ -30,6 +30,7 @@ There are none. The earlier ones are settled.
 - `FORGET` has to write to the journal, unless an earlier one named that hour or a later one. If the disk is full, it gets `ERR` and drops nothing. If it gets `ERR` because a sync failed, or gets no reply, either all of its hours were dropped or none, and it's safe to send it again.
 - A block that's written as IPv4 inside IPv6, such as `::ffff:10.1.0.0/112`, is the IPv4 block, so `TOP` takes an IPv4 `/length` for it. No IPv6 block, even `::/0`, has IPv4 prefixes in it.
 - Up to 32 rankings are made at once, and others wait their turn. Large ones, with a count in the hundreds or many hundreds of hours, also share a sixteenth of the memory limit. Each takes up to 2 MB of that until its reply has been sent, and waits if there's no room. It counts toward the 70% at which reports are refused.
+- A ranking starts again when its client stops sending, among those that give way. They have 32 places of their own, and a thirty-second of the memory limit.
 - An exporter may start at any number. A gap lies between its lowest and highest counted numbers, so reports that were lost at either end don't show until another arrives beyond them.
 - The log takes 100 lines about gaps at once, and then one a second, and the next line says how many were skipped. Rejected datagrams, reports with flows in dropped hours and reports that could not be saved each have the same limit.
 - Between checkpoints, the journal has the totals that each tenth of a second changed, which on a quiet network can show that two prefixes talked. A checkpoint erases that: after each start, about hourly or sooner, and at a clean stop if it takes under 20 seconds. If the one after a start fails, it's tried again every ten minutes.

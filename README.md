@@ -103,6 +103,7 @@ Dropping a busy week took 0.02 seconds, and dropping 499,000 small hours took 0.
 
 ## Limits
 - **Totals are kept until an operator drops them,** in memory and on disk. When memory runs short, new reports are refused until `FORGET` makes room or the collector gets more memory. `FORGET` can't drop the current hour, later ones or gaps, and it can't be saved on a disk that's completely full.
+- **A ranking whose client has stopped sending gives way to those whose connections are open both ways.** A client that has gone looks just like one that has only shut its sending side, as `nc -N` does, so its ranking is still made. While any open connection's ranking is being made, such rankings run for only a tenth of the time, and they always wait for each other. So keep your side open until `END`. To give up on a ranking, reset the connection, which stops it.
 - **A build from before `FORGET` can't open a data folder that this one has written.** This one opens theirs, and those of any other earlier build. But it may not know which hours an earlier build dropped, so send the last `FORGET` again after an upgrade.
 - **A rebooted router must carry on from a higher number, or take a new id.** One that starts again from 1 has its reports taken for repeats.
 - **There are no keys, so only routers may be able to reach the UDP port.** Anyone who can reach it can add to the totals, use up a router's sequence numbers or fill the memory.
@@ -160,6 +161,6 @@ That every total is read and goes to its own group and hour, and that the count,
 - **A ranking's figures.** Reading its command, choosing the hours and prefixes, `EXCEPT`, and printing. It's compared with a plain version that adds up the flows, with and without reports arriving meanwhile.
 - **Recovery.** That a checkpoint asks for each page in turn and writes all that it reads, and that a checkpoint and the records after it bring everything back, even if reports arrived or hours were dropped meanwhile. It's tried with simulated crashes, power cuts and bad disks, and by killing the real program under load.
 - **Erasing.** That batches' records are gone from the journal in about an hour, even after crashes or a full disk, that dropped hours give back their disk space, and that the files are private.
-- **Time and memory.** That reports and short queries are answered within a few syncs, however slow the disk, and that a checkpoint fits in the memory limit. That routers and other operators are answered while a dozen rankings run, and that those are all answered, within the limit, when memory is full. That the collector stays within its limit however the flows are spread. That `FORGET` works when memory is full, that the room is used again, and that others are answered while a week is dropped.
+- **Time and memory.** That reports and short queries are answered within a few syncs, however slow the disk, and that a checkpoint fits in the memory limit. That routers and other operators are answered while a dozen rankings run, and that those are all answered, within the limit, when memory is full. That a reset stops a ranking, and that one whose client has stopped sending gives way but is still answered. That the collector stays within its limit however the flows are spread. That `FORGET` works when memory is full, that the room is used again, and that others are answered while a week is dropped.
 - **The log.** Which gaps and left-out flows are logged, and its limits.
 - **That no address gets out by another way.** The collector is run twice with different host bits, in datagrams and in operators' commands, and its log, files and replies have to be the same byte for byte. A router's own address is only searched for, as text.

@@ -66,7 +66,10 @@ fn main() {
   options = cli.read<Options>("collector")
   lengths = Lengths { v4: options.v4_prefix, v6: options.v6_prefix }
   (books, journal) = store.open(options.data.path(), lengths)
-  with wal.Wal = take journal, Store = take books, workers.Jobs = mailbox.new() {
+  with wal.Wal = take journal,
+      Store = take books,
+      workers.OpenJobs = mailbox.new(),
+      workers.JobsGivingWay = mailbox.new() {
     tasks.cancel_when(() => serve(options, lengths), () => store.run_journal(lengths))
   }
 }

@@ -218,7 +218,9 @@ fn send_ranking(edit connection: Connection, found: Ranking, measure: Measure) {
 }
 
 fn list_top(edit connection: Connection, question: Question) {
+  client = connection.socket
   workers.with_ranking(
+    client,
     question,
     found => send_ranking(edit connection, found, question.measure),
   ) catch top.Canceled(_) {

@@ -8,6 +8,7 @@ import tasks
 import ./hour { Hour }
 import ./ledger { BlockPage, Slot, Total }
 import ./prefix { Prefix, V6Length }
+import ./priority
 import ./ranking { Contest, Group, Measure, Places, Ranking }
 import ./store { Store }
 
@@ -19,6 +20,7 @@ pub data Question {
   block: Prefix,
   length: V6Length,
   left_out: List<Prefix>,
+  gives_way: Bool = false,  // Its client has stopped sending.
 }
 
 pub data Canceled {}
@@ -38,7 +40,8 @@ const steps_per_turn = 128
 data Cursor { group: Prefix, first: Hour, last: Hour }
 Cursor is Ordered
 
-fn read_page(start: Slot, block: Prefix, limit: Size) -> BlockPage {
+fn Question.read_page(self, start: Slot, block: Prefix, limit: Size) -> BlockPage {
+  if @gives_way { priority.give_way() }
   if not tasks.yield_now() { fail Canceled {} }
   page = Store.block_rows_from(start, block, limit)
 
@@ -53,7 +56,7 @@ fn Question.cursor_from(self, start: Int) -> Cursor? {
 
   var hour = start
   while hour <= @last {
-    slot = try read_page(Slot { hour: Hour(hour), prefix: @block }, @block, 0).next
+    slot = try @read_page(Slot { hour: Hour(hour), prefix: @block }, @block, 0).next
     if slot.hour == hour and @block.contains(slot.prefix) {
       return Cursor { group: slot.prefix.group(@length), first: slot.hour, last: slot.hour }
     }
@@ -105,7 +108,7 @@ fn Question.read_hour(self, group: Prefix, hour: Hour, page_size: Positive) -> (
 
   var sum: Total? = none, start = Slot { hour, prefix: group }
   while start.hour == hour and group.contains(start.prefix) {
-    page = read_page(start, group, page_size)
+    page = @read_page(start, group, page_size)
     for row in page.rows {
       if @left_out.any(block => block.contains(row.slot.prefix)) { continue }
       sum = row.total.plus(sum else Total {})
