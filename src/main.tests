@@ -5,7 +5,7 @@ import server/scenarios {
   checkpoint, kill, power_loss, send_sigterm, set_disk_fault, start, udp_connect_to, wait,
   write_bytes,
 }
-import ./hour
+import ./hour { Hour }
 import ./router { counted, flow, repeated, report }
 
 with scenarios
@@ -679,6 +679,43 @@ test "a long reply to HOUR ends with ERR if its own hour is dropped partway, and
         expect ask_within(5s, "FORGET BEFORE 2027-01-07T{first_kept}") == forgot(hours)
       },
     )
+  })
+}
+
+// A flow in each of that many hours, starting with hour number 10.
+fn one_flow_an_hour(count: Size) -> List<List<u8>> {
+  List.filled_by(count, i => flow("10.0.0.1", "10.0.0.2", 5, "{hour.format(Hour(10 + i))}:00:00Z"))
+}
+
+// Sends FORGET `delay` after the command, while each of its pages has to wait for the disk. Returns
+// the command's reply.
+fn ask_during_drop(command: Str, first_kept: Hour, delay: Duration) -> List<Text> {
+  set_disk_fault(:slow(500ms))
+  post(report(9, 1))
+  wait(150ms)
+  (reply, _) = tasks.all(
+    () => ask_within(5s, command),
+    () => {
+      _ = tasks.sleep(delay)
+      expect ask_within(5s, "FORGET BEFORE {hour.format(first_kept)}").last() == "END"
+    },
+  )
+
+  set_disk_fault(:ok)
+  reply
+}
+
+test "a long reply to PREFIX ends with ERR if a drop overtakes it, and is whole if not" {
+  set_time_limit(120s)
+  with_collector(() => {
+    _ = send(report(7, 1, one_flow_an_hour(600)))
+    lines = List.filled_by(600, i => "{hour.format(10 + i)} sent=5 received=5")
+    (first_kept, expected) = each(
+      (10, lines + ["END"]),
+      (10 + 512, lines + ["END"]),
+      (10 + 513, lines[..512] + ["ERR hours were dropped while they were being listed"]),
+    )
+    expect ask_during_drop("PREFIX 10.0.0.0/8", Hour(first_kept), 100ms) == expected
   })
 }
 
