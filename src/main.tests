@@ -719,6 +719,37 @@ test "a long reply to PREFIX ends with ERR if a drop overtakes it, and is whole 
   })
 }
 
+type HoursFromEdge = Hour where it <= 310
+type DelayMilliseconds = Int where 0 <= it <= 1_200
+
+test "whenever a drop comes, a reply that ends with END is the one from before it or from after" (
+  offset: HoursFromEdge,
+  milliseconds: DelayMilliseconds,
+) {
+  set_time_limit(120s)
+  first_kept = Hour(each(Int(offset), 620 - offset))  // Drawn numbers tend to be small.
+  command = each(
+    "HOUR 1970-01-13T12",
+    "PREFIX 10.0.0.0/24",
+    "TOP 100 total 1970-01-01T00 2106-02-07T06 10.0.0.0/8 /24",
+  )
+  with_collector(() => {
+    wide_hour = List.filled_by(520, i => {
+      flow("10.{i / 256}.{i % 256}.1", "10.0.0.2", 1, "1970-01-13T12:00:00Z")
+    })
+
+    _ = send(report(7, 1, one_flow_an_hour(600) + wide_hour))
+    before = ask(command)
+    reply = ask_during_drop(command, first_kept, Duration.from_ms(milliseconds))
+    after = ask(command)
+
+    // It may give up only if the drop took something from it.
+    gave_up =
+      reply.last()?.starts_with("ERR") == true and before.starts_with(reply[..reply.size - 1])
+    expect reply == before or reply == after or (gave_up and before != after)
+  })
+}
+
 test "whatever fails, FORGET drops all of its hours or none, and all once it has said END" {
   with_old_hours(() => {
     before = ask("PREFIX 10.1.0.0/16")
