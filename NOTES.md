@@ -16,6 +16,7 @@ There are none. The earlier ones are settled.
 10. **`FORGET` drops only the hours before the one that it names,** which is never later than the collector's clock. That hour and all later ones keep every byte.
 11. **A dropped hour stays dropped.** Once `FORGET` has given `END`, even with `hours=0`, every earlier hour stays empty, whatever reports, commands, restarts or crashes follow. So an hour that's shown has all of its accepted flows. A late report still counts as a whole, and its flows in dropped hours are gone with those hours.
 12. **The collector stays within its memory limit,** however the flows are spread, and answers `FORGET` however full it is.
+13. **No reply that ends with `END` shows part of what one `FORGET` dropped as if it were all.**
 
 ## Other rules
 - A 6to4 or Teredo address has an IPv4 address near its top. Its prefix is shortened, if need be, to keep no more of that than an IPv4 prefix does. So by default a 6to4 prefix is a /40.
@@ -23,7 +24,7 @@ There are none. The earlier ones are settled.
 - The first copy of a report to arrive is the one that counts, even if a later one has other flows.
 - A data folder keeps the prefix lengths that its first report was counted with. The collector won't start on it with others, since one block's traffic would be split between prefixes that overlap.
 - A long reply isn't one snapshot. Reports are counted in the meantime, and each line was true at some time after the command came. In a ranking that goes for each prefix's total in each hour, so it has every report that was acknowledged before the command, and may have part of a later one.
-- `FORGET` drops all of its hours at one moment. An `HOUR` reply of several pages ends with `ERR` if its hour is dropped partway, so that part of an hour isn't taken for all of it. A `PREFIX` reply goes on, and may have only the earliest of the dropped hours.
+- `FORGET` drops all of its hours at one moment. A `PREFIX` reply that it overtakes leaves them all out, or ends with `ERR` if it has already sent a page of 512 hours.
 - `FORGET` keeps the sequence numbers. So a report from a dropped hour is still a repeat, `EXPORTERS` and `GAPS` don't change, and memory that's full of gaps isn't freed.
 - Reports that arrive together are refused together if their new totals would take the memory past 70%. Flows that are scattered among many existing totals can take far more than their own size, and that memory stays taken even if they're refused. So they can fill the collector until the next `FORGET` or restart.
 - An hour whose flows were all of zero bytes had totals, and counts in `hours=`.

@@ -92,7 +92,7 @@ exit 1
 
 - It works when memory is full, and new reports can use the room at once. The disk space comes back with the next checkpoint, which is within about an hour, or at a clean stop.
 - Sequence numbers are kept, so a report from a dropped hour is still a repeat. A late report is acknowledged as counted, and closes its gap. Its flows in kept hours count, and the others are left out and logged, as in `warn: flows in dropped hours left out exporter=7 flows=1`.
-- A long reply to `HOUR` ends with `ERR` if that hour is dropped partway.
+- A long reply to `HOUR` ends with `ERR` if that hour is dropped partway. A reply to `PREFIX` has all of the dropped hours or none, or else ends with `ERR`.
 
 ## Speed and memory
 On one core it counted 430,000 flows a second. Each prefix takes about 120 bytes of memory and 45 of disk for each hour in which it has flows. `STET_MEMORY=8G` limits its memory, and it refuses reports that would take it past 70% of that.
@@ -157,7 +157,7 @@ That every total is read and goes to its own group and hour, and that the count,
 
 ## What's only tested
 - **Joining the steps.** That the options' lengths reach the parser, that batches and acknowledgments are passed between tasks intact, and that a query reads its command, asks for each page in turn and prints it correctly. The whole collector is compared with a plain list of reports, across restarts and drops.
-- **Queries during a drop.** That a ranking has all of the dropped hours or none, that `HOUR` never ends part of an hour with `END`, and that no reply shows an hour as gone before that's on disk.
+- **Queries during a drop.** That a ranking has all of the dropped hours or none, that `HOUR` and `PREFIX` never end part of what was dropped with `END`, and that no reply shows an hour as gone before that's on disk.
 - **A ranking's figures.** Reading its command, choosing the hours and prefixes, `EXCEPT`, and printing. It's compared with a plain version that adds up the flows, with and without reports arriving meanwhile.
 - **Recovery.** That a checkpoint asks for each page in turn and writes all that it reads, and that a checkpoint and the records after it bring everything back, even if reports arrived or hours were dropped meanwhile. It's tried with simulated crashes, power cuts and bad disks, and by killing the real program under load.
 - **Erasing.** That batches' records are gone from the journal in about an hour, even after crashes or a full disk, that dropped hours give back their disk space, and that the files are private.

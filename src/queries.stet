@@ -34,6 +34,7 @@ table Refusal      | message: Str {
   unknown_exporter | "no report has been counted from that exporter"
   disk_failing     | "the disk is failing, so try again later"
   hour_dropped     | "that hour was dropped while it was being listed"
+  hours_dropped    | "hours were dropped while they were being listed"
 
   // The parts of a TOP command. These give no examples, since one might be just what was typed.
   bad_count        | "the count must be a number from one to ten thousand"
@@ -143,6 +144,11 @@ fn send_if_full(edit connection: Connection, edit lines: List<Text>) {
 
 fn describe(total: Total) -> Text { "sent={total.sent} received={total.received}" }
 
+// Such a refusal shows that hours are gone, so it has to wait for the disk as a page does.
+fn refuse_as_dropped(refusal: Refusal) {
+  fail if store.wait_until_saved() { refusal } else { Refusal.disk_failing }
+}
+
 fn list_hour(edit connection: Connection, wanted: Hour) {
   since = Store.count_drops()
   var after: Prefix? = none
@@ -155,17 +161,25 @@ fn list_hour(edit connection: Connection, wanted: Hour) {
     if rows.size < page_size { return }
 
     // END would pass off part of the hour as all of it.
-    if Store.was_dropped(wanted, since) { fail Refusal.hour_dropped }
+    if Store.was_dropped(wanted, since) { refuse_as_dropped(:hour_dropped) }
     after = rows[page_size - 1].slot.prefix
   }
 }
 
 fn list_prefix(edit connection: Connection, block: Prefix) {
-  var after: Hour? = none, lines = List<Text>()
+  var after: Hour? = none, lines = List<Text>(), has_sent = false
   while Store.block_total_after(block, after) is some((next, sum)) {
+    since = Store.count_drops()
     after = next
     if sum is some(total) { lines.push("{hour.format(next)} {describe(total)}") }
+    if lines.size == page_size { has_sent = true }
     send_if_full(edit connection, edit lines)
+
+    // A drop that has passed this hour leaves a hole after the lines so far, which it also dropped.
+    if Hour.of(next + 1) is some(unread) and Store.was_dropped(unread, since) {
+      if has_sent { refuse_as_dropped(:hours_dropped) }
+      lines.clear()
+    }
   }
 
   send_page(edit connection, lines)
