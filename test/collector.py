@@ -79,11 +79,10 @@ class Collector:
             self.process.wait()
             self.router.close()
 
-    def start(self, **environment):
-        if self.limit_mb:
-            environment["STET_MEMORY"] = f"{self.limit_mb}M"
-        command = [os.environ["PROGRAM"], "--listen", f"127.0.0.1:{PORT}", "--query-port", str(PORT + 1),
-                   "--data", "data"]
+    def start(self, wrapper=()):
+        environment = {"STET_MEMORY": f"{self.limit_mb}M"} if self.limit_mb else {}
+        command = [*wrapper, os.environ["PROGRAM"], "--listen", f"127.0.0.1:{PORT}",
+                   "--query-port", str(PORT + 1), "--data", "data"]
         with open("log", "wb") as log:
             self.process = subprocess.Popen(command, stderr=log, env={**os.environ, **environment})
         while "ready" not in self.log():
