@@ -138,6 +138,68 @@ test "hours that are dropped during a checkpoint stay dropped, whatever flows co
   expect contents(open("data", lengths).0.ledger).0 == expected
 }
 
+type Act = new_hour | flow_in_oldest | drop_oldest
+
+test "whatever happens during a checkpoint, a replay never holds more hours than the store did" {
+  set_time_limit(120s)
+  sim.set_max_delay(0ms)
+  acts = [each(Act.all), each(Act.all), each(Act.all)]
+  pages_first = each(0, 1, 2)
+  var expected = List<Row>(), most_hours = 0
+  (books, journal) = open("data", lengths)
+  with wal.Wal = take journal, Store = take books {
+    tasks.cancel_when(
+      () => {
+        _ = Store.count(List.filled_by(3, i => report_in("0{i}", i, prefix_count / 3)))
+        (most_hours, _) = tasks.all(
+          () => {
+            while Store.rows_after.calls.size < pages_first { _ = tasks.sleep(0s) }
+            act_out(acts, hours: 3)
+          },
+          () => { expect wal.checkpoint_now() },
+        )
+
+        expect wait_until_saved()
+        expected = Store.rows_after(none, 2 * prefix_count)
+      },
+      () => run_journal(lengths),
+    )
+  }
+
+  var restored = Books { lengths, ledger: Ledger.new() }, most_replayed = 0
+  wal.read("data", journal_name, encoded => {
+    is_record = restored.replay(encoded)
+    most_replayed = max(most_replayed, restored.ledger.count_hours_before(at("23")))
+    is_record
+  })
+
+  expect most_replayed <= most_hours
+  expect restored.rows_after(none, 2 * prefix_count) == expected
+}
+
+// The store begins with that many hours. Returns the most that it has had at once.
+fn act_out(acts: [Act], hours: Size) -> Int {
+  var oldest = 0, end: Int = hours, most: Int = hours
+  for i, act in acts {
+    match act {
+      :new_hour => {
+        _ = Store.count([report_in(end.zero_pad(2), 10 + i, 1)])
+        end += 1
+      }
+      :flow_in_oldest if oldest < end => _ = Store.count([report_in(oldest.zero_pad(2), 10 + i, 1)])
+      :drop_oldest if oldest < end => {
+        oldest += 1
+        expect Store.forget_before(at(oldest.zero_pad(2))) == 1
+      }
+      else => {}
+    }
+
+    most = max(most, end - oldest)
+  }
+
+  most
+}
+
 test "a record that was written before hours could be dropped is still replayed" {
   digits = "82574463ec8227ca0dd71830181882af9909f7a202e4372d96820c9a8fad1ab8b506831b8dc5b5f0"
     + "de621f00000000000200c000181800821e361ecd0019dc05820c9a8fad1ab8b506831b8dc5b5f0de621f00000000006433c600181800821e361ecd19dc0500a1020764a6e682c090f8bb010107"

@@ -90,7 +90,9 @@ def check_drawn_history(seed):
                 collector.stop()
                 collector.start()
             refused = history.send_late_flows()
-            collector.check_peak_memory()
+            history.check_totals()
+            collector.kill()
+            collector.start()
             history.check_totals()
             history.forget(0.7)
             assert not history.deliver(refused)
