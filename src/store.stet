@@ -244,7 +244,7 @@ fn put_runs(checkpoint: wal.Checkpoint, lengths: Lengths, exporter: Exporter) ->
 
 // Reports are still counted while this runs, so it may put some of their changes and not others.
 // That's safe because their records are replayed afterward, and hold totals and not amounts to add.
-// Hours that are dropped meanwhile are dropped again, in their turn among those records.
+// A drop is put before the next page, which may have totals that only fit in the room that it made.
 fn write_checkpoint(checkpoint: wal.Checkpoint, lengths: Lengths) -> Bool {
   // It reports success unless it was cut short, and only once it has read to the end.
   claim result == (wal.Checkpoint.yield_now never returned false)
@@ -268,19 +268,21 @@ fn write_checkpoint(checkpoint: wal.Checkpoint, lengths: Lengths) -> Bool {
   claim before Store.runs_from(_, _, limit) { limit <= rows_per_record }
   claim before Store.rows_after(_, limit) { limit <= rows_per_record }
 
-  first_kept = Store.first_kept()
-  if first_kept > 0 {
-    checkpoint.put(bytes.encode(drop_record(lengths, first_kept)))
-  }
-
   var exporter: Exporter? = none
   while Store.next_exporter(exporter) is some(next) {
     exporter = next
     if not put_runs(checkpoint, lengths, next) { return false }
   }
 
-  var slot: Slot? = none
+  var slot: Slot? = none, last_drop: Hour = 0
   loop {
+    first_kept = Store.first_kept()
+    if first_kept > last_drop {
+      checkpoint.put(bytes.encode(drop_record(lengths, first_kept)))
+    }
+
+    last_drop = first_kept
+
     rows = Store.rows_after(slot, rows_per_record)
     slot = (rows.last() else return true).slot
     checkpoint.put(bytes.encode(Record { lengths, changes: Changes { rows } }))
