@@ -15,7 +15,7 @@ There are none. The earlier ones are settled.
 9. **A ranking agrees with `HOUR`.** When no reports are arriving, every figure is what adding up the `HOUR` replies would give. One that a `FORGET` overtakes starts again.
 10. **`FORGET` drops only the hours before the one that it names,** which is never later than the collector's clock. That hour and all later ones keep every byte.
 11. **A dropped hour stays dropped.** Once `FORGET` has given `END`, even with `hours=0`, every earlier hour stays empty, whatever reports, commands, restarts or crashes follow. So an hour that's shown has all of its accepted flows. A late report still counts as a whole, and its flows in dropped hours are gone with those hours.
-12. **The collector stays within its memory limit,** however the flows are spread, and answers `FORGET` however full it is.
+12. **The collector stays within its memory limit,** running or starting, however the flows are spread, and answers `FORGET` however full it is.
 13. **No reply that ends with `END` shows part of what one `FORGET` dropped as if it were all.**
 
 ## Other rules
@@ -27,6 +27,7 @@ There are none. The earlier ones are settled.
 - `FORGET` drops all of its hours at one moment. A `PREFIX` reply that it overtakes leaves them all out, or ends with `ERR` if it has already sent a page of 512 hours.
 - `FORGET` keeps the sequence numbers. So a report from a dropped hour is still a repeat, `EXPORTERS` and `GAPS` don't change, and memory that's full of gaps isn't freed.
 - Reports that arrive together are refused together if their new totals would take the memory past 70%. Flows that are scattered among many existing totals can take far more than their own size, and that memory stays taken even if they're refused. So they can fill the collector until the next `FORGET` or restart.
+- A start that finds itself above 75% of the memory limit packs its totals more tightly as it goes. After a kill with memory full of scattered flows, that can make it several times slower.
 - An hour whose flows were all of zero bytes had totals, and counts in `hours=`.
 - `FORGET` has to write to the journal, unless an earlier one named that hour or a later one. If the disk is full, it gets `ERR` and drops nothing. If it gets `ERR` because a sync failed, or gets no reply, either all of its hours were dropped or none, and it's safe to send it again.
 - A block that's written as IPv4 inside IPv6, such as `::ffff:10.1.0.0/112`, is the IPv4 block, so `TOP` takes an IPv4 `/length` for it. No IPv6 block, even `::/0`, has IPv4 prefixes in it.

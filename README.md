@@ -127,7 +127,7 @@ The compiler also checks that an address, once it's been read from its datagram,
 - A new store has no reports, and its totals are zero.
 - When the store counts a batch, a report is counted exactly when no report with its exporter and sequence number has been counted before, in that batch or an earlier one. Each kept hour's total for each prefix grows by exactly the bytes of the accepted flows in it.
 - A batch is refused only if memory is full or the write to the journal fails, and then no total or sequence number changes, and none is added.
-- A batch is counted only after one record of it has been written to the journal. Replaying that record makes just the same change, and making the change twice adds nothing.
+- A batch is counted only after one record of it has been written to the journal. Replaying that record makes just the same change, even if the store is repacked to save memory meanwhile, and making the change twice adds nothing.
 - A checkpoint that's cut short isn't reported as complete. It reads no more than 4,096 totals or runs of sequence numbers at a time. Each page of sequence numbers has only counted ones, and passes over none.
 
 **Forgetting**
@@ -161,6 +161,6 @@ That every total is read and goes to its own group and hour, and that the count,
 - **A ranking's figures.** Reading its command, choosing the hours and prefixes, `EXCEPT`, and printing. It's compared with a plain version that adds up the flows, with and without reports arriving meanwhile.
 - **Recovery.** That a checkpoint asks for each page in turn and writes all that it reads, and that a checkpoint and the records after it bring everything back, even if reports arrived or hours were dropped meanwhile. It's tried with simulated crashes, power cuts and bad disks, and by killing the real program under load.
 - **Erasing.** That batches' records are gone from the journal in about an hour, even after crashes or a full disk, that dropped hours give back their disk space, and that the files are private.
-- **Time and memory.** That reports and short queries are answered within a few syncs, however slow the disk, and that a checkpoint fits in the memory limit. That routers and other operators are answered while a dozen rankings run, and that those are all answered, within the limit, when memory is full. That a reset stops a ranking, and that one whose client has stopped sending gives way but is still answered. That the collector stays within its limit however the flows are spread. That `FORGET` works when memory is full, that the room is used again, and that others are answered while a week is dropped.
+- **Time and memory.** That reports and short queries are answered within a few syncs, however slow the disk, and that a checkpoint fits in the memory limit. That routers and other operators are answered while a dozen rankings run, and that those are all answered, within the limit, when memory is full. That a reset stops a ranking, and that one whose client has stopped sending gives way but is still answered. That the collector stays within its limit however the flows are spread, and while it starts. That `FORGET` works when memory is full, that the room is used again, and that others are answered while a week is dropped.
 - **The log.** Which gaps and left-out flows are logged, and its limits.
 - **That no address gets out by another way.** The collector is run twice with different host bits, in datagrams and in operators' commands, and its log, files and replies have to be the same byte for byte. A router's own address is only searched for, as text.

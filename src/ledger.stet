@@ -8,6 +8,7 @@ part proofs/ledger
 import sorted { Entry, Iter, SortedMap }
 import server/config
 import ./hour { Hour }
+import ./packing
 import ./prefix { Prefix }
 import ./sequences { Run, Seen, Sequence, Summary }
 import ./wire { Exporter, Flow, Report, ReportId, Verdict }
@@ -27,6 +28,7 @@ pub type Ledger {
   seen: SortedMap<Exporter, Seen> = SortedMap.new(),
   totals: SortedMap<Slot, Total> = SortedMap.new(),
   pub readonly first_kept: Hour = 0,  // The hours before this one have been dropped for good.
+  packed_bytes: Int = 0,  // The memory in use after the last `repack`, unless a drop came since.
 }
   claim @seen.is_valid() and @totals.is_valid()
   claim every exporter: Exporter {
@@ -301,6 +303,11 @@ pub fn Ledger.plan(self, reports: [Report]) -> Plan {
   Plan { changes: Changes { runs: draft.all_runs(), rows: draft.all_rows() }, verdicts }
 }
 
+// A replay can come to changes that were planned before their hour was dropped.
+fn Ledger.set_total(edit self, row: Row) {
+  if row.slot.hour >= @first_kept { _ = @totals.put(row.slot, row.total) }
+}
+
 pub fn Ledger.apply(edit self, changes: Changes) {
   claim has_applied(old self, self, changes)
 
@@ -320,8 +327,7 @@ pub fn Ledger.apply(edit self, changes: Changes) {
       }
     }
 
-    // A replay can come to changes that were planned before their hour was dropped.
-    if row.slot.hour >= @first_kept { _ = @totals.put(row.slot, row.total) }
+    @set_total(row)
   }
 }
 
@@ -356,6 +362,8 @@ pub fn Ledger.gaps_opened_by(self, changes: Changes) -> List<ExporterRun> {
 // ## Memory
 // How much memory a new total takes depends on where it falls. Most take about their own size, but
 // one in the midst of others can split a block of hundreds, and a batch can split every block.
+
+const rows_per_memory_check = 16
 
 // The two differ at most in how they're laid out in memory.
 pub spec fn has_same_contents(a: Ledger, b: Ledger) -> Bool {
@@ -420,6 +428,39 @@ pub fn Ledger.give_back(edit self, added: [Slot]) {
   }
 }
 
+fn Ledger.repack(edit self) {
+  claim has_applied(old self, self, Changes {})
+
+  packing.repack(edit @totals)
+  for exporter in @seen.keys() {
+    invariant @seen.is_valid()
+    invariant every each: Exporter {
+      if @seen.get(each) is some(seen) { not seen.is_empty() }
+    }
+
+    invariant every id: ReportId { @holds(id) == (old self).holds(id) }
+
+    if edit @seen.get(exporter) is some(seen) { seen.repack() }
+  }
+
+  @packed_bytes = packing.memory_in_use()
+}
+
+// Applies changes that can't be refused. They fitted when they were made, but a checkpoint comes
+// back in full blocks, so they can split many that had room then.
+pub fn Ledger.restore(edit self, changes: Changes) {
+  claim has_applied(old self, self, changes)
+
+  @apply(Changes { runs: changes.runs })
+  if packing.is_due(@packed_bytes) { @repack() }
+  for at, row in changes.rows {
+    invariant has_applied(old self, self, Changes { runs: changes.runs, rows: changes.rows[..at] })
+
+    @set_total(row)
+    if at % rows_per_memory_check == 0 and packing.is_due(@packed_bytes) { @repack() }
+  }
+}
+
 // ## Forgetting
 
 // `after` is `before` without its totals for the hours before `first_kept`, and with all else. It
@@ -472,6 +513,7 @@ pub fn Ledger.forget_before(edit self, first_kept: Hour) {
     Slot { hour: 0, prefix: prefix.lowest },
     Slot { hour: first_kept, prefix: prefix.lowest },
   )
+  if first_kept > @first_kept { @packed_bytes = 0 }
   @first_kept = max(@first_kept, first_kept)
 }
 

@@ -120,3 +120,15 @@ test "room that runs out or is given back leaves no total behind, not even a zer
   if added is some(slots) { ledger.give_back(slots) }
   expect ledger.all_rows() == before
 }
+
+test "repacking changes no total or sequence number" (batches: List<List<DrawnReport>>) {
+  var ledger = Ledger.new(), restored = Ledger.new()
+  for batch in batches {
+    changes = ledger.plan(batch.map(drawn => drawn.report())).changes
+    ledger.apply(changes)
+    restored.restore(changes)
+    restored.repack()
+  }
+
+  expect restored.all_runs() == ledger.all_runs() and restored.all_rows() == ledger.all_rows()
+}

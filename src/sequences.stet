@@ -3,6 +3,7 @@
 part proofs/sequences
 
 import sorted { SortedMap }
+import ./packing
 
 pub type Sequence = u64
 
@@ -80,6 +81,13 @@ pub fn Seen.add(edit self, added: Run) {
   }
 
   _ = @runs.put(joined.last, joined)
+}
+
+pub fn Seen.repack(edit self) {
+  claim every number: Sequence { @holds(number) == (old self).holds(number) }
+  claim @is_empty() == (old self).is_empty()
+
+  packing.repack(edit @runs)
 }
 
 // In order, with a gap between each and the next.

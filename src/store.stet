@@ -85,7 +85,7 @@ fn Books.replay(edit self, encoded: [u8]) -> Bool {
     some(first_kept) => _ = @drop_before(first_kept)
     none => {
       @lengths = record.lengths
-      @ledger.apply(record.changes)
+      @ledger.restore(record.changes)
     }
   }
 
