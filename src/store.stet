@@ -50,8 +50,15 @@ pub type NotCounted = out_of_memory | disk(system.FsError)
 pub fn open(folder: Path, lengths: Lengths) -> (Books, wal.Writer) {
   claim if succeeds { result.0.lengths == lengths }
 
-  var books = Books { lengths, ledger: Ledger.new() }
-  journal = wal.open(folder, journal_name, encoded => books.replay(encoded))
+  var books = Books { lengths, ledger: Ledger.new() }, has_looked_ahead = false
+  journal = wal.open(folder, journal_name, encoded => {
+    if not has_looked_ahead and not config.has_memory_for_growth() {
+      has_looked_ahead = true
+      books.replay_drops(folder)
+    }
+
+    books.replay(encoded)
+  })
 
   // With other lengths, one block's traffic would be split between prefixes that overlap.
   if books.lengths != lengths {
@@ -90,6 +97,16 @@ fn Books.replay(edit self, encoded: [u8]) -> Bool {
   }
 
   true
+}
+
+// An earlier build's checkpoint can have both the hours that a later record drops, and the totals
+// that took their room. Drops last for good, so it does no harm to replay them early.
+fn Books.replay_drops(edit self, folder: Path) {
+  wal.read(folder, journal_name, encoded => {
+    record = bytes.try_decode<Record>(encoded) else return false
+    if record.forget_before is some(first_kept) { _ = @drop_before(first_kept) }
+    true
+  }) catch _ {}  // The journal is being opened, and that reports what's wrong with it.
 }
 
 spec fn is_unchanged(before: Books, after: Books) -> Bool {

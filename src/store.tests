@@ -1,4 +1,5 @@
 import codec
+import runtime
 import sim
 import system { FakeDisk }
 import tasks
@@ -226,4 +227,21 @@ test "flows in a dropped hour aren't written to the journal" {
   var ledger = Ledger.new()
   ledger.forget_before(at("09"))
   expect ledger.plan([report_in("08", 1, 1)]).changes.rows.is_empty()
+}
+
+test "a start that's short of memory never loads the hours that a later record drops" {
+  changes = Ledger.new().plan([report_in("08", 1, 1), report_in("09", 2, 1)]).changes
+  var journal = wal.open_blocking("data", journal_name, _ => true)
+  for record in [Record { lengths, changes }, drop_record(lengths, at("09"))] {
+    journal.append(bytes.encode(record))
+  }
+
+  wal.ended(journal)
+  is_short = each(true, false)
+  runtime.simulate_memory_shortage(is_short)
+  (books, _) = open("data", lengths)
+  expect books.rows_after(none, 9).map(row => row.slot.hour) == [at("09")]
+
+  // It counts those that removed totals.
+  expect books.count_drops() == if is_short { 0 } else { 1 }
 }
