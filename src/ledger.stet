@@ -312,7 +312,6 @@ pub fn Ledger.apply(edit self, changes: Changes) {
   claim has_applied(old self, self, changes)
 
   for at, each in changes.runs {
-    invariant identical(@totals, old @totals)
     invariant every id: ReportId {
       @holds(id) == ((old self).holds(id) or marks(changes.runs[..at], id))
     }
@@ -495,7 +494,6 @@ pub fn Ledger.count_hours_before(self, end: Hour) -> Size {
   var count = 0, start: Hour = 0
   loop {
     invariant start <= end and count == @hours_before(start)
-    invariant if count == 0 { start == 0 }
 
     var later = @totals.iter().at_least(Slot { hour: start, prefix: prefix.lowest })
     next = (later.next() else return count).key.hour

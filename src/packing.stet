@@ -12,7 +12,6 @@ pub fn repack<K: Key + Ordered + Copy, V: Copy + Owned>(edit map: SortedMap<K, V
   proved require map.is_valid()
   claim map.is_valid() and identical(map.entries(), (old map).entries())
 
-  proof map.is_ascending_when_valid()
   var packed = SortedMap.new<K, V>()
   while map.pop_first() is some(entry) {
     invariant map.is_valid() and packed.is_valid()

@@ -18,13 +18,5 @@ proof fn next_goes_last<K: Key + Ordered, V: Any>(
   require sorted.is_ascending(all), identical(done + [next] + rest, all)
   claim identical(sorted.with_entry(done, next), done + [next])
 
-  prove every i in 0..done.size { sorted.lt(done[i].key, next.key) } by {
-    unfold sorted.is_ascending(all)
-    prove identical(all[i], done[i]) and identical(all[done.size], next)
-  }
-
   all_are_below(done, next.key)
-  unfold sorted.with_entry(done, next)
-  unfold sorted.entries_below(done, next.key)
-  unfold sorted.entries_above(done, next.key)
 }
