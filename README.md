@@ -91,7 +91,7 @@ exit 1
 ```
 
 - It works when memory is full, and new reports can use the room at once. The disk space comes back with the next checkpoint, which is within about an hour, or at a clean stop.
-- Sequence numbers are kept, so a report from a dropped hour is still a repeat. A late report is acknowledged as counted, and closes its gap. Its flows in kept hours count, and the others are left out and logged, as in `warn: flows in dropped hours left out exporter=7 flows=1`.
+- Sequence numbers are kept, so a report from a dropped hour is still a repeat, and `EXPORTERS` and `GAPS` give the same replies. A late report is acknowledged as counted, and closes its gap. Its flows in kept hours count, and the others are left out and logged, as in `warn: flows in dropped hours left out exporter=7 flows=1`.
 - A long reply to `HOUR` ends with `ERR` if that hour is dropped partway. A reply to `PREFIX` has all of the dropped hours or none, or else ends with `ERR`.
 
 ## Speed and memory
@@ -108,7 +108,7 @@ Dropping a busy week took 0.02 seconds, and dropping 499,000 small hours took 0.
 - **A rebooted router must carry on from a higher number, or take a new id.** One that starts again from 1 has its reports taken for repeats.
 - **There are no keys, so only routers may be able to reach the UDP port.** Anyone who can reach it can add to the totals, use up a router's sequence numbers or fill the memory.
 - **Any length short of a whole address is the operator's choice.** A /31 or a /127 is accepted, and hides very little.
-- **Only 6to4 and Teredo prefixes are shortened.** A network with NAT64 or 6rd must choose a `--v6-prefix` that's short enough, or a prefix can name one IPv4 host. For NAT64 that means less than 64. For 6rd even the default can be too long: under 2001:db8::/32, with the campus's own /16 left out, the host x.y.2.77 is kept as 2001:db8:24d::/48.
+- **Only 6to4 and Teredo prefixes are shortened.** Those addresses have an IPv4 address near the top, and their prefixes keep no more of it than an IPv4 prefix does, so by default a 6to4 prefix is a /40. A network with NAT64 or 6rd must choose a `--v6-prefix` that's short enough, or a prefix can name one IPv4 host. For NAT64 that means less than 64. For 6rd even the default can be too long: under 2001:db8::/32, with the campus's own /16 left out, the host x.y.2.77 is kept as 2001:db8:24d::/48.
 
 ## What's proved
 Reports are counted in *batches*, into a *store* in memory. Each change is first written to a *journal* on disk, which is replayed after a restart and now and then replaced by a *checkpoint* of the whole store. Long replies are read a *page* at a time.
