@@ -103,6 +103,9 @@ Dropping a busy week took 0.02 seconds, and dropping 499,000 small hours took 0.
 
 ## Limits
 - **Totals are kept until an operator drops them,** in memory and on disk. When memory runs short, new reports are refused until `FORGET` makes room or the collector gets more memory. `FORGET` can't drop the current hour, later ones or gaps, and it can't be saved on a disk that's completely full.
+- **The disk needs room for the data twice over.** With less, checkpoints fail, so batches' records aren't erased, and those can show that two prefixes talked. After a kill on such a disk, the collector refuses reports, queries and `FORGET` until there's more room.
+- **Back up the folder of a collector that was stopped cleanly.** A copy of a killed or running collector's folder that's cut short can open with reports missing and no warning.
+- **Any account on the machine can reach the query port,** and so can send `FORGET`.
 - **A ranking whose client has stopped sending gives way to those whose connections are open both ways.** A client that has gone looks just like one that has only shut its sending side, as `nc -N` does, so its ranking is still made. While any open connection's ranking is being made, such rankings run for only a tenth of the time, and they always wait for each other. So keep your side open until `END`. To give up on a ranking, reset the connection, which stops it.
 - **A build from before `FORGET` can't open a data folder that this one has written.** This one opens theirs, and those of any other earlier build. But it may not know which hours an earlier build dropped, so send the last `FORGET` again after an upgrade.
 - **A rebooted router must carry on from a higher number, or take a new id.** One that starts again from 1 has its reports taken for repeats.
