@@ -1517,3 +1517,134 @@ test "every reply and logged gap is what a plain list of the reports gives" (ste
     }
   })
 }
+
+// ## Four flows
+
+fn three_flows() -> List<u8> {
+  report(7, 1, [
+    old_flow("08", "10.1.1.5", "198.51.100.9", 500),
+    old_flow("10", "10.1.2.6", "10.1.17.1", 400),
+    old_flow("11", "10.1.17.2", "203.0.113.4", 300),
+  ])
+}
+
+fn with_four_flows(scene: fn()) {
+  with_collector(() => {
+    set_clock("2027-01-07T09:30:00Z")
+    expect send(three_flows()) == counted(7, 1)
+    expect send(report(7, 3, [old_flow("13", "10.1.1.5", "198.51.100.9", 200)])) == counted(7, 3)
+    scene()
+  })
+}
+
+const one_gap: List<Text> = ["7 first=1 last=3 gaps=1 missing=1", "END"]
+
+fn as_sent(lines: [Text]) -> Text { lines.map(line => "{line}\n").join("") }
+
+// Sends the lines at once, shuts the sending side, and reads until the collector closes its own.
+fn send_and_shut(lines: [Text]) -> List<u8> {
+  client = net.connect("127.0.0.1", 8090)
+  _ = Net.write(client, as_sent(lines))
+  Net.shutdown(client)
+  var replies = List<u8>()
+  loop {
+    outcome = tasks.limit_waits(5s, () => Net.read(client, edit replies, 4_096))
+    if outcome is :closed { return replies }
+    expect outcome is :ok(_)
+  }
+}
+
+test "a client that sends several lines and shuts its side gets each reply in order" {
+  command = "TOP 1 total 2020-03-01T00 2020-03-01T23 ::ffff:10.1.0.0/112 /24"
+  ranking: List<Text> = [
+    "10.1.1.0/24 sent=700 received=0 share=38.8% peak=2020-03-01T08 peak_bytes=500",
+    "rest groups=2 sent=700 received=400",
+    "all groups=3 sent=1400 received=400",
+    "END",
+  ]
+  with_four_flows(() => {
+    expect send_and_shut([command, "EXPORTERS", command]) == as_sent(ranking + one_gap + ranking)
+  })
+}
+
+test "a command may have extra spaces, and a carriage return" {
+  with_four_flows(() => { expect ask("  HOUR   2020-03-01T08  \r") == eight_oclock })
+}
+
+test "an empty line, a command in lower case or one with an extra word closes the connection" {
+  with_four_flows(() => {
+    reply = write_bytes("operator", each("\n", "hour 2020-03-01T08\n", "EXPORTERS 7\n"), 1s)
+    expect reply.bytes() == "ERR no such command\n" and reply.is_closed()
+  })
+}
+
+test "a line may have 256 bytes, and a longer one closes the connection" {
+  with_four_flows(() => {
+    expect ask("HOUR 2020-03-01T08".pad_end(256)) == eight_oclock
+    reply = write_bytes("operator", as_sent(["HOUR 2020-03-01T08".pad_end(257)]), 1s)
+    expect reply.bytes() == "ERR the line is too long\n" and reply.is_closed()
+  })
+}
+
+test "a FORGET line of 257 bytes drops nothing, and the next line is answered" {
+  with_four_flows(() => {
+    lines = as_sent(["FORGET BEFORE 2020-03-01T11".pad_end(257), "EXPORTERS"])
+    expect write_bytes("operator", lines, 1s).bytes()
+      == "ERR the line is too long\n{as_sent(one_gap)}"
+    expect ask("HOUR 2020-03-01T08") == eight_oclock
+  })
+}
+
+test "a connection that opens as HTTP does is closed with no reply, and drops nothing" {
+  with_four_flows(() => {
+    method = each("POST", "FORGET")
+    reply = write_bytes("browser", "{method} / HTTP/1.1\r\n\r\nFORGET BEFORE 2020-03-01T11\n", 1s)
+    expect reply.bytes().is_empty() and reply.is_closed()
+    expect ask("HOUR 2020-03-01T08") == eight_oclock
+  })
+}
+
+test "an hour whose flows are all of zero bytes is listed, and is counted when it's dropped" {
+  with_four_flows(() => {
+    expect send(report(7, 4, [old_flow("05", "10.1.1.5", "10.1.1.6", 0)])) == counted(7, 4)
+    expect ask("HOUR 2020-03-01T05") == ["10.1.1.0/24 sent=0 received=0", "END"]
+    expect ask("PREFIX 10.1.1.0/24").first() == "2020-03-01T05 sent=0 received=0"
+    expect ask("FORGET BEFORE 2020-03-01T06") == forgot(1)
+  })
+}
+
+test "on a full disk FORGET may name an hour again, and a later one is refused and stays kept" {
+  with_four_flows(() => {
+    expect ask("FORGET BEFORE 2020-03-01T06") == forgot(0)
+    set_disk_fault(:full)
+    expect ask("FORGET BEFORE 2020-03-01T06") == forgot(0)
+    expect ask("FORGET BEFORE 2020-03-01T07") == ["ERR the disk is failing, so try again later"]
+    set_disk_fault(:ok)
+    wait(5s)
+    expect send(report(7, 4, [old_flow("06", "10.1.1.5", "10.1.1.6", 9)])) == counted(7, 4)
+    expect ask("HOUR 2020-03-01T06") == ["10.1.1.0/24 sent=9 received=9", "END"]
+  })
+}
+
+// The build of 2027-01-07 left these journals. It had the four flows, and then got
+// FORGET BEFORE 2020-03-01T11.
+const stopped_0: [u8] = embed "scenes/folders/stopped.0"
+const stopped_1: [u8] = embed "scenes/folders/stopped.1"
+const killed_0: [u8] = embed "scenes/folders/killed.0"
+const killed_1: [u8] = embed "scenes/folders/killed.1"
+
+test "an earlier build's folder opens with its totals, its sequence numbers and its drop" {
+  (first, second) = if each(true, false) { (stopped_0, stopped_1) } else { (killed_0, killed_1) }
+  files: List<(Str, [u8])> = [("data/totals.0", first), ("data/totals.1", second)]
+  scenarios.run(main, settings: arguments.words().list(), files: files, () => {
+    expect ask("EXPORTERS") == one_gap
+    expect_hours_from_eleven()
+    expect send(three_flows()) == repeated(7, 1)
+    late = report(7, 2, [
+      flow("10.1.2.6", "10.1.17.1", 25, at: "2020-03-01T10:59:59Z"),
+      flow("10.1.2.6", "10.1.17.1", 5, at: "2020-03-01T11:00:00Z"),
+    ])
+    expect send(late) == counted(7, 2)
+    expect ask("PREFIX 10.1.2.0/24") == ["2020-03-01T11 sent=5 received=0", "END"]
+  })
+}
