@@ -3,7 +3,7 @@
 
 It goes by the collector's processor time, which the machine's other work hardly changes.
 """
-import os, pathlib, random, select, socket, struct, sys, time
+import random, select, socket, struct, sys, time
 sys.dont_write_bytecode = True
 from collector import Collector, ask, busy_hour, connect, read_reply, reports_of
 
@@ -25,14 +25,9 @@ def reset(connection):
     connection.close()
 
 
-def processor_seconds():
-    fields = pathlib.Path(f"/proc/{collector.process.pid}/stat").read_text().split()
-    return (int(fields[13]) + int(fields[14])) / os.sysconf("SC_CLK_TCK")
-
-
 def timed(command):
-    before = processor_seconds()
-    return ask(command), processor_seconds() - before
+    before = collector.processor_seconds()
+    return ask(command), collector.processor_seconds() - before
 
 
 def restart():
@@ -44,8 +39,8 @@ def restart():
 
 def wait_until_idle(patience):
     """Fails if the collector does that many more seconds of work."""
-    first, previous = processor_seconds(), None
-    while (now := processor_seconds()) != previous:
+    first, previous = collector.processor_seconds(), None
+    while (now := collector.processor_seconds()) != previous:
         assert now - first < patience, "it's still at work"
         previous = now
         time.sleep(0.3)
@@ -109,7 +104,7 @@ with Collector(limit_mb=256) as collector:
     replies = {command: timed(command) for command in [WEEK, LONG_LIST, ONE_TOTAL]}
     lines = replies[WEEK][0]
     assert lines[0] == "11.0.0.0/24 sent=12 received=12 share=0.0% peak=2020-03-01T00 peak_bytes=2"
-    assert lines[-2:] == ["all groups=84000 sent=1008000 received=1008000", "END"]
+    assert lines[-1] == "all groups=84000 sent=1008000 received=1008000"
 
     check_one_that_only_stops_sending()
     check_sixty_that_leave(close)

@@ -3,12 +3,28 @@
 
 SEEDS sets which histories are drawn, as in SEEDS="7 8 9", and LIMIT_MB the limit that they have.
 """
-import collections, itertools, os, random, struct, sys
+import collections, itertools, os, random, sys
 sys.dont_write_bytecode = True
-from collector import Collector, ask, flow, name, reports_of, total_line
+from collector import Collector, ask, flow, hour_of, name, reports_of, total_line, v6_flow
 
 SEEDS = os.environ.get("SEEDS", "5 9 10").split()
 LIMIT_MB = int(os.environ.get("LIMIT_MB", 64))
+
+
+def check_one_full_hour():
+    """With its memory full it refuses reports, but still answers, and can start again."""
+    with Collector(limit_mb=32) as collector:
+        total = 0
+        for number in range(2_000):
+            if collector.deliver(reports_of([v6_flow(0, number << 16 | i) for i in range(1_400)])):
+                break
+            total += 1_400
+        else:
+            raise AssertionError("memory never filled")
+        assert ask("PREFIX ::/0") == [total_line(0, total)]
+        collector.kill()
+        collector.start()
+        assert len(ask(f"HOUR {name(0)}")) == total > 0
 
 
 def check_three_late_reports(is_killed):
@@ -20,10 +36,10 @@ def check_three_late_reports(is_killed):
         if is_killed:
             collector.kill()
             collector.start()
-        assert ask(f"FORGET BEFORE {name(20)}") == ["forgot hours=20", "END"]
+        assert ask(f"FORGET BEFORE {name(20)}") == ["forgot hours=20"]
         assert not collector.deliver(refused)
         assert ask("PREFIX 11.0.0.0/8") == [
-            total_line(20, 20_200), *(total_line(hour, 20_000) for hour in range(21, 26)), "END"]
+            total_line(20, 20_200), *(total_line(hour, 20_000) for hour in range(21, 26))]
 
 
 class History:
@@ -35,9 +51,9 @@ class History:
 
     def deliver(self, reports):
         refused = self.collector.deliver(reports)
-        for sequence, flows in reports:
-            if sequence not in dict(refused):
-                self.totals.update(hour_of(each) for each in flows)
+        for report in reports:
+            if report not in refused:
+                self.totals.update(hour_of(each) for each in report.flows)
         return refused
 
     def draw_slots(self, first, size):
@@ -67,15 +83,11 @@ class History:
         sums = list(itertools.accumulate(self.totals[hour] for hour in hours))
         count = 1 + sum(total < share * sums[-1] for total in sums)
         self.first_kept = hours[count - 1] + 1
-        assert ask(f"FORGET BEFORE {name(self.first_kept)}") == [f"forgot hours={count}", "END"]
+        assert ask(f"FORGET BEFORE {name(self.first_kept)}") == [f"forgot hours={count}"]
 
     def check_totals(self):
         lines = [total_line(hour, size) for hour, size in sorted(self.totals.items()) if hour >= self.first_kept]
-        assert ask("PREFIX 0.0.0.0/0") == lines + ["END"]
-
-
-def hour_of(flow_bytes):
-    return (struct.unpack(">I", flow_bytes[40:])[0] - struct.unpack(">I", flow(0, 0)[40:])[0]) // 3_600
+        assert ask("PREFIX 0.0.0.0/0") == lines
 
 
 def check_drawn_history(seed):
@@ -99,6 +111,7 @@ def check_drawn_history(seed):
             history.check_totals()
 
 
+check_one_full_hour()
 check_three_late_reports(is_killed=False)
 check_three_late_reports(is_killed=True)
 for each_seed in SEEDS:

@@ -9,11 +9,11 @@ with Collector() as collector:
         assert not collector.deliver(reports_of(busy_hour(hour)))
     lines = [total_line(hour, BUSY) for hour in range(48)]
     began = time.monotonic()
-    assert ask("PREFIX 0.0.0.0/0") == lines + ["END"]
+    assert ask("PREFIX 0.0.0.0/0") == lines
     took = time.monotonic() - began
 
     connection = connect("PREFIX 0.0.0.0/0")
     time.sleep(took / 5)
-    assert ask(f"FORGET BEFORE {name(40)}") == ["forgot hours=40", "END"]
+    assert ask(f"FORGET BEFORE {name(40)}") == ["forgot hours=40"]
     reply = read_reply(connection)
-    assert reply in [lines + ["END"], lines[40:] + ["END"]], f"it has {len(reply) - 1} hours"
+    assert reply in [lines, lines[40:]], f"it has {len(reply) - 1} hours"

@@ -5,7 +5,7 @@ One check needs strace, to slow the disk's syncs.
 """
 import os, pathlib, random, shutil, subprocess, sys, time
 sys.dont_write_bytecode = True
-from collector import Collector, ask, busy_hour, flow, name, reports_of
+from collector import DATA, Collector, Router, ask, busy_hour, flow, name, reports_of
 
 SLOW_SYNCS = ["strace", "-D", "-f", "--seccomp-bpf", "-o", os.devnull, "-e", "trace=fsync,fdatasync",
               "-e", "inject=fsync,fdatasync:delay_exit=30000"]
@@ -28,11 +28,11 @@ def check_scattered_flows_after_a_checkpoint():
         while not collector.deliver(reports_of([flow(0, 8 * rng.randrange(span) + 1) for _ in range(4_200)])):
             pass
         check_restart(collector)
-        assert ask(f"FORGET BEFORE {name(1)}") == ["forgot hours=1", "END"]
+        assert ask(f"FORGET BEFORE {name(1)}") == ["forgot hours=1"]
 
 
 def journal_sizes():
-    return [pathlib.Path(f"data/totals.{number}").stat().st_size for number in range(2)]
+    return [(DATA / f"totals.{number}").stat().st_size for number in range(2)]
 
 
 def check_forget_during_a_checkpoint():
@@ -48,12 +48,13 @@ def check_forget_during_a_checkpoint():
         while journal_sizes()[sizes.index(min(sizes))] < 0.6 * max(sizes):
             assert collector.log()
             time.sleep(0.002)
-        assert ask(f"FORGET BEFORE {name(16)}") == ["forgot hours=16", "END"]
+        assert ask(f"FORGET BEFORE {name(16)}") == ["forgot hours=16"]
         began = time.monotonic()
-        for number, report in enumerate(backlog):
-            time.sleep(max(began + number / 1_000 - time.monotonic(), 0))
-            collector.post(report)
-        time.sleep(5)
+        with Router() as router:
+            for number, report in enumerate(backlog):
+                time.sleep(max(began + number / 1_000 - time.monotonic(), 0))
+                router.post([report])
+            time.sleep(5)
         check_restart(collector)
 
 
