@@ -51,6 +51,10 @@ def busy_hour(hour):
     return [flow(hour, number) for number in range(BUSY)]
 
 
+def v6_hour(hour, prefixes):
+    return [v6_flow(hour, number) for number in range(prefixes)]
+
+
 def next_report(flows):
     return Report(7, next(sequences), flows)
 

@@ -3,53 +3,30 @@
 
 In a container, going past the limit gets the collector killed.
 """
-import os, pathlib, socket, struct, subprocess, time
+import os, sys, time
+sys.dont_write_bytecode = True
+from collector import LOG, Collector, Report, Router
 
-PORT = int(os.environ["PORT"])
 LIMIT_MB = 48
-deadline = time.monotonic() + 240
 
 
-def start():
-    command = [os.environ["PROGRAM"], "--listen", f"127.0.0.1:{PORT}", "--query-port", str(PORT + 1),
-               "--data", "data"]
-    with open("log", "wb") as log:
-        return subprocess.Popen(command, stderr=log, env={**os.environ, "STET_MEMORY": f"{LIMIT_MB}M"})
-
-
-def has_logged(server, text):
-    log = pathlib.Path("log").read_text()
-    assert server.poll() is None and time.monotonic() < deadline, log
-    return text in log
-
-
-def fill(server):
+def fill(collector):
     """Has one router lose every other report, until reports have been refused for a second."""
     sent, last_answer = 0, time.monotonic()
-    with socket.socket(socket.AF_INET, socket.SOCK_DGRAM) as router:
-        router.settimeout(0.3)
-        while time.monotonic() < last_answer + 1 or not has_logged(server, "out of memory"):
-            assert time.monotonic() < deadline, "memory never filled"
-            for number in range(sent, sent + 256):
-                router.sendto(struct.pack(">4sHQH", b"FLO1", 7, 2 * number, 0), ("127.0.0.1", PORT))
-            sent += 256
-            try:
-                for _ in range(256):
-                    router.recv(99)
-                    last_answer = time.monotonic()
-            except TimeoutError:
-                pass
+    while not collector.count_refusals() or time.monotonic() < last_answer + 1:
+        burst = [Report(7, 2 * number, []) for number in range(sent, sent + 256)]
+        sent += len(burst)
+        with Router() as router:
+            router.post(burst)
+            if router.wait_for(burst) != burst:
+                last_answer = time.monotonic()
 
 
-server = start()
-try:
-    while not has_logged(server, "ready"):
-        time.sleep(0.02)
-    fill(server)
-    server.terminate()
-    _, status, usage = os.wait4(server.pid, 0)
-    assert status == 0 and "without a last checkpoint" not in pathlib.Path("log").read_text()
+with Collector(LIMIT_MB, seconds=240) as collector:
+    fill(collector)
+
+    # The last checkpoint comes as it exits, so its peak can't be read from /proc.
+    collector.process.terminate()
+    _, collector.process.returncode, usage = os.wait4(collector.process.pid, 0)
+    assert collector.process.returncode == 0 and "without a last checkpoint" not in LOG.read_text()
     assert usage.ru_maxrss < LIMIT_MB * 1024, f"it used {usage.ru_maxrss // 1024} MB"
-finally:
-    server.kill()
-    server.wait()
