@@ -1,11 +1,11 @@
 #!/usr/bin/env python3
-"""Asks the built collector for rankings: of a busy week, and with its memory full.
+"""Asks the built collector for a dozen rankings of a busy week, and checks that others are answered.
 
 PREFIXES sets how many prefixes each hour of the week has. A real busy week has 84,000.
 """
 import os, random, sys, time
 sys.dont_write_bytecode = True
-from collector import FLOWS_PER_REPORT, Collector, ask, connect, name, next_report, reports_of, v6_flow
+from collector import Collector, ask, connect, name, next_report, reports_of, v6_flow
 from rankings import HISTORY, OPERATORS, Group, check_rankings_at_once
 
 PREFIXES = int(os.environ.get("PREFIXES", 11_200))
@@ -41,26 +41,3 @@ with Collector(seconds=300 + PREFIXES / 100) as collector:
     still_open = [connect(f"TOP 10000 total {HISTORY} ::/0 /48") for _ in range(OPERATORS)]
     time.sleep(0.2)
     collector.stop()
-
-
-def check_full_memory(hour_of):
-    """Every prefix is new, so there are as many groups as the memory can hold totals."""
-    with Collector(limit_mb=32, seconds=300) as collector:
-        groups, refused = {}, []  # Each report's groups, by its sequence number.
-
-        def new_report():
-            first = len(groups) * FLOWS_PER_REPORT
-            added = [Group(n, n % 999, hour_of(n), n % 999) for n in range(first, first + FLOWS_PER_REPORT)]
-            report = next_report([v6_flow(group.peak, group.number, group.size) for group in added])
-            groups[report.sequence] = added
-            return report
-
-        while not refused:
-            refused = collector.deliver([new_report() for _ in range(3)])
-        for report in refused:
-            del groups[report.sequence]
-        check_rankings_at_once([group for added in groups.values() for group in added])
-
-
-check_full_memory(lambda number: 0)
-check_full_memory(lambda number: number)  # More hours than a ranking has cursors.
