@@ -719,6 +719,35 @@ test "a long reply to PREFIX ends with ERR if a drop overtakes it, and is whole 
   })
 }
 
+test "a FORGET that removes no total doesn't make an empty hour wait for the disk" {
+  with_old_hours(() => {
+    expect ask("FORGET BEFORE 2020-03-01T09") == forgot(1)
+    set_disk_fault(:error)
+    expect not ask_within(3s, "FORGET BEFORE 2020-03-01T10").has("END")
+    expect ask("HOUR 2020-03-01T08") == ["ERR the disk is failing, so try again later"]
+    expect ask("HOUR 2020-03-01T09") == ["END"]
+  })
+}
+
+test "a FORGET that removes no total doesn't cut a long reply to PREFIX short" {
+  set_time_limit(120s)
+  with_collector(() => {
+    _ = send(report(7, 1, one_flow_an_hour(512) + [flow("10.0.0.1", "10.0.0.2", 5)]))
+    whole = ask("PREFIX 10.0.0.0/8")
+
+    // One drop takes just the first page, and then another passes the empty hours after it.
+    _ = tasks.all(
+      () => {
+        expect ask_during_drop("PREFIX 10.0.0.0/8", 10 + 512, 100ms) == whole
+      },
+      () => {
+        _ = tasks.sleep(350ms)
+        expect ask_within(5s, "FORGET BEFORE {hour.format(600)}") == forgot(0)
+      },
+    )
+  })
+}
+
 type HoursFromEdge = Hour where it <= 310
 type DelayMilliseconds = Int where 0 <= it <= 1_200
 

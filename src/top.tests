@@ -261,3 +261,38 @@ test "a ranking that a drop overtakes has all of the dropped hours or none of th
       or found == question.plain_ranking(flows)
   }
 }
+
+test "a drop that removes no total doesn't make a ranking start again" {
+  sim.set_max_delay(0ms)
+  flows = List.filled_by(2 * steps_per_turn, i => {
+    own = block("11.0.{i}.0/24")
+    Flow { source: own, destination: own, bytes: 1, hour: 9 }
+  })
+
+  question = Question {
+    places: 3,
+    measure: :total,
+    first: 0,
+    last: 9,
+    block: block("0.0.0.0/0"),
+    length: 24,
+    left_out: [],
+  }
+
+  (books, journal) = store.open("data", lengths)
+  with wal.Wal = take journal, Store = take books {
+    count(0, flows)
+    alone = question.rank(1)
+    pages = Store.block_rows_from.calls.size
+    _ = tasks.all(
+      () => { expect question.rank(1) == alone },
+      () => {
+        while Store.block_rows_from.calls.size == pages { _ = tasks.sleep(0s) }
+        expect Store.forget_before(9) == 0
+        expect Store.block_rows_from.calls.size < 2 * pages  // The ranking isn't over.
+      },
+    )
+
+    expect Store.block_rows_from.calls.size == 2 * pages
+  }
+}
