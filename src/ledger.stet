@@ -7,6 +7,7 @@ part proofs/ledger
 
 import sorted { Entry, Iter, SortedMap }
 import server/config
+import ./cutoff { Cutoff }
 import ./hour { Hour }
 import ./packing
 import ./prefix { Prefix }
@@ -27,7 +28,7 @@ pub fn Total.plus(self, other: Total) -> Total {
 pub type Ledger {
   seen: SortedMap<Exporter, Seen> = SortedMap.new(),
   totals: SortedMap<Slot, Total> = SortedMap.new(),
-  pub readonly first_kept: Hour = 0,  // The hours before this one have been dropped for good.
+  pub readonly cutoff: Cutoff = Cutoff {},
   packed_bytes: Int = 0,  // The memory in use after the last `repack`, unless a drop came since.
 }
   claim @seen.is_valid() and @totals.is_valid()
@@ -35,8 +36,9 @@ pub type Ledger {
     if @seen.get(exporter) is some(seen) { not seen.is_empty() }
   }
   claim every slot: Slot {
-    if slot.hour < @first_kept { @totals.get(slot) is none }
+    if slot.hour < @cutoff.first_kept { @totals.get(slot) is none }
   }
+  claim @cutoff.emptied_before <= @cutoff.first_kept
 
 pub data ExporterRun { exporter: Exporter, run: Run }
 pub data Row { slot: Slot, total: Total }
@@ -51,7 +53,7 @@ pub fn Ledger.new() -> Ledger {
   // The other claims say how much a total grows. This says what it grows from.
   claim every slot: Slot { result.total(slot) == Total { sent: 0, received: 0 } }
   claim every id: ReportId { not result.holds(id) }
-  claim result.first_kept == 0
+  claim result.cutoff == Cutoff { first_kept: 0, emptied_before: 0 }
 
   Ledger {}
 }
@@ -77,14 +79,14 @@ fn Ledger.mark_seen(edit self, exporter: Exporter, run: Run) {
     @holds(id) == ((old self).holds(id) or (id.exporter == exporter and run.has(id.sequence)))
   }
 
-  claim identical(@totals, old @totals) and @first_kept == old @first_kept
+  claim identical(@totals, old @totals) and @cutoff == old @cutoff
 
   @seen.get_or_insert(exporter, Seen.new()).add(run)
 }
 
 // ## What the claims mean by a sum
 
-spec fn Ledger.keeps(self, slot: Slot) -> Bool { slot.hour >= @first_kept }
+spec fn Ledger.keeps(self, slot: Slot) -> Bool { slot.hour >= @cutoff.first_kept }
 
 spec fn sent_in(flow: Flow, slot: Slot) -> Int {
   if flow.hour == slot.hour and flow.source == slot.prefix { flow.bytes } else { 0 }
@@ -125,7 +127,7 @@ pub spec fn has_counted(
     and (every id: ReportId {
       after.holds(id) == (before.holds(id) or reports.any(report => report.id == id))
     })
-    and after.first_kept == before.first_kept
+    and after.cutoff == before.cutoff
     and every slot: Slot {
       if before.keeps(slot) {
         has_grown_by(before.total(slot), after.total(slot), accepted(reports, verdicts), slot)
@@ -138,7 +140,7 @@ pub spec fn has_applied(before: Ledger, after: Ledger, changes: Changes) -> Bool
   (every id: ReportId {
     after.holds(id) == (before.holds(id) or marks(changes.runs, id))
   })
-    and after.first_kept == before.first_kept
+    and after.cutoff == before.cutoff
     and every slot: Slot {
       if before.keeps(slot) {
         after.total(slot) == (set_by(changes.rows, slot) else before.total(slot))
@@ -154,15 +156,15 @@ fn Ledger.total_after(self, draft: Ledger, slot: Slot) -> Total {
 }
 
 fn Ledger.plan_flow(self, edit draft: Ledger, flow: Flow) {
-  proved require draft.first_kept == 0
-  claim identical(draft.seen, old draft.seen) and draft.first_kept == 0
+  proved require draft.cutoff.first_kept == 0
+  claim identical(draft.seen, old draft.seen) and draft.cutoff.first_kept == 0
   claim every slot: Slot {
     if @keeps(slot) {
       has_grown_by(@total_after(old draft, slot), @total_after(draft, slot), [flow], slot)
     }
   }
 
-  if flow.hour < @first_kept { return }
+  if flow.hour < @cutoff.first_kept { return }
   source = Slot { hour: flow.hour, prefix: flow.source }
   var total = @total_after(draft, source)
   total.sent += flow.bytes
@@ -175,8 +177,8 @@ fn Ledger.plan_flow(self, edit draft: Ledger, flow: Flow) {
 }
 
 fn Ledger.plan_report(self, edit draft: Ledger, report: Report) -> Verdict {
-  proved require draft.first_kept == 0
-  claim draft.first_kept == 0
+  proved require draft.cutoff.first_kept == 0
+  claim draft.cutoff.first_kept == 0
   claim (result is :repeat) == (@holds(report.id) or (old draft).holds(report.id))
   claim if result is :repeat { identical(draft, old draft) }
   claim if result is :counted {
@@ -275,7 +277,7 @@ pub fn Ledger.plan(self, reports: [Report]) -> Plan {
 
   var draft = Ledger.new(), verdicts = List<Verdict>()
   for at, report in reports {
-    invariant verdicts.size == at and draft.first_kept == 0
+    invariant verdicts.size == at and draft.cutoff.first_kept == 0
     invariant every i in 0..at {
       (verdicts[i] is :repeat)
         == (@holds(reports[i].id) or any earlier in reports[..i] { earlier.id == reports[i].id })
@@ -305,7 +307,7 @@ pub fn Ledger.plan(self, reports: [Report]) -> Plan {
 
 // A replay can come to changes that were planned before their hour was dropped.
 fn Ledger.set_total(edit self, row: Row) {
-  if row.slot.hour >= @first_kept { _ = @totals.put(row.slot, row.total) }
+  if row.slot.hour >= @cutoff.first_kept { _ = @totals.put(row.slot, row.total) }
 }
 
 pub fn Ledger.apply(edit self, changes: Changes) {
@@ -367,21 +369,19 @@ const rows_per_memory_check = 16
 // The two differ at most in how they're laid out in memory.
 pub spec fn has_same_contents(a: Ledger, b: Ledger) -> Bool {
   identical(a.seen, b.seen)
-    and a.first_kept == b.first_kept
+    and a.cutoff == b.cutoff
     and every slot: Slot { a.totals.get(slot) == b.totals.get(slot) }
 }
 
 // `after` is `before` with a total of zero in each of `added`, where it had none.
 pub spec fn has_made_room(before: Ledger, after: Ledger, added: [Slot]) -> Bool {
-  identical(after.seen, before.seen)
-    and after.first_kept == before.first_kept
-    and every slot: Slot {
-      if added.has(slot) {
-        before.totals.get(slot) is none and after.totals.get(slot) == Total {}
-      } else {
-        after.totals.get(slot) == before.totals.get(slot)
-      }
+  identical(after.seen, before.seen) and after.cutoff == before.cutoff and every slot: Slot {
+    if added.has(slot) {
+      before.totals.get(slot) is none and after.totals.get(slot) == Total {}
+    } else {
+      after.totals.get(slot) == before.totals.get(slot)
     }
+  }
 }
 
 // Puts a zero in each of the rows' slots that's new, so that applying them will take no more
@@ -400,7 +400,7 @@ pub fn Ledger.make_room(edit self, rows: [Row], spare: Size) -> List<Slot>? {
   for row in rows {
     invariant has_made_room(old self, self, added)
 
-    if row.slot.hour < @first_kept or @totals.has(row.slot) { continue }
+    if row.slot.hour < @cutoff.first_kept or @totals.has(row.slot) { continue }
     _ = @totals.put(row.slot, Total {})
     added.push(row.slot)
     if not config.has_memory_for_growth(spare) {
@@ -413,7 +413,7 @@ pub fn Ledger.make_room(edit self, rows: [Row], spare: Size) -> List<Slot>? {
 }
 
 pub fn Ledger.give_back(edit self, added: [Slot]) {
-  claim identical(@seen, old @seen) and @first_kept == old @first_kept
+  claim identical(@seen, old @seen) and @cutoff == old @cutoff
   claim every slot: Slot {
     @totals.get(slot) == if added.has(slot) { none } else { (old @totals).get(slot) }
   }
@@ -466,7 +466,13 @@ pub fn Ledger.restore(edit self, changes: Changes) {
 // keeps none of those hours, nor any that `before` had dropped.
 pub spec fn has_forgotten(before: Ledger, after: Ledger, first_kept: Hour) -> Bool {
   identical(after.seen, before.seen)
-    and after.first_kept == max(before.first_kept, first_kept)
+    and after.cutoff.first_kept == max(before.cutoff.first_kept, first_kept)
+    and after.cutoff.emptied_before
+      == (if before.hours_before(first_kept) > 0 {
+        first_kept
+      } else {
+        before.cutoff.emptied_before
+      })
     and every slot: Slot {
       after.totals.get(slot) == if slot.hour < first_kept { none } else { before.totals.get(slot) }
     }
@@ -489,7 +495,7 @@ spec fn Ledger.hours_before(self, end: Int) -> Int {
 
 pub fn Ledger.count_hours_before(self, end: Hour) -> Size {
   claim result == @hours_before(end)
-  claim if end <= @first_kept { result == 0 }
+  claim if end <= @cutoff.first_kept { result == 0 }
 
   var count = 0, start: Hour = 0
   loop {
@@ -503,16 +509,21 @@ pub fn Ledger.count_hours_before(self, end: Hour) -> Size {
   }
 }
 
-// The sequence numbers stay, or a report that's sent again would be counted again.
-pub fn Ledger.forget_before(edit self, first_kept: Hour) {
+// Returns how many of the hours had totals. The sequence numbers stay, or a report that's sent
+// again would be counted again.
+pub fn Ledger.drop_before(edit self, first_kept: Hour) -> Size {
   claim has_forgotten(old self, self, first_kept)
+  claim result == (old self).count_hours_before(first_kept)
 
+  hours = @count_hours_before(first_kept)
   @totals.remove_range(
     Slot { hour: 0, prefix: prefix.lowest },
     Slot { hour: first_kept, prefix: prefix.lowest },
   )
-  if first_kept > @first_kept { @packed_bytes = 0 }
-  @first_kept = max(@first_kept, first_kept)
+  if first_kept > @cutoff.first_kept { @packed_bytes = 0 }
+  @cutoff.first_kept = max(@cutoff.first_kept, first_kept)
+  if hours > 0 { @cutoff.emptied_before = first_kept }
+  hours
 }
 
 // Only here to be proved. Neither a later drop nor any changes put a total in a dropped hour.
@@ -525,8 +536,8 @@ pub fn dropped_hours_stay_empty(
 ) -> Bool {
   claim result
 
-  ledger.forget_before(first_kept)
-  ledger.forget_before(named_later)
+  _ = ledger.drop_before(first_kept)
+  _ = ledger.drop_before(named_later)
   ledger.apply(changes)
   slot.hour >= first_kept or ledger.totals.get(slot) is none
 }

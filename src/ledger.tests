@@ -99,7 +99,7 @@ test "forgetting counts and drops just the earlier hours, even at the ends of ea
   (first_kept, dropped) = each((0, 0), (1, 1), (2, 2), (5, 2), (6, 3), (1_193_046, 4))
   expect ledger.count_hours_before(Hour(first_kept)) == dropped
 
-  ledger.forget_before(Hour(first_kept))
+  expect ledger.drop_before(Hour(first_kept)) == dropped
   expect ledger.all_rows() == rows[3 * dropped..] and ledger.all_runs() == runs
   expect ledger.count_hours_before(Hour(first_kept)) == 0
 }

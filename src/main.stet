@@ -18,7 +18,7 @@ import ./workers
 claim never uses Udp.receive except [intake.Batch.receive]
 
 // Nothing is dropped unless an operator asks.
-claim never uses Store.forget_before except [queries.forget]
+claim never uses Store.journal_and_drop_before except [queries.forget]
 
 data Options is cli.Cli {
   listen: net.Address,       // where routers send their reports, over UDP

@@ -133,13 +133,15 @@ fn send_page(edit connection: Connection, lines: [Text]) {
   let_others_run()
 }
 
-// For a reply whose lines are read one at a time.
-fn send_if_full(edit connection: Connection, edit lines: List<Text>) {
+// For a reply whose lines are read one at a time. Returns whether it sent them.
+fn send_if_full(edit connection: Connection, edit lines: List<Text>) -> Bool {
   if lines.size < page_size {
     let_others_run()
-  } else {
-    send_page(edit connection, replace(edit lines, []))
+    return false
   }
+
+  send_page(edit connection, replace(edit lines, []))
+  true
 }
 
 fn describe(total: Total) -> Text { "sent={total.sent} received={total.received}" }
@@ -150,18 +152,17 @@ fn refuse_as_dropped(refusal: Refusal) {
 }
 
 fn list_hour(edit connection: Connection, wanted: Hour) {
-  since = Store.count_drops()
   var after: Prefix? = none
   loop {
     rows = Store.hour_rows_after(wanted, after, page_size)
 
     // An empty page has to wait for the disk only if a drop may be why it's empty.
-    if rows.is_empty() and not Store.was_dropped(wanted, 0) { return }
+    if rows.is_empty() and not Store.cutoff().has_emptied(wanted) { return }
     send_page(edit connection, rows.map(row => "{row.slot.prefix} {describe(row.total)}"))
     if rows.size < page_size { return }
 
     // END would pass off part of the hour as all of it.
-    if Store.was_dropped(wanted, since) { refuse_as_dropped(:hour_dropped) }
+    if Store.cutoff().has_emptied(wanted) { refuse_as_dropped(:hour_dropped) }
     after = rows[page_size - 1].slot.prefix
   }
 }
@@ -169,14 +170,12 @@ fn list_hour(edit connection: Connection, wanted: Hour) {
 fn list_prefix(edit connection: Connection, block: Prefix) {
   var after: Hour? = none, lines = List<Text>(), has_sent = false
   while Store.block_total_after(block, after) is some((next, sum)) {
-    since = Store.count_drops()
     after = next
     if sum is some(total) { lines.push("{hour.format(next)} {describe(total)}") }
-    if lines.size == page_size { has_sent = true }
-    send_if_full(edit connection, edit lines)
+    if send_if_full(edit connection, edit lines) { has_sent = true }
 
     // A drop that has passed this hour leaves a hole after the lines so far, which it also dropped.
-    if Hour.of(next + 1) is some(unread) and Store.was_dropped(unread, since) {
+    if Hour.of(next + 1) is some(unread) and Store.cutoff().has_emptied(unread) {
       if has_sent { refuse_as_dropped(:hours_dropped) }
       lines.clear()
     }
@@ -190,7 +189,7 @@ fn list_exporters(edit connection: Connection) {
   while Store.summary_after(after) is some((exporter, Summary { span, gaps, missing })) {
     after = exporter
     lines.push("{exporter} first={span.first} last={span.last} gaps={gaps} missing={missing}")
-    send_if_full(edit connection, edit lines)
+    _ = send_if_full(edit connection, edit lines)
   }
 
   send_page(edit connection, lines)
@@ -244,19 +243,19 @@ fn list_top(edit connection: Connection, question: Question) {
 
 fn forget(edit connection: Connection, first_kept: Hour) {
   // The hour that's under way, and any later one, is never dropped.
-  claim before Store.forget_before(end) {
+  claim before Store.journal_and_drop_before(end) {
     end == first_kept and any Clock.now() returned now { end * 3_600 <= now.seconds() }
   }
 
   // It returns, for END to be sent, only once the drop is on disk.
   claim if succeeds {
-    Store.forget_before returned _ and store.wait_until_saved returned true
+    Store.journal_and_drop_before returned _ and store.wait_until_saved returned true
   }
 
-  claim before store.wait_until_saved() { Store.forget_before returned _ }
+  claim before store.wait_until_saved() { Store.journal_and_drop_before returned _ }
 
   if hour.start(first_kept) > Clock.now() { fail Refusal.future_hour }
-  hours = Store.forget_before(first_kept) catch _ { fail Refusal.disk_failing }
+  hours = Store.journal_and_drop_before(first_kept) catch _ { fail Refusal.disk_failing }
   send_page(edit connection, ["forgot hours={hours}"])
 }
 

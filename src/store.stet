@@ -3,6 +3,7 @@ import bytes { Bytes }
 import system
 import server/config
 import server/wal
+import ./cutoff { Cutoff }
 import ./hour { Hour }
 import ./ledger { BlockPage, Changes, ExporterRun, Ledger, Plan, Row, Slot, Total }
 import ./prefix { Lengths, Prefix }
@@ -21,16 +22,12 @@ const max_bytes_per_run = 16 << 10
 data Record { lengths: Lengths, changes: Changes, forget_before: Hour? = none }
 Record is Bytes
 
-// `drops` has the first hour that was kept by each drop that removed totals, oldest first, back to
-// this run's start or a little before. It lets a reader find out that it has been overtaken.
-pub type Books { lengths: Lengths, ledger: Ledger, drops: List<Hour> = [] }
+pub type Books { lengths: Lengths, ledger: Ledger }
 
 pub shared port Store = Books {
   count,
-  forget_before,
-  first_kept,
-  count_drops,
-  was_dropped,
+  journal_and_drop_before,
+  cutoff,
   next_exporter,
   runs_from,
   summary_after,
@@ -89,7 +86,7 @@ fn Books.replay(edit self, encoded: [u8]) -> Bool {
   record = bytes.try_decode<Record>(encoded) else return false
   match record.forget_before {
     // It may come before any report, so it doesn't settle the folder's lengths.
-    some(first_kept) => _ = @drop_before(first_kept)
+    some(first_kept) => _ = @ledger.drop_before(first_kept)
     none => {
       @lengths = record.lengths
       @ledger.restore(record.changes)
@@ -104,15 +101,13 @@ fn Books.replay(edit self, encoded: [u8]) -> Bool {
 fn Books.replay_drops(edit self, folder: Path) {
   wal.read(folder, journal_name, encoded => {
     record = bytes.try_decode<Record>(encoded) else return false
-    if record.forget_before is some(first_kept) { _ = @drop_before(first_kept) }
+    if record.forget_before is some(first_kept) { _ = @ledger.drop_before(first_kept) }
     true
   }) catch _ {}  // The journal is being opened, and that reports what's wrong with it.
 }
 
 spec fn is_unchanged(before: Books, after: Books) -> Bool {
-  after.lengths == before.lengths
-    and after.drops == before.drops
-    and ledger.has_same_contents(before.ledger, after.ledger)
+  after.lengths == before.lengths and ledger.has_same_contents(before.ledger, after.ledger)
 }
 
 // Counts the reports that are new. If it fails, none was counted. Call `wait_until_saved` before
@@ -135,7 +130,7 @@ fn Books.count(edit self, reports: [Report]) -> Counted fails NotCounted {
   claim every wal.write(encoded) returned _ { succeeds and has_replayed(old self, self, encoded) }
 
   Plan { changes, verdicts } = @ledger.plan(reports)
-  first_kept = @ledger.first_kept
+  first_kept = @ledger.cutoff.first_kept
   if changes.runs.is_empty() { return Counted { verdicts, new_gaps: [], first_kept } }
   run_bytes = changes.runs.size * max_bytes_per_run
   if not config.has_memory_for_growth(run_bytes) { fail :out_of_memory }
@@ -155,7 +150,7 @@ fn Books.count(edit self, reports: [Report]) -> Counted fails NotCounted {
 
 // Drops the hours before `first_kept` for good, and returns how many of them had totals.
 // Call `wait_until_saved` before you tell anyone, even that there were none.
-fn Books.forget_before(edit self, first_kept: Hour) -> Size fails system.FsError {
+fn Books.journal_and_drop_before(edit self, first_kept: Hour) -> Size fails system.FsError {
   claim if fails { identical(self, old self) }
   claim if succeeds {
     ledger.has_forgotten(old @ledger, @ledger, first_kept)
@@ -163,42 +158,26 @@ fn Books.forget_before(edit self, first_kept: Hour) -> Size fails system.FsError
   }
 
   claim @lengths == old @lengths
-  claim @drops == if succeeds and result > 0 { old @drops + [first_kept] } else { old @drops }
 
   // It refuses only when the disk does, however full the memory is.
   claim fails == wal.write failed _
 
   // The ledger changes only after one record is written, and just as replaying it would.
-  claim before Ledger.forget_before(_, _) { wal.write returned _ }
+  claim before Ledger.drop_before(_, _) { wal.write returned _ }
   claim wal.write.calls.size <= 1
   claim if not wal.write returned _ { identical(self, old self) }
   claim every wal.write(encoded) returned _ { succeeds and has_replayed(old self, self, encoded) }
 
-  if first_kept <= @ledger.first_kept { return 0 }
+  if first_kept <= @ledger.cutoff.first_kept { return 0 }
   _ = wal.write(bytes.encode(drop_record(@lengths, first_kept)))
-  @drop_before(first_kept)
+  @ledger.drop_before(first_kept)
 }
 
 fn drop_record(lengths: Lengths, first_kept: Hour) -> Record {
   Record { lengths, changes: Changes {}, forget_before: first_kept }
 }
 
-// Returns how many of the hours had totals.
-fn Books.drop_before(edit self, first_kept: Hour) -> Size {
-  hours = @ledger.count_hours_before(first_kept)
-  @ledger.forget_before(first_kept)
-  if hours > 0 { @drops.push(first_kept) }
-  hours
-}
-
-fn Books.first_kept(self) -> Hour { @ledger.first_kept }
-
-fn Books.count_drops(self) -> Size { @drops.size }
-
-// Whether `hour` has been dropped since `count_drops` returned `since`.
-fn Books.was_dropped(self, hour: Hour, since: Size) -> Bool {
-  @drops[since..].any(first_kept => hour < first_kept)
-}
+fn Books.cutoff(self) -> Cutoff { @ledger.cutoff }
 
 // Waits until all that the store has shown so far would survive a power failure. Returns false if
 // the disk is failing.
@@ -271,13 +250,13 @@ fn write_checkpoint(checkpoint: wal.Checkpoint, lengths: Lengths) -> Bool {
     bytes.try_decode<Record>(encoded) is some(record)
       and record.lengths == lengths
       and if record.forget_before is some(end) {
-        last Store.first_kept returned kept and end == kept
+        last Store.cutoff returned latest and end == latest.first_kept
       }
   }
 
   // Memory may be nearly full, so it never copies more than a page out of the store.
   claim never uses Store except [
-    Store.first_kept,
+    Store.cutoff,
     Store.next_exporter,
     Store.runs_from,
     Store.rows_after,
@@ -293,7 +272,7 @@ fn write_checkpoint(checkpoint: wal.Checkpoint, lengths: Lengths) -> Bool {
 
   var slot: Slot? = none, last_drop: Hour = 0
   loop {
-    first_kept = Store.first_kept()
+    first_kept = Store.cutoff().first_kept
     if first_kept > last_drop {
       checkpoint.put(bytes.encode(drop_record(lengths, first_kept)))
     }

@@ -120,7 +120,7 @@ test "hours that are dropped during a checkpoint stay dropped, whatever flows co
           () => {
             while Store.rows_after.calls.size < pages_before_drop { _ = tasks.sleep(0s) }
             _ = Store.count([report_in("08", 3, 2)])
-            expect Store.forget_before(at("09")) == 1
+            expect Store.journal_and_drop_before(at("09")) == 1
             _ = Store.count([report_in("08", 4, 1)])
             expect Store.rows_after.calls.all(call => call.result?.size != 0)  // It isn't over.
           },
@@ -190,7 +190,7 @@ fn act_out(acts: [Act], hours: Size) -> Int {
       :flow_in_oldest if oldest < end => _ = Store.count([report_in(oldest.zero_pad(2), 10 + i, 1)])
       :drop_oldest if oldest < end => {
         oldest += 1
-        expect Store.forget_before(at(oldest.zero_pad(2))) == 1
+        expect Store.journal_and_drop_before(at(oldest.zero_pad(2))) == 1
       }
       else => {}
     }
@@ -225,7 +225,7 @@ test "a record's totals aren't replayed into an hour that an earlier record drop
 
 test "flows in a dropped hour aren't written to the journal" {
   var ledger = Ledger.new()
-  ledger.forget_before(at("09"))
+  _ = ledger.drop_before(at("09"))
   expect ledger.plan([report_in("08", 1, 1)]).changes.rows.is_empty()
 }
 
@@ -242,6 +242,7 @@ test "a start that's short of memory never loads the hours that a later record d
   (books, _) = open("data", lengths)
   expect books.rows_after(none, 9).map(row => row.slot.hour) == [at("09")]
 
-  // It counts those that removed totals.
-  expect books.count_drops() == if is_short { 0 } else { 1 }
+  // The drop removed a total only if that hour had been loaded.
+  expect books.cutoff()
+    == Cutoff { first_kept: at("09"), emptied_before: if is_short { 0 } else { at("09") } }
 }

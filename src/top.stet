@@ -193,11 +193,11 @@ pub fn Question.rank(self, hours: Size, sizes: Sizes = Sizes {}) -> Ranking {
 
   hours_each = max(hours.ceil_div(sizes.max_cursors), 1)
   loop {
-    since = Store.count_drops()
+    first_read = max(@first, Store.cutoff().first_kept)
     found = @merge(@place_cursors(hours.ceil_div(hours_each), hours_each), sizes.page_size)
 
     // Otherwise the groups that were read first have hours that the others lack.
-    if not Store.was_dropped(@first, since) { return found }
+    if not Store.cutoff().has_emptied(first_read) { return found }
   }
 }
 

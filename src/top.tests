@@ -253,7 +253,7 @@ test "a ranking that a drop overtakes has all of the dropped hours or none of th
       () => question.rank(question.count_hours()),
       () => {
         while Store.block_rows_from.calls.size < pages_before_drop { _ = tasks.sleep(0s) }
-        _ = Store.forget_before(hours[first_kept])
+        _ = Store.journal_and_drop_before(hours[first_kept])
       },
     )
 
@@ -288,7 +288,7 @@ test "a drop that removes no total doesn't make a ranking start again" {
       () => { expect question.rank(1) == alone },
       () => {
         while Store.block_rows_from.calls.size == pages { _ = tasks.sleep(0s) }
-        expect Store.forget_before(9) == 0
+        expect Store.journal_and_drop_before(9) == 0
         expect Store.block_rows_from.calls.size < 2 * pages  // The ranking isn't over.
       },
     )
