@@ -2,7 +2,7 @@
 // reach the log this way.
 import logging
 import rate_limit { Bucket, BucketLimit }
-import ./ledger { ExporterRun }
+import ./report_set { ExporterRun }
 import ./store { NotCounted }
 import ./wire { Exporter, Malformed }
 

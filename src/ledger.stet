@@ -11,8 +11,9 @@ import ./cutoff { Cutoff }
 import ./hour { Hour }
 import ./packing
 import ./prefix { Prefix }
-import ./sequences { Run, Seen, Sequence, Summary }
-import ./wire { Exporter, Flow, Report, ReportId, Verdict }
+import ./report_set { ExporterRun, ReportSet, marks }
+import ./sequences { Run }
+import ./wire { Flow, Report, ReportId, Verdict }
 
 pub data Slot { hour: Hour, prefix: Prefix }
 pub Slot is Ordered
@@ -26,21 +27,17 @@ pub fn Total.plus(self, other: Total) -> Total {
 
 // The maps are sorted, so they don't tell which two prefixes arrived together in a flow.
 pub type Ledger {
-  seen: SortedMap<Exporter, Seen> = SortedMap.new(),
+  pub readonly seen: ReportSet = ReportSet.new(),
   totals: SortedMap<Slot, Total> = SortedMap.new(),
   pub readonly cutoff: Cutoff = Cutoff {},
   packed_bytes: Int = 0,  // The memory in use after the last `repack`, unless a drop came since.
 }
-  claim @seen.is_valid() and @totals.is_valid()
-  claim every exporter: Exporter {
-    if @seen.get(exporter) is some(seen) { not seen.is_empty() }
-  }
+  claim @totals.is_valid()
   claim every slot: Slot {
     if slot.hour < @cutoff.first_kept { @totals.get(slot) is none }
   }
   claim @cutoff.emptied_before <= @cutoff.first_kept
 
-pub data ExporterRun { exporter: Exporter, run: Run }
 pub data Row { slot: Slot, total: Total }
 
 // Sequence numbers to remember, and totals to set.
@@ -58,31 +55,9 @@ pub fn Ledger.new() -> Ledger {
   Ledger {}
 }
 
-pub spec fn Ledger.holds(self, id: ReportId) -> Bool {
-  @seen.get(id.exporter) is some(seen) and seen.holds(id.sequence)
-}
-
-spec fn Ledger.has_heard_from(self, exporter: Exporter) -> Bool {
-  any sequence: Sequence { @holds(ReportId { exporter, sequence }) }
-}
-
-fn Ledger.has(self, id: ReportId) -> Bool {
-  claim result == @holds(id)
-
-  @seen.get(id.exporter) is some(seen) and seen.has(id.sequence)
-}
+pub spec fn Ledger.holds(self, id: ReportId) -> Bool { @seen.holds(id) }
 
 fn Ledger.total(self, slot: Slot) -> Total { @totals.get(slot) else Total {} }
-
-fn Ledger.mark_seen(edit self, exporter: Exporter, run: Run) {
-  claim every id: ReportId {
-    @holds(id) == ((old self).holds(id) or (id.exporter == exporter and run.has(id.sequence)))
-  }
-
-  claim identical(@totals, old @totals) and @cutoff == old @cutoff
-
-  @seen.get_or_insert(exporter, Seen.new()).add(run)
-}
 
 // ## What the claims mean by a sum
 
@@ -195,15 +170,11 @@ fn Ledger.plan_report(self, edit draft: Ledger, report: Report) -> Verdict {
     }
   }
 
-  if @has(report.id) or draft.has(report.id) { return :repeat }
-  draft.mark_seen(report.id.exporter, Run.of_one(report.id.sequence))
+  if @seen.has(report.id) or draft.seen.has(report.id) { return :repeat }
+  draft.seen.add(report.id.exporter, Run.of_one(report.id.sequence))
   for flow in report.flows { @plan_flow(edit draft, flow) }
 
   :counted
-}
-
-spec fn marks(runs: [ExporterRun], id: ReportId) -> Bool {
-  any each in runs { each.exporter == id.exporter and each.run.has(id.sequence) }
 }
 
 // The total that `rows` put in `slot`, if any.
@@ -215,31 +186,6 @@ spec fn set_by(rows: [Row], slot: Slot) -> Total? {
 
   last = rows.last() else return none
   if last.slot == slot { last.total } else { set_by(rows[..rows.size - 1], slot) }
-}
-
-fn runs_of(exporter: Exporter, seen: Seen) -> List<ExporterRun> {
-  claim every id: ReportId {
-    marks(result, id) == (id.exporter == exporter and seen.holds(id.sequence))
-  }
-
-  seen.list_runs().map(run => ExporterRun { exporter, run })
-}
-
-fn Ledger.all_runs(self) -> List<ExporterRun> {
-  claim every id: ReportId { marks(result, id) == @holds(id) }
-
-  var runs = List<ExporterRun>()
-  for at, entry in @seen.iter() {
-    invariant every id: ReportId {
-      marks(runs, id) == any done in @seen.entries()[..at] {
-        done.key == id.exporter and done.value.holds(id.sequence)
-      }
-    }
-
-    runs.append(runs_of(entry.key, entry.value))
-  }
-
-  runs
 }
 
 fn Ledger.all_rows(self) -> List<Row> {
@@ -302,7 +248,7 @@ pub fn Ledger.plan(self, reports: [Report]) -> Plan {
   }
 
   proof repeats_add_nothing(reports, verdicts)
-  Plan { changes: Changes { runs: draft.all_runs(), rows: draft.all_rows() }, verdicts }
+  Plan { changes: Changes { runs: draft.seen.all_runs(), rows: draft.all_rows() }, verdicts }
 }
 
 // A replay can come to changes that were planned before their hour was dropped.
@@ -318,7 +264,7 @@ pub fn Ledger.apply(edit self, changes: Changes) {
       @holds(id) == ((old self).holds(id) or marks(changes.runs[..at], id))
     }
 
-    @mark_seen(each.exporter, each.run)
+    @seen.add(each.exporter, each.run)
   }
 
   for at, row in changes.rows {
@@ -342,22 +288,6 @@ pub fn nothing_counts_twice(take ledger: Ledger, reports: [Report], slot: Slot) 
   once = ledger.total(slot)
   ledger.apply(changes)
   ledger.total(slot) == once and ledger.plan(reports).verdicts.all(verdict => verdict is :repeat)
-}
-
-// The gaps that a plan's changes would open beyond each exporter's lowest and highest numbers. Any
-// others are parts of gaps that it already has.
-pub fn Ledger.gaps_opened_by(self, changes: Changes) -> List<ExporterRun> {
-  var gaps = List<ExporterRun>()
-  for added in changes.runs.chunks_by(each => each.exporter) {
-    exporter = added[0].exporter
-    var covered = Seen.new()
-    if @seen.get(exporter)?.span() is some(span) { covered.add(span) }
-    for each in added { covered.add(each.run) }
-
-    for run in covered.gaps_above(0, added.size) { gaps.push(ExporterRun { exporter, run }) }
-  }
-
-  gaps
 }
 
 // ## Memory
@@ -431,17 +361,7 @@ fn Ledger.repack(edit self) {
   claim has_applied(old self, self, Changes {})
 
   packing.repack(edit @totals)
-  for exporter in @seen.keys() {
-    invariant @seen.is_valid()
-    invariant every each: Exporter {
-      if @seen.get(each) is some(seen) { not seen.is_empty() }
-    }
-
-    invariant every id: ReportId { @holds(id) == (old self).holds(id) }
-
-    if edit @seen.get(exporter) is some(seen) { seen.repack() }
-  }
-
+  @seen.repack()
   @packed_bytes = packing.memory_in_use()
 }
 
@@ -544,63 +464,6 @@ pub fn dropped_hours_stay_empty(
 
 // ## Reading in order
 // Each of these starts at the beginning if it's given none.
-
-// `next` is the lowest exporter above `after`, and is none only if there's no such exporter.
-spec fn Ledger.is_next_exporter(self, next: Exporter?, after: Exporter?) -> Bool {
-  (if next is some(found) {
-    @seen.has(found) and (after is not some(last) or last < found)
-  })
-    and every other: Exporter {
-      if @seen.has(other) and (after is not some(last) or last < other) {
-        next is some(found) and found <= other
-      }
-    }
-}
-
-fn Ledger.exporters_after(self, exporter: Exporter?) -> Iter<Exporter, Seen> {
-  if exporter is some(after) { @seen.iter().greater_than(after) } else { @seen.iter() }
-}
-
-pub fn Ledger.next_exporter(self, after: Exporter?) -> Exporter? {
-  claim @is_next_exporter(result, after)
-
-  var rest = @exporters_after(after)
-  (try rest.next()).key
-}
-
-// A page of the sequence numbers that have been counted for `exporter`.
-pub fn Ledger.runs_from(self, exporter: Exporter, number: Sequence, limit: Size) -> List<Run> {
-  claim result.size <= limit
-  claim if @seen.get(exporter) is some(seen) {
-    seen.is_page_of_runs(result, number, limit)
-  } else {
-    result.is_empty()
-  }
-
-  (@seen.get(exporter) else return []).runs_from(number, limit)
-}
-
-pub fn Ledger.summary_after(self, exporter: Exporter?) -> (Exporter, Summary)? {
-  claim @is_next_exporter(result?.0, exporter)
-  claim if result is some((next, summary)) {
-    @seen.get(next) is some(seen) and seen.is_summed_up_by(summary)
-  }
-
-  var rest = @exporters_after(exporter)
-  entry = try rest.next()
-  (entry.key, entry.value.summary() else panic("an exporter is added with its first number"))
-}
-
-// Returns none for an exporter that has never been heard from.
-pub fn Ledger.gaps_above(self, exporter: Exporter, number: Sequence, limit: Size) -> List<Run>? {
-  claim (result is none) == not @has_heard_from(exporter)
-  claim if result is some(page) {
-    @seen.get(exporter) is some(seen) and seen.is_page_of_gaps(page, number, limit)
-  }
-
-  proof @lists_whom_it_has_heard_from(exporter)
-  (try @seen.get(exporter)).gaps_above(number, limit)
-}
 
 fn first_rows(take rest: Iter<Slot, Total>, limit: Size) -> List<Row> {
   proved require rest.is_valid() and not rest.is_reversed()

@@ -64,12 +64,13 @@ test "replaying changes over a copy that already has some of them counts nothing
 
     rows = ledger.rows_after(copied, 2)
     copied = rows.last()?.slot else copied
-    restored.apply(Changes { runs: ledger.all_runs(), rows })
+    restored.apply(Changes { runs: ledger.seen.all_runs(), rows })
   }
 
   for changes in journal { restored.apply(changes) }
 
-  expect restored.all_runs() == ledger.all_runs() and restored.all_rows() == ledger.all_rows()
+  expect restored.seen.all_runs() == ledger.seen.all_runs()
+    and restored.all_rows() == ledger.all_rows()
 }
 
 test "a block's page ends at its limit, its block or its hour, and says which slot is next" {
@@ -100,7 +101,7 @@ test "forgetting counts and drops just the earlier hours, even at the ends of ea
   expect ledger.count_hours_before(Hour(first_kept)) == dropped
 
   expect ledger.drop_before(Hour(first_kept)) == dropped
-  expect ledger.all_rows() == rows[3 * dropped..] and ledger.all_runs() == runs
+  expect ledger.all_rows() == rows[3 * dropped..] and ledger.seen.all_runs() == runs
   expect ledger.count_hours_before(Hour(first_kept)) == 0
 }
 
@@ -130,5 +131,6 @@ test "repacking changes no total or sequence number" (batches: List<List<DrawnRe
     restored.repack()
   }
 
-  expect restored.all_runs() == ledger.all_runs() and restored.all_rows() == ledger.all_rows()
+  expect restored.seen.all_runs() == ledger.seen.all_runs()
+    and restored.all_rows() == ledger.all_rows()
 }

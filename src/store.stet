@@ -5,8 +5,9 @@ import server/config
 import server/wal
 import ./cutoff { Cutoff }
 import ./hour { Hour }
-import ./ledger { BlockPage, Changes, ExporterRun, Ledger, Plan, Row, Slot, Total }
+import ./ledger { BlockPage, Changes, Ledger, Plan, Row, Slot, Total }
 import ./prefix { Lengths, Prefix }
+import ./report_set { ExporterRun }
 import ./sequences { Run, Sequence, Summary }
 import ./wire { Exporter, Report, Verdict }
 
@@ -137,7 +138,7 @@ fn Books.count(edit self, reports: [Report]) -> Counted fails NotCounted {
 
   // A record can't be taken back, so the memory that it needs is taken before it's written.
   added = @ledger.make_room(changes.rows, run_bytes) else fail :out_of_memory
-  new_gaps = @ledger.gaps_opened_by(changes)
+  new_gaps = @ledger.seen.gaps_opened_by(changes.runs)
   record = Record { lengths: @lengths, changes }
   _ = wal.write(bytes.encode(record)) catch reason {
     @ledger.give_back(added)
@@ -187,20 +188,20 @@ pub fn wait_until_saved() -> Bool {
   wal.wait_synced(wal.last_seq())
 }
 
-fn Books.next_exporter(self, after: Exporter?) -> Exporter? { @ledger.next_exporter(after) }
+fn Books.next_exporter(self, after: Exporter?) -> Exporter? { @ledger.seen.next_exporter(after) }
 
 fn Books.runs_from(self, exporter: Exporter, number: Sequence, limit: Size) -> List<Run> {
   claim result.size <= limit
 
-  @ledger.runs_from(exporter, number, limit)
+  @ledger.seen.runs_from(exporter, number, limit)
 }
 
 fn Books.summary_after(self, exporter: Exporter?) -> (Exporter, Summary)? {
-  @ledger.summary_after(exporter)
+  @ledger.seen.summary_after(exporter)
 }
 
 fn Books.gaps_above(self, exporter: Exporter, number: Sequence, limit: Size) -> List<Run>? {
-  @ledger.gaps_above(exporter, number, limit)
+  @ledger.seen.gaps_above(exporter, number, limit)
 }
 
 fn Books.rows_after(self, slot: Slot?, limit: Size) -> List<Row> {

@@ -23,7 +23,7 @@ fn parsed(exporter: Exporter, sequence: Int, prefixes: [Int]) -> Report {
 
 fn contents(ledger: Ledger) -> (List<Row>, List<Run>, List<Run>) {
   all = 2 * prefix_count
-  (ledger.rows_after(none, all), ledger.runs_from(1, 0, all), ledger.runs_from(2, 0, all))
+  (ledger.rows_after(none, all), ledger.seen.runs_from(1, 0, all), ledger.seen.runs_from(2, 0, all))
 }
 
 // Counts batches until it's canceled, and returns them. Each closes a gap and adds to a total in
@@ -90,7 +90,7 @@ test "a checkpoint keeps every run, wherever its pages end" {
     )
   }
 
-  expect open("data", lengths).0.ledger.runs_from(1, 0, count + 1) == runs
+  expect open("data", lengths).0.ledger.seen.runs_from(1, 0, count + 1) == runs
 }
 
 // One byte inside each of `count` prefixes.

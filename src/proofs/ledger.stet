@@ -73,14 +73,6 @@ proof fn repeats_add_nothing(reports: [Report], verdicts: [Verdict]) {
   }
 }
 
-proof fn Ledger.lists_whom_it_has_heard_from(self, exporter: Exporter) {
-  claim @seen.has(exporter) == @has_heard_from(exporter)
-
-  if @seen.get(exporter) is some(seen) {
-    prove seen.span() is some(span) and @holds(ReportId { exporter, sequence: span.first })
-  }
-}
-
 // ## Pages
 
 proof fn filtering_keeps_order(rows: [Row], hour: Hour) {
