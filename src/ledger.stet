@@ -124,15 +124,17 @@ pub spec fn has_applied(before: Ledger, after: Ledger, changes: Changes) -> Bool
 }
 
 // ## Counting
-// While a plan is made, its `draft` has just the new reports, and the totals that they change.
 
-fn Ledger.total_after(self, draft: Ledger, slot: Slot) -> Total {
+// A plan that's being made. It has just the new reports, and the totals that they change.
+type Draft { seen: ReportSet = ReportSet.new(), totals: SortedMap<Slot, Total> = SortedMap.new() }
+  claim @totals.is_valid()
+
+fn Ledger.total_after(self, draft: Draft, slot: Slot) -> Total {
   draft.totals.get(slot) else @total(slot)
 }
 
-fn Ledger.plan_flow(self, edit draft: Ledger, flow: Flow) {
-  proved require draft.cutoff.first_kept == 0
-  claim identical(draft.seen, old draft.seen) and draft.cutoff.first_kept == 0
+fn Ledger.plan_flow(self, edit draft: Draft, flow: Flow) {
+  claim identical(draft.seen, old draft.seen)
   claim every slot: Slot {
     if @keeps(slot) {
       has_grown_by(@total_after(old draft, slot), @total_after(draft, slot), [flow], slot)
@@ -151,14 +153,12 @@ fn Ledger.plan_flow(self, edit draft: Ledger, flow: Flow) {
   _ = draft.totals.put(destination, total)
 }
 
-fn Ledger.plan_report(self, edit draft: Ledger, report: Report) -> Verdict {
-  proved require draft.cutoff.first_kept == 0
-  claim draft.cutoff.first_kept == 0
-  claim (result is :repeat) == (@holds(report.id) or (old draft).holds(report.id))
+fn Ledger.plan_report(self, edit draft: Draft, report: Report) -> Verdict {
+  claim (result is :repeat) == (@holds(report.id) or (old draft).seen.holds(report.id))
   claim if result is :repeat { identical(draft, old draft) }
   claim if result is :counted {
     every id: ReportId {
-      draft.holds(id) == ((old draft).holds(id) or id == report.id)
+      draft.seen.holds(id) == ((old draft).seen.holds(id) or id == report.id)
     }
   }
 
@@ -188,10 +188,11 @@ spec fn set_by(rows: [Row], slot: Slot) -> Total? {
   if last.slot == slot { last.total } else { set_by(rows[..rows.size - 1], slot) }
 }
 
-fn Ledger.all_rows(self) -> List<Row> {
-  claim every slot: Slot { set_by(result, slot) == @totals.get(slot) }
+fn rows_of(totals: SortedMap<Slot, Total>) -> List<Row> {
+  proved require totals.is_valid()
+  claim every slot: Slot { set_by(result, slot) == totals.get(slot) }
 
-  @totals.iter().map((slot, total) => Row { slot, total })
+  totals.iter().map((slot, total) => Row { slot, total })
 }
 
 pub fn Ledger.plan(self, reports: [Report]) -> Plan {
@@ -221,16 +222,16 @@ pub fn Ledger.plan(self, reports: [Report]) -> Plan {
   // So a batch with no new report has nothing to save.
   claim if result.changes.runs.is_empty() { has_counted(self, self, reports, result.verdicts) }
 
-  var draft = Ledger.new(), verdicts = List<Verdict>()
+  var draft = Draft {}, verdicts = List<Verdict>()
   for at, report in reports {
-    invariant verdicts.size == at and draft.cutoff.first_kept == 0
+    invariant verdicts.size == at
     invariant every i in 0..at {
       (verdicts[i] is :repeat)
         == (@holds(reports[i].id) or any earlier in reports[..i] { earlier.id == reports[i].id })
     }
 
     invariant every id: ReportId {
-      draft.holds(id) == (not @holds(id) and reports[..at].any(earlier => earlier.id == id))
+      draft.seen.holds(id) == (not @holds(id) and reports[..at].any(earlier => earlier.id == id))
     }
 
     invariant every slot: Slot {
@@ -248,7 +249,7 @@ pub fn Ledger.plan(self, reports: [Report]) -> Plan {
   }
 
   proof repeats_add_nothing(reports, verdicts)
-  Plan { changes: Changes { runs: draft.seen.all_runs(), rows: draft.all_rows() }, verdicts }
+  Plan { changes: Changes { runs: draft.seen.all_runs(), rows: rows_of(draft.totals) }, verdicts }
 }
 
 // A replay can come to changes that were planned before their hour was dropped.

@@ -12,6 +12,8 @@ fn block(number: Few) -> Prefix {
   Prefix.of(prefix.read_address(address, 0), Lengths { v4: 24, v6: 24 })
 }
 
+fn Ledger.all_rows(self) -> List<Row> { rows_of(@totals) }
+
 fn DrawnReport.report(self) -> Report {
   Report {
     id: ReportId { exporter: @exporter, sequence: @sequence },
