@@ -252,31 +252,31 @@ pub fn Ledger.plan(self, reports: [Report]) -> Plan {
   Plan { changes: Changes { runs: draft.seen.all_runs(), rows: rows_of(draft.totals) }, verdicts }
 }
 
-// A replay can come to changes that were planned before their hour was dropped.
-fn Ledger.set_total(edit self, row: Row) {
-  if row.slot.hour >= @cutoff.first_kept { _ = @totals.put(row.slot, row.total) }
+fn Ledger.set_totals(edit self, rows: [Row]) {
+  claim identical(@seen, old @seen) and @cutoff == old @cutoff
+  claim every slot: Slot {
+    if @keeps(slot) {
+      @total(slot) == (set_by(rows, slot) else (old self).total(slot))
+    }
+  }
+
+  for at, row in rows {
+    invariant every slot: Slot {
+      if @keeps(slot) {
+        @total(slot) == (set_by(rows[..at], slot) else (old self).total(slot))
+      }
+    }
+
+    // A replay can come to changes that were planned before their hour was dropped.
+    if row.slot.hour >= @cutoff.first_kept { _ = @totals.put(row.slot, row.total) }
+  }
 }
 
 pub fn Ledger.apply(edit self, changes: Changes) {
   claim has_applied(old self, self, changes)
 
-  for at, each in changes.runs {
-    invariant every id: ReportId {
-      @holds(id) == ((old self).holds(id) or marks(changes.runs[..at], id))
-    }
-
-    @seen.add(each.exporter, each.run)
-  }
-
-  for at, row in changes.rows {
-    invariant every slot: Slot {
-      if @keeps(slot) {
-        @total(slot) == (set_by(changes.rows[..at], slot) else (old self).total(slot))
-      }
-    }
-
-    @set_total(row)
-  }
+  @seen.add_all(changes.runs)
+  @set_totals(changes.rows)
 }
 
 // Only here to be proved. Once reports are counted, neither replaying their changes nor sending
@@ -371,13 +371,20 @@ fn Ledger.repack(edit self) {
 pub fn Ledger.restore(edit self, changes: Changes) {
   claim has_applied(old self, self, changes)
 
-  @apply(Changes { runs: changes.runs })
+  @seen.add_all(changes.runs)
   if packing.is_due(@packed_bytes) { @repack() }
-  for at, row in changes.rows {
-    invariant has_applied(old self, self, Changes { runs: changes.runs, rows: changes.rows[..at] })
+  var done = 0
+  while done < changes.rows.size {
+    invariant 0 <= done <= changes.rows.size
+    invariant has_applied(old self, self, Changes {
+      runs: changes.runs,
+      rows: changes.rows[..done],
+    })
 
-    @set_total(row)
-    if at % rows_per_memory_check == 0 and packing.is_due(@packed_bytes) { @repack() }
+    end = min(done + rows_per_memory_check, changes.rows.size)
+    @set_totals(changes.rows[done..end])
+    if packing.is_due(@packed_bytes) { @repack() }
+    done = end
   }
 }
 
@@ -513,15 +520,15 @@ pub fn Ledger.rows_after(self, slot: Slot?, limit: Size) -> List<Row> {
   first_rows(rest, limit)
 }
 
-spec fn is_due(slot: Slot, hour: Hour, after: Prefix?) -> Bool {
+spec fn is_left_to_list(slot: Slot, hour: Hour, after: Prefix?) -> Bool {
   slot.hour == hour and (after is not some(last) or last < slot.prefix)
 }
 
 pub fn Ledger.hour_rows_after(self, hour: Hour, after: Prefix?, limit: Size) -> List<Row> {
   claim result.size <= limit and @has_rows(result)
-  claim every row in result { is_due(row.slot, hour, after) }
+  claim every row in result { is_left_to_list(row.slot, hour, after) }
   claim every entry in @totals.entries() {
-    if is_due(entry.key, hour, after) { has_or_leaves_for_later(result, entry.key, limit) }
+    if is_left_to_list(entry.key, hour, after) { has_or_leaves_for_later(result, entry.key, limit) }
   }
 
   rest = match after {
@@ -535,7 +542,7 @@ pub fn Ledger.hour_rows_after(self, hour: Hour, after: Prefix?, limit: Size) -> 
   proof filtering_keeps_order(rows, hour)
   prove every row in rows { row.slot.hour >= hour }
   prove every entry in @totals.entries() {
-    if is_due(entry.key, hour, after) { has_or_leaves_for_later(rows, entry.key, limit) }
+    if is_left_to_list(entry.key, hour, after) { has_or_leaves_for_later(rows, entry.key, limit) }
   }
 
   prove if rows.all(row => row.slot.hour == hour) { page == rows }

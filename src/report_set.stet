@@ -62,6 +62,18 @@ pub spec fn marks(runs: [ExporterRun], id: ReportId) -> Bool {
   any each in runs { each.exporter == id.exporter and each.run.has(id.sequence) }
 }
 
+pub fn ReportSet.add_all(edit self, runs: [ExporterRun]) {
+  claim every id: ReportId { @holds(id) == ((old self).holds(id) or marks(runs, id)) }
+
+  for at, each in runs {
+    invariant every id: ReportId {
+      @holds(id) == ((old self).holds(id) or marks(runs[..at], id))
+    }
+
+    @add(each.exporter, each.run)
+  }
+}
+
 fn runs_of(exporter: Exporter, seen: Seen) -> List<ExporterRun> {
   claim every id: ReportId {
     marks(result, id) == (id.exporter == exporter and seen.holds(id.sequence))
