@@ -1,4 +1,4 @@
-// Lemmas that the proofs in ledger.stet use.
+// Lemmas that the ledger's proofs use.
 part of ledger
 
 // ## A block's sum
