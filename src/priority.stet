@@ -5,48 +5,66 @@
 import net
 import tasks
 
-// While they give way, they still run for this much of each period. So each ends, even if there's
-// always another ranking.
+// A ranking is `open` while its connection is open both ways.
+pub type Lane = open | giving_way
+
+// While rankings give way, they still run for this much of each period. So each ends, even if
+// there's always another ranking.
 const period_ms = 100
 const share_ms = 10
 
 // Once a client has stopped sending, nothing wakes a task when it's reset.
 const reset_check_interval = 100ms
 
-const urgent_work_ended = tasks.Notify.new()
+const open_jobs_ended = tasks.Notify.new()
 
-// How many pieces of work are under way for open connections.
-pub type UrgentWork { count: Size = 0 }
-pub shared port Urgent = UrgentWork { begin, end, is_idle }
-default Urgent = UrgentWork {}
+// How many jobs are under way in the open lane.
+pub type JobCount { count: Size = 0 }
+pub shared port OpenWork = JobCount { begin, end, is_idle }
+default OpenWork = JobCount {}
 
-fn UrgentWork.begin(edit self) { @count += 1 }
+fn JobCount.begin(edit self) { @count += 1 }
 
-fn UrgentWork.end(edit self) {
+fn JobCount.end(edit self) {
   @count -= 1
-  if @count == 0 { urgent_work_ended.wake_all() }
+  if @count == 0 { open_jobs_ended.wake_all() }
 }
 
-fn UrgentWork.is_idle(self) -> Bool { @count == 0 }
+fn JobCount.is_idle(self) -> Bool { @count == 0 }
 
 // Runs `work`, and cancels it if the client stops sending or is reset. Others give way meanwhile.
-pub fn while_open<R>(client: net.ConnId, work: fn() -> R) -> R {
-  Urgent.begin()
+fn while_open<R>(client: net.ConnId, work: fn() -> R) -> R {
+  OpenWork.begin()
   outcome = tasks.cancel_when(work, () => { _ = Net.wait_for_close(client) })
-  Urgent.end()
+  OpenWork.end()
   outcome
 }
 
-// Runs `work`, and cancels it if the client is reset. It should call `give_way` between its steps.
-pub fn until_reset<R>(client: net.ConnId, work: fn() -> R) -> R {
+// Runs `work`, and cancels it if the client is reset.
+fn until_reset<R>(client: net.ConnId, work: fn() -> R) -> R {
   tasks.cancel_when(work, () => {
     while Net.peek(client) is not :broken and tasks.sleep(reset_check_interval) is :woke {}
   })
 }
 
-pub fn give_way() {
-  if Urgent.is_idle() { return }
+fn give_way() {
+  if OpenWork.is_idle() { return }
   elapsed_ms = (Clock.monotonic() - MonotonicTime.distant_past()).ms() % period_ms
   if elapsed_ms < share_ms { return }
-  _ = urgent_work_ended.wait_until(Duration.from_ms(period_ms - elapsed_ms), () => Urgent.is_idle())
+  _ = open_jobs_ended.wait_until(Duration.from_ms(period_ms - elapsed_ms), () => OpenWork.is_idle())
+}
+
+// Runs `work` for as long as its client belongs in this lane. It should call `wait_for_turn`
+// between its steps.
+pub fn Lane.run<R>(self, client: net.ConnId, work: fn() -> R) -> R {
+  match self {
+    :open => while_open(client, work)
+    :giving_way => until_reset(client, work)
+  }
+}
+
+// Returns false if the work has been canceled.
+pub fn Lane.wait_for_turn(self) -> Bool {
+  if self is :giving_way { give_way() }
+  tasks.yield_now()
 }

@@ -8,10 +8,11 @@ import tasks
 import ./hour { Hour }
 import ./ledger { BlockPage, Slot, Total }
 import ./prefix { Prefix, V6Length }
-import ./priority
+import ./priority { Lane }
 import ./ranking { Contest, Group, Measure, Places, Ranking }
 import ./store { Store }
 
+// What the operator asked.
 pub data Question {
   places: Places,
   measure: Measure,
@@ -20,8 +21,9 @@ pub data Question {
   block: Prefix,
   length: V6Length,
   left_out: List<Prefix>,
-  gives_way: Bool = false,  // Its client has stopped sending.
 }
+
+pub data Reader { question: Question, lane: Lane }
 
 pub data Canceled {}
 
@@ -31,18 +33,13 @@ pub type Positive = Size where it > 0
 // slower if they have few groups in common.
 pub data Sizes { page_size: Positive = 512, max_cursors: Positive = 16_384 }
 
-// About a tenth of the millisecond that `yield_now` allows. If a dozen rankings each took all of
-// that, the routers' socket would overflow between its turns.
-const steps_per_turn = 128
-
 // `group` is the lowest that's still to be read in the hours from `first` to `last`. No two cursors
 // share an hour, so the ones that are at the same group sort by time.
 data Cursor { group: Prefix, first: Hour, last: Hour }
 Cursor is Ordered
 
-fn Question.read_page(self, start: Slot, block: Prefix, limit: Size) -> BlockPage {
-  if @gives_way { priority.give_way() }
-  if not tasks.yield_now() { fail Canceled {} }
+fn Reader.read_page(self, start: Slot, block: Prefix, limit: Size) -> BlockPage {
+  if not @lane.wait_for_turn() { fail Canceled {} }
   page = Store.block_rows_from(start, block, limit)
 
   // The store is proved not to, but a claim isn't known on this side of a port.
@@ -51,14 +48,19 @@ fn Question.read_page(self, start: Slot, block: Prefix, limit: Size) -> BlockPag
 }
 
 // A cursor for just one hour, which is the first from `start` on with flows in the block.
-fn Question.cursor_from(self, start: Int) -> Cursor? {
-  claim if succeeds and result is some(cursor) { cursor.group.is_group(@length) }
+fn Reader.cursor_from(self, start: Int) -> Cursor? {
+  claim if succeeds and result is some(cursor) { cursor.group.is_group(@question.length) }
 
   var hour = start
-  while hour <= @last {
-    slot = try @read_page(Slot { hour: Hour(hour), prefix: @block }, @block, 0).next
-    if slot.hour == hour and @block.contains(slot.prefix) {
-      return Cursor { group: slot.prefix.group(@length), first: slot.hour, last: slot.hour }
+  while hour <= @question.last {
+    slot =
+      try @read_page(Slot { hour: Hour(hour), prefix: @question.block }, @question.block, 0).next
+    if slot.hour == hour and @question.block.contains(slot.prefix) {
+      return Cursor {
+        group: slot.prefix.group(@question.length),
+        first: slot.hour,
+        last: slot.hour,
+      }
     }
 
     hour = max(slot.hour, hour + 1)
@@ -68,8 +70,8 @@ fn Question.cursor_from(self, start: Int) -> Cursor? {
 }
 
 // How many of the hours had flows in the block.
-pub fn Question.count_hours(self) -> Size {
-  var count = 0, start: Int = @first
+pub fn Reader.count_hours(self) -> Size {
+  var count = 0, start: Int = @question.first
   while @cursor_from(start) is some(cursor) {
     count += 1
     start = cursor.last + 1
@@ -79,12 +81,12 @@ pub fn Question.count_hours(self) -> Size {
 }
 
 // Shares the hours among `count` cursors. The last takes any that are new since they were counted.
-fn Question.place_cursors(self, count: Size, hours_each: Positive) -> List<Cursor> {
+fn Reader.place_cursors(self, count: Size, hours_each: Positive) -> List<Cursor> {
   claim if succeeds {
-    every cursor in result { cursor.group.is_group(@length) }
+    every cursor in result { cursor.group.is_group(@question.length) }
   }
 
-  var cursors = List<Cursor>(), placed = 0, start: Int = @first
+  var cursors = List<Cursor>(), placed = 0, start: Int = @question.first
   cursors.reserve(count)
   while @cursor_from(start) is some(next) {
     if placed % hours_each == 0 and cursors.size < count {
@@ -101,7 +103,7 @@ fn Question.place_cursors(self, count: Size, hours_each: Positive) -> List<Curso
 }
 
 // Returns the group's traffic in that hour, if it had flows, and the slot that comes after it.
-fn Question.read_hour(self, group: Prefix, hour: Hour, page_size: Positive) -> (Total?, Slot?) {
+fn Reader.read_hour(self, group: Prefix, hour: Hour, page_size: Positive) -> (Total?, Slot?) {
   claim if succeeds and result.1 is some(slot) and slot.hour == hour {
     group <= slot.prefix and not slot.prefix.lies_in(group)
   }
@@ -110,7 +112,7 @@ fn Question.read_hour(self, group: Prefix, hour: Hour, page_size: Positive) -> (
   while start.hour == hour and group.contains(start.prefix) {
     page = @read_page(start, group, page_size)
     for row in page.rows {
-      if @left_out.any(block => block.contains(row.slot.prefix)) { continue }
+      if @question.left_out.any(block => block.contains(row.slot.prefix)) { continue }
       sum = row.total.plus(sum else Total {})
     }
 
@@ -121,10 +123,10 @@ fn Question.read_hour(self, group: Prefix, hour: Hour, page_size: Positive) -> (
 }
 
 // Adds the cursor's hours to the group that it's at, and moves it to its next group if it has one.
-fn Question.advance(self, cursor: Cursor, edit group: Group?, page_size: Positive) -> Cursor? {
-  proved require cursor.group.is_group(@length)
+fn Reader.advance(self, cursor: Cursor, edit group: Group?, page_size: Positive) -> Cursor? {
+  proved require cursor.group.is_group(@question.length)
   claim if succeeds and result is some(moved) {
-    cursor.group < moved.group and moved.group.is_group(@length)
+    cursor.group < moved.group and moved.group.is_group(@question.length)
   }
 
   claim group == old group or group?.prefix == cursor.group
@@ -133,13 +135,13 @@ fn Question.advance(self, cursor: Cursor, edit group: Group?, page_size: Positiv
   while hour <= cursor.last {
     (sum, after) = @read_hour(cursor.group, Hour(hour), page_size)
     if sum is some(traffic) {
-      group = ranking.add_hour(group, cursor.group, Hour(hour), traffic, @measure)
+      group = ranking.add_hour(group, cursor.group, Hour(hour), traffic, @question.measure)
     }
 
     slot = after else break
-    if slot.hour == hour and @block.contains(slot.prefix) {
-      proof prefix.groups_are_in_order(cursor.group, slot.prefix, @length)
-      found = slot.prefix.group(@length)
+    if slot.hour == hour and @question.block.contains(slot.prefix) {
+      proof prefix.groups_are_in_order(cursor.group, slot.prefix, @question.length)
+      found = slot.prefix.group(@question.length)
       next = min(found, next else found)
     }
 
@@ -149,8 +151,15 @@ fn Question.advance(self, cursor: Cursor, edit group: Group?, page_size: Positiv
   Cursor { ..cursor, group: try next }
 }
 
-fn Question.merge(self, take placed: List<Cursor>, page_size: Positive) -> Ranking {
-  proved require every cursor in placed { cursor.group.is_group(@length) }
+const steps_per_turn = 128
+
+// `read_page` lets other tasks run only once this one has had a whole millisecond. If a dozen
+// rankings each took that long, the routers' socket would overflow between its turns. So a merge
+// ends its turn after about a tenth of that.
+fn end_turn_early() { _ = tasks.sleep(0s) }
+
+fn Reader.merge(self, take placed: List<Cursor>, page_size: Positive) -> Ranking {
+  proved require every cursor in placed { cursor.group.is_group(@question.length) }
   claim if succeeds { result.adds_up() }
 
   // No group is ranked twice, or in parts, whatever is counted between two pages.
@@ -159,10 +168,10 @@ fn Question.merge(self, take placed: List<Cursor>, page_size: Positive) -> Ranki
   }
 
   var cursors = Heap.of(placed, (a, b) => a < b)
-  var contest = Contest.new(@places), group: Group? = none, steps = 0
+  var contest = Contest.new(@question.places), group: Group? = none, steps = 0
   while cursors.pop((a, b) => a < b) is some(cursor) {
     invariant is_heap(cursors.items(), (a, b) => a < b)
-    invariant every each in cursors.items() { each.group.is_group(@length) }
+    invariant every each in cursors.items() { each.group.is_group(@question.length) }
     invariant every each in cursors.items() {
       every done in contest.entered { done.prefix < each.group }
     }
@@ -181,19 +190,19 @@ fn Question.merge(self, take placed: List<Cursor>, page_size: Positive) -> Ranki
     }
 
     steps += 1
-    if steps % steps_per_turn == 0 { _ = tasks.sleep(0s) }
+    if steps % steps_per_turn == 0 { end_turn_early() }
   }
 
   contest.finish()
 }
 
 // `hours` is what `count_hours` returned.
-pub fn Question.rank(self, hours: Size, sizes: Sizes = Sizes {}) -> Ranking {
+pub fn Reader.rank(self, hours: Size, sizes: Sizes = Sizes {}) -> Ranking {
   claim if succeeds { result.adds_up() }
 
   hours_each = max(hours.ceil_div(sizes.max_cursors), 1)
   loop {
-    first_read = max(@first, Store.cutoff().first_kept)
+    first_read = max(@question.first, Store.cutoff().first_kept)
     found = @merge(@place_cursors(hours.ceil_div(hours_each), hours_each), sizes.page_size)
 
     // Otherwise the groups that were read first have hours that the others lack.

@@ -47,6 +47,11 @@ fn count(sequence: Size, flows: [Flow]) {
   _ = Store.count([Report { id, flows }]) catch _ { panic("it wasn't counted") }
 }
 
+fn Question.rank(self, sizes: Sizes = Sizes {}) -> Ranking {
+  reader = Reader { question: self, lane: :open }
+  reader.rank(reader.count_hours(), sizes)
+}
+
 // ## A plain version, from the ticket's words and std's networks
 
 fn network(kept_as: Prefix) -> Net { addr.parse_net("{kept_as}") else panic("not a network") }
@@ -148,8 +153,8 @@ test "a ranking is what the plain version gives, however its pages and cursors f
           }
 
           expected = question.plain_ranking(flows)
-          expect question.rank(question.count_hours()) == expected
-          expect question.rank(question.count_hours(), Sizes { page_size, max_cursors }) == expected
+          expect question.rank() == expected
+          expect question.rank(Sizes { page_size, max_cursors }) == expected
         }
       }
     }
@@ -189,7 +194,7 @@ test "a ranking has all that came before it, and nothing twice, while reports ar
   with wal.Wal = take journal, Store = take books {
     count(0, before)
     (found, _) = tasks.all(
-      () => question.rank(question.count_hours(), Sizes { page_size, max_cursors }),
+      () => question.rank(Sizes { page_size, max_cursors }),
       () => {
         for i in before.size..flows.size {
           _ = tasks.sleep(0s)
@@ -250,7 +255,7 @@ test "a ranking that a drop overtakes has all of the dropped hours or none of th
   with wal.Wal = take journal, Store = take books {
     count(0, flows)
     (found, _) = tasks.all(
-      () => question.rank(question.count_hours()),
+      () => question.rank(),
       () => {
         while Store.block_rows_from.calls.size < pages_before_drop { _ = tasks.sleep(0s) }
         _ = Store.journal_and_drop_before(hours[first_kept])
@@ -282,10 +287,11 @@ test "a drop that removes no total doesn't make a ranking start again" {
   (books, journal) = store.open("data", lengths)
   with wal.Wal = take journal, Store = take books {
     count(0, flows)
-    alone = question.rank(1)
+    reader = Reader { question, lane: :open }
+    alone = reader.rank(1)
     pages = Store.block_rows_from.calls.size
     _ = tasks.all(
-      () => { expect question.rank(1) == alone },
+      () => { expect reader.rank(1) == alone },
       () => {
         while Store.block_rows_from.calls.size == pages { _ = tasks.sleep(0s) }
         expect Store.journal_and_drop_before(9) == 0

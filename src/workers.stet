@@ -4,29 +4,32 @@
 // connections' long replies, and ends it if it holds much while memory is nearly full. The same
 // goes for any pool's tasks, so these are plain ones.
 //
-// Rankings that give way have workers and memory of their own, so they never hold what an open
-// connection's ranking is waiting for.
+// Each lane has workers and memory of its own, so a ranking that gives way never holds what an open
+// one is waiting for.
 import net
 import runtime
 import tasks
 import server/mailbox { Mailbox }
 import server/slots
-import ./priority
+import ./priority { Lane }
 import ./ranking { Ranking }
-import ./top { Canceled, Question }
+import ./top { Canceled, Question, Reader }
 
 const worker_count = 32
 
-// Reports are refused at 70% of the memory limit, and connections are ended at 87%.
-const share_of_memory = 16  // That is, a sixteenth.
-const share_when_giving_way = 32
+// The name of each lane's memory, and its share of the limit, where 16 means a sixteenth. Reports
+// are refused at 70% of the limit, and connections are ended at 87%.
+table memory_of(lane: Lane) -> (Str, Size) {
+  :open       => ("rankings", 16)
+  :giving_way => ("rankings giving way", 32)
+}
 
 // A ranking that needs no more than this doesn't wait for memory.
 const small_ranking_bytes = 32 << 10
 
 // The hours are counted first, since they say how much memory the ranking needs.
 pub type Step = count_hours | rank(hours: Size)
-pub data Job { client: net.ConnId, question: Question, step: Step }
+pub data Job { client: net.ConnId, reader: Reader, step: Step }
 
 // It's cut short by the client's leaving, or by a shutdown.
 pub type Outcome = hours(Size) | ranking(Frozen<Ranking>) | cut_short
@@ -37,34 +40,32 @@ pub shared port JobsGivingWay = Mailbox<Job, Outcome>
 fn Job.work(self) -> Outcome {
   {
     match @step {
-      :count_hours => Outcome.hours(@question.count_hours())
-      :rank(hours) => :ranking(Frozen.of(@question.rank(hours)))
+      :count_hours => Outcome.hours(@reader.count_hours())
+      :rank(hours) => :ranking(Frozen.of(@reader.rank(hours)))
     }
   } catch Canceled(_) {
     :cut_short
   }
 }
 
-fn run_workers(jobs: port Mailbox<Job, Outcome>, work: concurrent fn(Job) -> Outcome) {
+fn run_workers(jobs: port Mailbox<Job, Outcome>) {
   tasks.each_index(worker_count, _ => {
-    while mailbox.receive(jobs) is some((ticket, job)) { jobs.reply(ticket, work(job)) }
+    while mailbox.receive(jobs) is some((ticket, job)) {
+      jobs.reply(ticket, job.reader.lane.run(job.client, () => job.work()))
+    }
   })
 }
 
 // Runs until it's canceled.
 pub fn run() {
-  _ = tasks.all(
-    () => run_workers(OpenJobs, job => priority.while_open(job.client, () => job.work())),
-    () => run_workers(JobsGivingWay, job => priority.until_reset(job.client, () => job.work())),
-  )
+  _ = tasks.all(() => run_workers(OpenJobs), () => run_workers(JobsGivingWay))
 }
 
 // A call fails only if this task or the workers have been canceled.
 fn Job.wait_for_worker(self) -> Outcome {
-  if @question.gives_way {
-    mailbox.call(JobsGivingWay, self, is_read_only: true) catch _ { :cut_short }
-  } else {
-    mailbox.call(OpenJobs, self, is_read_only: true) catch _ { :cut_short }
+  match @reader.lane {
+    :open => mailbox.call(OpenJobs, self, is_read_only: true) catch _ { :cut_short }
+    :giving_way => mailbox.call(JobsGivingWay, self, is_read_only: true) catch _ { :cut_short }
   }
 }
 
@@ -76,19 +77,13 @@ fn Job.rank_and_send<E>(self, send: fn(Ranking) fails E) -> Bool fails E {
 }
 
 // Returns false if it was cut short before anything was sent.
-fn try_ranking<E>(client: net.ConnId, question: Question, send: fn(Ranking) fails E) -> Bool
-    fails E {
-  :hours(hours) = Job { client, question, step: :count_hours }.wait_for_worker() else return false
-  job = Job { client, question, step: :rank(hours) }
-  bytes = question.memory_needed(hours)
+fn try_ranking<E>(client: net.ConnId, reader: Reader, send: fn(Ranking) fails E) -> Bool fails E {
+  :hours(hours) = Job { client, reader, step: :count_hours }.wait_for_worker() else return false
+  job = Job { client, reader, step: :rank(hours) }
+  bytes = reader.question.memory_needed(hours)
   if bytes <= small_ranking_bytes { return job.rank_and_send(send) }
 
-  (key, share) = if question.gives_way {
-    ("rankings giving way", share_when_giving_way)
-  } else {
-    ("rankings", share_of_memory)
-  }
-
+  (key, share) = memory_of(reader.lane)
   budget = (runtime.read(:memory_limit) else Size.largest()) / share
   slots.run_when_free_by_size(key, bytes, budget, forever, () => job.rank_and_send(send)) else false
 }
@@ -97,6 +92,9 @@ fn try_ranking<E>(client: net.ConnId, question: Question, send: fn(Ranking) fail
 // starts again among those that give way.
 pub fn with_ranking<E>(client: net.ConnId, question: Question, send: fn(Ranking) fails E)
     fails E | Canceled {
-  if try_ranking(client, question, send) { return }
-  if not try_ranking(client, Question { ..question, gives_way: true }, send) { fail Canceled {} }
+  for lane in [Lane.open, :giving_way] {
+    if try_ranking(client, Reader { question, lane }, send) { return }
+  }
+
+  fail Canceled {}
 }
