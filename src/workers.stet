@@ -31,28 +31,28 @@ const small_ranking_bytes = 32 << 10
 pub type Step = count_hours | rank(hours: Size)
 pub data Job { client: net.ConnId, reader: Reader, step: Step }
 
-// It's cut short by the client's leaving, or by a shutdown.
-pub type Outcome = hours(Size) | ranking(Frozen<Ranking>) | cut_short
+// A job that's cut short, by the client's leaving or by a shutdown, has no outcome.
+pub type Outcome = hours(Size) | ranking(Frozen<Ranking>)
 
-pub shared port OpenJobs = Mailbox<Job, Outcome>
-pub shared port JobsGivingWay = Mailbox<Job, Outcome>
+pub shared port OpenJobs = Mailbox<Job, Outcome?>
+pub shared port JobsGivingWay = Mailbox<Job, Outcome?>
 
-fn Job.work(self) -> Outcome {
-  {
-    match @step {
-      :count_hours => Outcome.hours(@reader.count_hours())
-      :rank(hours) => :ranking(Frozen.of(@reader.rank(hours)))
-    }
-  } catch Canceled(_) {
-    :cut_short
+fn Job.work(self) -> Outcome fails Canceled {
+  claim if succeeds { (result is :hours(_)) == (@step is :count_hours) }
+
+  match @step {
+    :count_hours => :hours(@reader.count_hours())
+    :rank(hours) => :ranking(Frozen.of(@reader.rank(hours)))
   }
 }
 
-fn run_workers(jobs: port Mailbox<Job, Outcome>) {
+fn Job.work_in_lane(self) -> Outcome? {
+  @reader.lane.run(@client, () => some(@work()) catch Canceled(_) { none })
+}
+
+fn run_workers(jobs: port Mailbox<Job, Outcome?>) {
   tasks.each_index(worker_count, _ => {
-    while mailbox.receive(jobs) is some((ticket, job)) {
-      jobs.reply(ticket, job.reader.lane.run(job.client, () => job.work()))
-    }
+    while mailbox.receive(jobs) is some((ticket, job)) { jobs.reply(ticket, job.work_in_lane()) }
   })
 }
 
@@ -62,23 +62,25 @@ pub fn run() {
 }
 
 // A call fails only if this task or the workers have been canceled.
-fn Job.wait_for_worker(self) -> Outcome {
+fn Job.wait_for_worker(self) -> Outcome? {
   match @reader.lane {
-    :open => mailbox.call(OpenJobs, self, is_read_only: true) catch _ { :cut_short }
-    :giving_way => mailbox.call(JobsGivingWay, self, is_read_only: true) catch _ { :cut_short }
+    :open => mailbox.call(OpenJobs, self, is_read_only: true) catch _ { none }
+    :giving_way => mailbox.call(JobsGivingWay, self, is_read_only: true) catch _ { none }
   }
 }
 
 // Returns false if the ranking was cut short.
 fn Job.rank_and_send<E>(self, send: fn(Ranking) fails E) -> Bool fails E {
-  :ranking(found) = @wait_for_worker() else return false
+  outcome = @wait_for_worker() else return false
+  :ranking(found) = outcome else panic("the outcome of ranking is a ranking")
   send(found)
   true
 }
 
 // Returns false if it was cut short before anything was sent.
 fn try_ranking<E>(client: net.ConnId, reader: Reader, send: fn(Ranking) fails E) -> Bool fails E {
-  :hours(hours) = Job { client, reader, step: :count_hours }.wait_for_worker() else return false
+  outcome = Job { client, reader, step: :count_hours }.wait_for_worker() else return false
+  :hours(hours) = outcome else panic("the outcome of counting hours is their number")
   job = Job { client, reader, step: :rank(hours) }
   bytes = reader.question.memory_needed(hours)
   if bytes <= small_ranking_bytes { return job.rank_and_send(send) }
@@ -92,9 +94,6 @@ fn try_ranking<E>(client: net.ConnId, reader: Reader, send: fn(Ranking) fails E)
 // starts again among those that give way.
 pub fn with_ranking<E>(client: net.ConnId, question: Question, send: fn(Ranking) fails E)
     fails E | Canceled {
-  for lane in [Lane.open, :giving_way] {
-    if try_ranking(client, Reader { question, lane }, send) { return }
-  }
-
-  fail Canceled {}
+  if try_ranking(client, Reader { question, lane: :open }, send) { return }
+  if not try_ranking(client, Reader { question, lane: :giving_way }, send) { fail Canceled {} }
 }
