@@ -1,11 +1,13 @@
-// An operator's connection. README.md lists the commands.
+// Answers the commands on an operator's connection.
 import net
 import tasks
 import server/listener { Connection }
+import ./commands { Command }
 import ./hour { Hour }
 import ./ledger { Total }
 import ./prefix { Lengths, Prefix }
-import ./ranking { Group, Measure, Places, Ranking, Tally }
+import ./ranking { Group, Measure, Ranking, Tally }
+import ./refusal { Refusal }
 import ./sequences { Sequence, Summary }
 import ./store { Store }
 import ./top { Question }
@@ -22,102 +24,6 @@ const page_size = 512
 const ranking_page_size = 64
 
 pub const options = listener.Options { files_per_connection: 0, memory_per_connection: 256 << 10 }
-
-type Query = hour(Hour) | prefix(Prefix) | exporters | gaps(Exporter) | top(Question) | forget(Hour)
-
-// None of these repeats what the operator typed, which might be an address.
-table Refusal      | message: Str {
-  unknown_command  | "no such command"
-  bad_hour         | "an hour looks like 2027-01-07T09"
-  bad_prefix       | "a prefix looks like 10.1.0.0/16, with no bits set past its length"
-  too_narrow       | "totals aren't kept for so long a prefix"
-  unknown_exporter | "no report has been counted from that exporter"
-  disk_failing     | "the disk is failing, so try again later"
-  hour_dropped     | "that hour was dropped while it was being listed"
-  hours_dropped    | "hours were dropped while they were being listed"
-
-  // The parts of a TOP command. These give no examples, since one might be just what was typed.
-  bad_count        | "the count must be a number from one to ten thousand"
-  bad_measure      | "the measure must be sent, received or total"
-  bad_first        | "the first hour must be YYYY-MM-DDTHH, and one that a flow can have"
-  bad_last         | "the last hour must be YYYY-MM-DDTHH, and one that a flow can have"
-  hours_swapped    | "the first hour is after the last"
-  bad_block        | "the block must be an address and a length, with no bits set past that length"
-  narrow_block     | "the block is longer than the prefixes that are kept"
-  bad_length       | "the length must be a slash and a number, from the block's own to the one that's kept"
-  not_except       | "only EXCEPT may follow the length"
-  empty_except     | "EXCEPT needs at least one block"
-  bad_except       | "an EXCEPT block must be an address and a length, with no bits set past that length"
-  narrow_except    | "an EXCEPT block is longer than the prefixes that are kept"
-
-  // The parts of a FORGET command, which give no examples either.
-  not_before       | "the second word must be BEFORE"
-  bad_first_kept   | "the hour must be YYYY-MM-DDTHH, and one that a flow can have"
-  after_first_kept | "nothing may follow the hour"
-  future_hour      | "the hour is later than the collector's clock"
-  long_forget      | "the line is too long"
-}
-
-fn parse_exporter(text: Str) -> Exporter? { Exporter.of(try text.to_u64()) }
-
-fn parse_block(text: Str, lengths: Lengths, malformed: Refusal, too_narrow: Refusal) -> Prefix
-    fails Refusal {
-  prefix.parse_block(text, lengths) catch e {
-    fail match e {
-      :malformed => malformed
-      :too_narrow => too_narrow
-    }
-  }
-}
-
-fn parse_places(text: Str) -> Places? { Places.of(try text.to_u64()) }
-
-// Reads the words after TOP. A part that's missing is refused as an empty one.
-fn parse_question(words: [Str], lengths: Lengths) -> Question fails Refusal {
-  places = parse_places(words.get(0) else "") else fail :bad_count
-  measure = Measure.from_name(words.get(1) else "") else fail :bad_measure
-  first = hour.parse(words.get(2) else "") else fail :bad_first
-  last = hour.parse(words.get(3) else "") else fail :bad_last
-  if first > last { fail :hours_swapped }
-  block = parse_block(words.get(4) else "", lengths, :bad_block, :narrow_block)
-  length = prefix.parse_group_length(words.get(5) else "", block, lengths) else fail :bad_length
-  left_out: List<Prefix> = match words[6..] {
-    [] => []
-    ["EXCEPT"] => fail :empty_except
-    ["EXCEPT", ..] =>
-      words[7..].map(text => parse_block(text, lengths, :bad_except, :narrow_except))
-    else => fail :not_except
-  }
-
-  Question { places, measure, first, last, block, length, left_out }
-}
-
-// Reads the words after FORGET.
-fn parse_first_kept(words: [Str]) -> Hour fails Refusal {
-  if words.first() != "BEFORE" { fail :not_before }
-  first_kept = hour.parse(words.get(1) else "") else fail :bad_first_kept
-  if words.size > 2 { fail :after_first_kept }
-  first_kept
-}
-
-fn parse_query(line: [u8], lengths: Lengths) -> Query fails Refusal {
-  // Bytes that aren't text just make their part of these commands wrong.
-  if line.words().first() == "TOP" {
-    return :top(parse_question(line.utf8_lossy().words().list()[1..], lengths))
-  }
-
-  if line.words().first() == "FORGET" {
-    return :forget(parse_first_kept(line.utf8_lossy().words().list()[1..]))
-  }
-
-  match (line.utf8() else fail :unknown_command).words().list() {
-    ["HOUR", text] => :hour(hour.parse(text) else fail :bad_hour)
-    ["PREFIX", text] => :prefix(parse_block(text, lengths, :bad_prefix, :too_narrow))
-    ["EXPORTERS"] => :exporters
-    ["GAPS", text] => :gaps(parse_exporter(text) else fail :unknown_exporter)
-    else => fail :unknown_command
-  }
-}
 
 fn let_others_run() {
   if not tasks.yield_now() { fail listener.EndReason.aborted }
@@ -162,7 +68,7 @@ fn list_hour(edit connection: Connection, wanted: Hour) {
     if rows.size < page_size { return }
 
     // END would pass off part of the hour as all of it.
-    if Store.cutoff().has_emptied(wanted) { refuse_as_dropped(:hour_dropped) }
+    if Store.cutoff().has_emptied(wanted) { refuse_as_dropped(:hour_overtaken) }
     after = rows[page_size - 1].slot.prefix
   }
 }
@@ -176,7 +82,7 @@ fn list_prefix(edit connection: Connection, block: Prefix) {
 
     // A drop that has passed this hour leaves a hole after the lines so far, which it also dropped.
     if Hour.of(next + 1) is some(unread) and Store.cutoff().has_emptied(unread) {
-      if has_sent { refuse_as_dropped(:hours_dropped) }
+      if has_sent { refuse_as_dropped(:prefix_overtaken) }
       lines.clear()
     }
   }
@@ -198,7 +104,7 @@ fn list_exporters(edit connection: Connection) {
 fn list_gaps(edit connection: Connection, exporter: Exporter) {
   var after: Sequence = 0
   loop {
-    gaps = Store.gaps_above(exporter, after, page_size) else fail Refusal.unknown_exporter
+    gaps = Store.gaps_above(exporter, after, page_size) else fail Refusal.gaps_unknown_exporter
 
     // An empty page waits too, since it may be empty thanks to a report that isn't saved yet.
     send_page(edit connection, gaps.map(gap => "first={gap.first} last={gap.last}"))
@@ -254,20 +160,20 @@ fn forget(edit connection: Connection, first_kept: Hour) {
 
   claim before store.wait_until_saved() { Store.journal_and_drop_before returned _ }
 
-  if hour.start(first_kept) > Clock.now() { fail Refusal.future_hour }
+  if hour.start(first_kept) > Clock.now() { fail Refusal.forget_future_hour }
   hours = Store.journal_and_drop_before(first_kept) catch _ { fail Refusal.disk_failing }
   send_page(edit connection, ["forgot hours={hours}"])
 }
 
 fn send_end(edit connection: Connection) { connection.send("END\n") }
 
-fn answer(edit connection: Connection, query: Query) {
+fn answer(edit connection: Connection, command: Command) {
   claim never uses Connection.send except [send_page, send_ranking, send_end]
   claim before send_end(_) {
-    if query is :forget(first_kept) { forget(_, first_kept) returned _ }
+    if command is :forget(first_kept) { forget(_, first_kept) returned _ }
   }
 
-  match query {
+  match command {
     :hour(wanted) => list_hour(edit connection, wanted)
     :prefix(block) => list_prefix(edit connection, block)
     :exporters => list_exporters(edit connection)
@@ -285,7 +191,7 @@ fn read_line(edit connection: Connection) -> List<u8> {
     start = connection.buffered().first_items(max_line_size + 1)
     if start.words().first() != "FORGET" { fail listener.EndReason.too_long }
     connection.skip_line()
-    fail Refusal.long_forget
+    fail Refusal.line_too_long
   }
 }
 
@@ -294,9 +200,9 @@ pub fn handle_connection(edit connection: Connection, lengths: Lengths) {
     connection.mark_idle()
     answer(
       edit connection,
-      parse_query(read_line(edit connection), lengths),
+      commands.parse(read_line(edit connection), lengths),
     ) catch Refusal(refusal) {
-      connection.send("ERR {refusal.message}\n")
+      connection.send(refusal.reply())
 
       // The client may be speaking some other protocol.
       if refusal is :unknown_command { return }
@@ -307,7 +213,7 @@ pub fn handle_connection(edit connection: Connection, lengths: Lengths) {
 pub fn send_goodbye(socket: net.Conn, reason: listener.EndReason) {
   match reason {
     :full => _ = Net.write(socket, "ERR too many connections\n")
-    :too_long => _ = Net.write(socket, "ERR the line is too long\n")
+    :too_long => _ = Net.write(socket, Refusal.line_too_long.reply())
     :draining | :idle | :stopped(_) | :closed | :aborted => {}
   }
 }
