@@ -14,6 +14,28 @@ pub type Command =
   | top(Question)
   | forget(Hour)
 
+// A command's first word. If a line `must_be_text` and isn't, it's no command. Otherwise such bytes
+// just make their own part wrong. A line that's too long ends the connection, unless its verb
+// `survives_long_line`.
+table Verb  | word: Str   | must_be_text: Bool | survives_long_line: Bool {
+  hour      | "HOUR"      | true               | false
+  prefix    | "PREFIX"    | true               | false
+  exporters | "EXPORTERS" | true               | false
+  gaps      | "GAPS"      | true               | false
+  top       | "TOP"       | false              | false
+  forget    | "FORGET"    | false              | true
+}
+
+fn verb_of(line: [u8]) -> Verb? {
+  word = try line.words().first()
+  Verb.all.first_where(verb => verb.word == word)
+}
+
+// Whether the connection stays open after a line that's too long, and begins with `start`.
+pub fn survives_long_line(start: [u8]) -> Bool {
+  verb_of(start) is some(verb) and verb.survives_long_line
+}
+
 fn parse_exporter(text: Str) -> Exporter? { Exporter.of(try text.to_u64()) }
 
 fn parse_block(text: Str, lengths: Lengths, malformed: Refusal, too_narrow: Refusal) -> Prefix
@@ -57,20 +79,17 @@ fn parse_first_kept(words: [Str]) -> Hour fails Refusal {
 }
 
 pub fn parse(line: [u8], lengths: Lengths) -> Command fails Refusal {
-  // Bytes that aren't text just make their part of these commands wrong.
-  if line.words().first() == "TOP" {
-    return :top(parse_question(line.utf8_lossy().words().list()[1..], lengths))
-  }
-
-  if line.words().first() == "FORGET" {
-    return :forget(parse_first_kept(line.utf8_lossy().words().list()[1..]))
-  }
-
-  match (line.utf8() else fail :unknown_command).words().list() {
-    ["HOUR", text] => :hour(hour.parse(text) else fail :hour_malformed)
-    ["PREFIX", text] => :prefix(parse_block(text, lengths, :prefix_malformed, :prefix_too_narrow))
-    ["EXPORTERS"] => :exporters
-    ["GAPS", text] => :gaps(parse_exporter(text) else fail :gaps_unknown_exporter)
+  verb = verb_of(line) else fail :unknown_command
+  if verb.must_be_text and line.utf8() is none { fail :unknown_command }
+  text = line.utf8_lossy()
+  words = text.words().list()
+  match (verb, words[1..]) {
+    (:hour, [word]) => :hour(hour.parse(word) else fail :hour_malformed)
+    (:prefix, [word]) => :prefix(parse_block(word, lengths, :prefix_malformed, :prefix_too_narrow))
+    (:exporters, []) => :exporters
+    (:gaps, [word]) => :gaps(parse_exporter(word) else fail :gaps_unknown_exporter)
+    (:top, rest) => :top(parse_question(rest, lengths))
+    (:forget, rest) => :forget(parse_first_kept(rest))
     else => fail :unknown_command
   }
 }

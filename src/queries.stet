@@ -185,11 +185,10 @@ fn answer(edit connection: Connection, command: Command) {
   send_end(edit connection)
 }
 
-// A line that's too long ends the connection, unless it's a mistake in a FORGET command.
 fn read_line(edit connection: Connection) -> List<u8> {
   connection.read_line(max_line_size) catch :too_long {
     start = connection.buffered().first_items(max_line_size + 1)
-    if start.words().first() != "FORGET" { fail listener.EndReason.too_long }
+    if not commands.survives_long_line(start) { fail listener.EndReason.too_long }
     connection.skip_line()
     fail Refusal.line_too_long
   }
