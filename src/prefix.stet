@@ -22,8 +22,11 @@ pub type V4Length = Int where 0 <= it < 32
 pub type V6Length = Int where 0 <= it < 128
 pub data Lengths { v4: V4Length, v6: V6Length }
 
+// The length of a prefix, a block or a group, in either family.
+pub type Length = Int where 0 <= it < 128
+
 // An IPv4 prefix is at the top of `bits`. Prefixes sort by family and then by address.
-pub type Prefix { is_v6: Bool, bits: U128, length: V6Length }
+pub type Prefix { is_v6: Bool, bits: U128, length: Length }
   // No prefix is a full address, or has anything left of one past its length.
   claim @is_v6 or @length < 32
   claim @bits == truncate(@bits, @length)
@@ -42,15 +45,15 @@ spec fn is_set(bits: U128, index: Int) -> Bool {
   }
 }
 
-fn truncate(bits: U128, length: V6Length) -> U128 { bits.bit_and(u128.max_value.shl(128 - length)) }
+fn truncate(bits: U128, length: Length) -> U128 { bits.bit_and(u128.max_value.shl(128 - length)) }
 
-pub proof fn truncating_keeps_just_the_top_bits(bits: U128, length: V6Length, index: Int) {
+pub proof fn truncating_keeps_just_the_top_bits(bits: U128, length: Length, index: Int) {
   require 0 <= index < 128
 
   claim is_set(truncate(bits, length), index) == (index < length and is_set(bits, index))
 }
 
-pub proof fn truncating_twice_changes_nothing(bits: U128, length: V6Length) {
+pub proof fn truncating_twice_changes_nothing(bits: U128, length: Length) {
   claim truncate(truncate(bits, length), length) == truncate(bits, length)
 }
 
@@ -184,7 +187,7 @@ pub fn parse_block(text: Str, lengths: Lengths) -> Prefix fails BlockError {
   Prefix { ..first, bits: truncate(first.bits, own_length), length: own_length }
 }
 
-spec fn host_mask(length: V6Length) -> U128 { u128.max_value.shr(length) }
+spec fn host_mask(length: Length) -> U128 { u128.max_value.shr(length) }
 
 // The highest address in this block, at the top of its bits.
 spec fn Prefix.last(self) -> U128 { @bits.bit_or(host_mask(@length)) }
@@ -216,18 +219,18 @@ pub proof fn contents_are_together(block: Prefix, earlier: Prefix, inside: Prefi
 // ## Groups
 
 // Reads the length of the groups to divide `block` into, such as /20.
-pub fn parse_group_length(text: Str, block: Prefix, lengths: Lengths) -> V6Length? {
+pub fn parse_group_length(text: Str, block: Prefix, lengths: Lengths) -> Length? {
   claim if result is some(bits) {
     block.length <= bits <= if block.is_v6 { lengths.v6 } else { lengths.v4 }
   }
 
-  length = V6Length.of(try (try text.strip_prefix("/")).to_u64())
+  length = Length.of(try (try text.strip_prefix("/")).to_u64())
   longest = if block.is_v6 { lengths.v6 } else { lengths.v4 }
   if length is some(bits) and block.length <= bits <= longest { bits } else { none }
 }
 
 // The block of that length that has this prefix in it. A shorter prefix is a group of its own.
-pub fn Prefix.group(self, length: V6Length) -> Prefix {
+pub fn Prefix.group(self, length: Length) -> Prefix {
   claim @lies_in(result) and result.length == min(@length, length)
   claim result.is_group(length)
 
@@ -237,10 +240,10 @@ pub fn Prefix.group(self, length: V6Length) -> Prefix {
   group
 }
 
-pub spec fn Prefix.is_group(self, length: V6Length) -> Bool { @length <= length }
+pub spec fn Prefix.is_group(self, length: Length) -> Bool { @length <= length }
 
 // Once prefixes that are read in order have left a group, they never come back to it.
-pub proof fn groups_are_in_order(group: Prefix, later: Prefix, length: V6Length) {
+pub proof fn groups_are_in_order(group: Prefix, later: Prefix, length: Length) {
   require group.is_group(length), group <= later, not later.lies_in(group)
 
   claim group < later.group(length)

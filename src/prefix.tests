@@ -69,7 +69,7 @@ expect block(
 
 expect block(each("", "campus", "10.1.2.3/24", "10.0.0.0/33", "::/129")) fails :malformed
 
-fn group_of(address: Str, length: V6Length) -> Text {
+fn group_of(address: Str, length: Length) -> Text {
   "{Prefix.of(read_address(router.address(address), 0), Lengths { v4: 24, v6: 48 }).group(length)}"
 }
 
@@ -80,7 +80,7 @@ expect group_of("2001:db8:1f::1", 44) == "2001:db8:10::/44"
 expect group_of("2002:c000:24d::1", 44) == "2002:c000:200::/40"
 expect group_of("2002:c000:24d::1", 32) == "2002:c000::/32"
 
-fn group_length(text: Str, within: Str) -> V6Length? {
+fn group_length(text: Str, within: Str) -> Length? {
   lengths = Lengths { v4: 24, v6: 48 }
   parse_group_length(text, parse_block(within, lengths) catch _ { panic("not a block") }, lengths)
 }
@@ -94,7 +94,7 @@ test "a group's length runs from its block's to the one that's kept for the fami
   )
   for length in 0..=130 {
     expect group_length("/{length}", within)
-      == if shortest <= length <= longest { V6Length(length) } else { none }
+      == if shortest <= length <= longest { Length(length) } else { none }
   }
 }
 

@@ -7,7 +7,7 @@
 import tasks
 import ./hour { Hour }
 import ./ledger { BlockPage, Slot, Total }
-import ./prefix { Prefix, V6Length }
+import ./prefix { Length, Prefix }
 import ./priority { Lane }
 import ./ranking { Contest, Group, Measure, Places, Ranking }
 import ./store { Store }
@@ -19,7 +19,7 @@ pub data Question {
   first: Hour,
   last: Hour,
   block: Prefix,
-  length: V6Length,
+  length: Length,
   left_out: List<Prefix>,
 }
 

@@ -148,7 +148,7 @@ test "a ranking is what the plain version gives, however its pages and cursors f
             first,
             last,
             block: block(text),
-            length: V6Length(length),
+            length: Length(length),
             left_out: left_out.map(number => block(blocks[number])),
           }
 

@@ -10,12 +10,12 @@ spec fn is_masked(bits: U128, mask: U128) -> Bool {
   is_within(mask.shr(1), mask) and bits.bit_and(mask.bit_not()) == bits
 }
 
-proof fn masks_truncate(bits: U128, length: V6Length) {
+proof fn masks_truncate(bits: U128, length: Length) {
   claim truncate(bits, length) == bits.bit_and(host_mask(length).bit_not())
   claim is_within(host_mask(length).shr(1), host_mask(length))
 }
 
-proof fn longer_masks_less(length: V6Length, other: V6Length) {
+proof fn longer_masks_less(length: Length, other: Length) {
   claim (length <= other) == is_within(host_mask(other), host_mask(length))
 }
 
@@ -45,7 +45,7 @@ proof fn containing_is_covering(block: Prefix, other: Prefix) {
   masked_ranges_nest(block.bits, host_mask(block.length), other.bits, host_mask(other.length))
 }
 
-proof fn shorter_cut_wins(bits: U128, short: V6Length, long: V6Length) {
+proof fn shorter_cut_wins(bits: U128, short: Length, long: Length) {
   require short <= long
 
   claim truncate(truncate(bits, long), short) == truncate(bits, short)
@@ -65,7 +65,7 @@ proof fn truncating_commutes_with_unmapping(bits: U128, length: V4Length) {
   claim truncate(bits.shl(96), length) == truncate(bits, 96 + length).shl(96)
 }
 
-proof fn truncating_keeps_the_range(bits: U128, length: V6Length) {
+proof fn truncating_keeps_the_range(bits: U128, length: Length) {
   claim if length >= 16 { (truncate(bits, length).high >> 48) == (bits.high >> 48) }
   claim if length >= 32 { (truncate(bits, length).high >> 32) == (bits.high >> 32) }
 }
