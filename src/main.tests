@@ -6,7 +6,7 @@ import server/scenarios {
   write_bytes,
 }
 import ./hour { Hour }
-import ./router { counted, flow, repeated, report }
+import ./router { counted, flow, flow_in, repeated, report }
 
 with scenarios
 
@@ -22,10 +22,12 @@ fn send(datagram: [u8], router: Str = "router") -> List<u8> {
   write_bytes(router, datagram, 1s).bytes()
 }
 
-// Sends an operator's command on a new connection, and returns the lines of the reply.
-fn ask(command: Str) -> List<Text> {
-  reply = write_bytes("operator", "{command}\n", 1s)
-  scenarios.close("operator")
+// Sends an operator's command on a new connection, and returns the lines that have come within
+// `patience`. Commands that differ can be asked at once.
+fn ask(command: Str, patience: Duration = 1s) -> List<Text> {
+  reply =
+    scenarios.write_bytes_until(command, "{command}\n", patience, sent => sent.contains("END\n"))
+  scenarios.close(command)
   reply.bytes().utf8_lossy().lines().map(line => "{line}")
 }
 
@@ -279,19 +281,15 @@ test "whatever fails, a report that's sent until it's acknowledged counts exactl
 
 // ## Rankings
 
-fn flow_in(hour_of_day: Str, source: Str, destination: Str, bytes: u64) -> List<u8> {
-  flow(source, destination, bytes, at: "2027-01-07T{hour_of_day}:00:00Z")
-}
-
 fn morning_report() -> List<u8> {
   report(7, 1, [
-    flow_in("09", "10.1.1.5", "198.51.100.9", 500),
-    flow_in("09", "10.1.2.5", "198.51.100.9", 300),
-    flow_in("10", "10.1.2.6", "10.1.17.1", 400),
-    flow_in("10", "203.0.113.4", "10.1.33.7", 700),
-    flow_in("11", "10.1.17.2", "203.0.113.4", 300),
-    flow_in("11", "2002:c000:24d::1", "2001:db8:5::1", 90),
-    flow_in("11", "2001:db8:6::1", "2001:db8:5::2", 10),
+    flow_in("2027-01-07T09", "10.1.1.5", "198.51.100.9", 500),
+    flow_in("2027-01-07T09", "10.1.2.5", "198.51.100.9", 300),
+    flow_in("2027-01-07T10", "10.1.2.6", "10.1.17.1", 400),
+    flow_in("2027-01-07T10", "203.0.113.4", "10.1.33.7", 700),
+    flow_in("2027-01-07T11", "10.1.17.2", "203.0.113.4", 300),
+    flow_in("2027-01-07T11", "2002:c000:24d::1", "2001:db8:5::1", 90),
+    flow_in("2027-01-07T11", "2001:db8:6::1", "2001:db8:5::2", 10),
   ])
 }
 
@@ -389,14 +387,15 @@ test "a mistake in a ranking gets one line that names the part, and the connecti
 
     expect write_bytes("operator", concat([" TOP 2 ", [0xff], "\n"]), 1s).bytes()
       == "ERR the measure must be sent, received or total\n"
-    expect ask(top_two) == top_two_reply
+    expect write_bytes("operator", "{top_two}\n", 1s).bytes() == as_sent(top_two_reply)
   })
 }
 
 test "a ranking has a late report and not a repeat, after a crash, and the earlier of tied peaks" {
   after_the_morning(() => {
     expect send(morning_report()) == repeated(7, 1)
-    expect send(report(7, 2, [flow_in("09", "10.1.33.7", "198.51.100.9", 700)])) == counted(7, 2)
+    expect send(report(7, 2, [flow_in("2027-01-07T09", "10.1.33.7", "198.51.100.9", 700)]))
+      == counted(7, 2)
     restart_after(:crash)
     expect ask("TOP 1 total {morning} 10.1.0.0/16 /20") == [
       "10.1.32.0/20 sent=700 received=700 share=42.4% peak=2027-01-07T09 peak_bytes=700",
@@ -409,7 +408,9 @@ test "a ranking has a late report and not a repeat, after a crash, and the earli
 
 test "a ranking's figures can be larger than 64 bits" {
   after_the_morning(() => {
-    flows = ["12", "13", "13"].map(at => flow_in(at, "10.2.0.1", "10.3.0.1", u64.max_value()))
+    flows = ["12", "13", "13"].map(
+      at => flow_in("2027-01-07T{at}", "10.2.0.1", "10.3.0.1", u64.max_value())
+    )
     _ = send(report(7, 3, flows))
     both = "sent=55340232221128654845 received=55340232221128654845"
     expect ask("TOP 1 total 2027-01-07T12 2027-01-07T13 10.0.0.0/8 /8") == [
@@ -438,7 +439,7 @@ test "more operators than there are workers each get their own ranking while rou
     (replies, _) = tasks.all(
       () => tasks.map_index(40, i => {
         count = if i % 2 == 0 { 1 + i } else { 10_000 - i }
-        ask_within(5s, "TOP {count} total {morning} 10.1.0.0/16 /{20 + i % 3}")
+        ask("TOP {count} total {morning} 10.1.0.0/16 /{20 + i % 3}", patience: 5s)
       }),
       () => keep_reporting(5, pace: 1ms, patience: 1s),
     )
@@ -453,17 +454,12 @@ test "more operators than there are workers each get their own ranking while rou
 
 // ## Forgetting
 
-// One flow, in an hour of 2020-03-01.
-fn old_flow(hour_of_day: Str, source: Str, destination: Str, bytes: u64) -> List<u8> {
-  flow(source, destination, bytes, at: "2020-03-01T{hour_of_day}:00:00Z")
-}
-
 fn first_old_report() -> List<u8> {
   report(7, 1, [
-    old_flow("08", "10.1.1.5", "198.51.100.9", 500),
-    old_flow("10", "10.1.2.6", "10.1.17.1", 400),
-    old_flow("10", "2001:db8:6::1", "2001:db8:5::2", 10),
-    old_flow("11", "10.1.17.2", "203.0.113.4", 300),
+    flow_in("2020-03-01T08", "10.1.1.5", "198.51.100.9", 500),
+    flow_in("2020-03-01T10", "10.1.2.6", "10.1.17.1", 400),
+    flow_in("2020-03-01T10", "2001:db8:6::1", "2001:db8:5::2", 10),
+    flow_in("2020-03-01T11", "10.1.17.2", "203.0.113.4", 300),
   ])
 }
 
@@ -471,14 +467,18 @@ fn set_clock(text: Str) {
   scenarios.move_clock((time.parse(text) else panic("not a time")) - Clock.now())
 }
 
-fn with_old_hours(scene: fn()) {
+// Exporter 7's first report is `first`, its second is missing, and its third has one flow.
+fn after_two_old_reports(first: [u8], scene: fn()) {
   with_collector(() => {
     set_clock("2027-01-07T09:30:00Z")
-    expect send(first_old_report()) == counted(7, 1)
-    expect send(report(7, 3, [old_flow("13", "10.1.1.5", "198.51.100.9", 200)])) == counted(7, 3)
+    expect send(first) == counted(7, 1)
+    expect send(report(7, 3, [flow_in("2020-03-01T13", "10.1.1.5", "198.51.100.9", 200)]))
+      == counted(7, 3)
     scene()
   })
 }
+
+fn with_old_hours(scene: fn()) { after_two_old_reports(first_old_report(), scene) }
 
 fn forgot(hours: Int) -> List<Text> { ["forgot hours={hours}", "END"] }
 
@@ -528,7 +528,7 @@ test "a mistake in FORGET gets one line and drops nothing, and the connection st
 
     expect write_bytes("operator", "FORGET BEFORE 2020-03-01T08\n", 1s).bytes()
       == "forgot hours=0\nEND\n"
-    expect ask("HOUR 2020-03-01T08") == eight_oclock
+    expect write_bytes("operator", "HOUR 2020-03-01T08\n", 1s).bytes() == as_sent(eight_oclock)
   })
 }
 
@@ -542,7 +542,8 @@ test "dropped hours stay dropped after a restart, and the others go on counting"
     expect ask("FORGET BEFORE 2020-03-01T11") == forgot(0)
     expect ask("FORGET BEFORE 2020-03-01T09") == forgot(0)
 
-    expect send(report(7, 4, [old_flow("11", "10.1.17.9", "203.0.113.4", 50)])) == counted(7, 4)
+    expect send(report(7, 4, [flow_in("2020-03-01T11", "10.1.17.9", "203.0.113.4", 50)]))
+      == counted(7, 4)
     expect ask("HOUR 2020-03-01T11")
       == ["10.1.17.0/24 sent=350 received=0", "203.0.113.0/24 sent=0 received=350", "END"]
 
@@ -568,7 +569,8 @@ test "a dropped report is still a repeat, and a late one leaves its dropped hour
   with_old_hours(() => {
     expect ask("FORGET BEFORE 2020-03-01T14") == forgot(4)
     expect ask("GAPS 7") == ["first=2 last=2", "END"]
-    expect send(report(7, 2, [old_flow("08", "10.1.1.5", "10.1.1.6", 1)])) == counted(7, 2)
+    expect send(report(7, 2, [flow_in("2020-03-01T08", "10.1.1.5", "10.1.1.6", 1)]))
+      == counted(7, 2)
     restart_after(each(Ending.all))
     expect send(first_old_report()) == repeated(7, 1)
     expect ask("PREFIX 0.0.0.0/0") == ["END"]
@@ -594,7 +596,7 @@ test "late reports count only in the hours that are kept, whatever is named or r
     expect ask("FORGET BEFORE 2020-03-01T09") == forgot(0)
     for (ending, number) in [(Ending.crash, u64(4)), (:stop, 5)] {
       restart_after(ending)
-      expect send(report(7, number, [old_flow("10", "10.1.2.6", "10.1.17.1", 1_000)]))
+      expect send(report(7, number, [flow_in("2020-03-01T10", "10.1.2.6", "10.1.17.1", 1_000)]))
         == counted(7, number)
     }
 
@@ -611,8 +613,8 @@ test "late reports count only in the hours that are kept, whatever is named or r
       == ["ERR the hour is later than the collector's clock"]
     restart_after(:crash)
     flows = [
-      old_flow("12", "10.1.1.5", "198.51.100.9", 7),
-      old_flow("13", "10.1.1.5", "198.51.100.9", 9),
+      flow_in("2020-03-01T12", "10.1.1.5", "198.51.100.9", 7),
+      flow_in("2020-03-01T13", "10.1.1.5", "198.51.100.9", 9),
     ]
     expect send(report(7, 6, flows)) == counted(7, 6)
     expect ask("PREFIX 10.1.0.0/16") == ["2020-03-01T13 sent=209 received=0", "END"]
@@ -645,7 +647,7 @@ test "FORGET drops nothing while the disk is full, and works once it has room" {
 test "nobody is told that an hour is gone while a power cut could bring it back" {
   with_old_hours(() => {
     set_disk_fault(:error)
-    expect not ask_within(3s, "FORGET BEFORE 2020-03-01T11").has("END")
+    expect not ask("FORGET BEFORE 2020-03-01T11", patience: 3s).has("END")
     command = each(
       "FORGET BEFORE 2020-03-01T11",
       "HOUR 2020-03-01T08",
@@ -667,42 +669,33 @@ test "a long reply to HOUR ends with ERR if its own hour is dropped partway, and
       ("09", 4, lines + ["END"]),
       ("10", 5, lines[..512] + ["ERR that hour was dropped while it was being listed"]),
     )
-
-    // The first page has to wait for this report to be saved.
-    set_disk_fault(:slow(500ms))
-    post(report(7, 5))
-    wait(150ms)
-    _ = tasks.all(
-      () => { expect ask_within(5s, "HOUR 2027-01-07T09") == expected },
-      () => {
-        _ = tasks.sleep(100ms)
-        expect ask_within(5s, "FORGET BEFORE 2027-01-07T{first_kept}") == forgot(hours)
-      },
-    )
+    end = hour.parse("2027-01-07T{first_kept}") else panic("not an hour")
+    expect ask_during_drop("HOUR 2027-01-07T09", end, 100ms) == (expected, forgot(hours))
   })
 }
 
 // A flow in each of that many hours, starting with hour number 10.
 fn one_flow_an_hour(count: Size) -> List<List<u8>> {
-  List.filled_by(count, i => flow("10.0.0.1", "10.0.0.2", 5, "{hour.format(Hour(10 + i))}:00:00Z"))
+  List.filled_by(count, i => flow_in(hour.format(Hour(10 + i)), "10.0.0.1", "10.0.0.2", 5))
 }
 
 // Sends FORGET `delay` after the command, while each of its pages has to wait for the disk. Returns
-// the command's reply.
-fn ask_during_drop(command: Str, first_kept: Hour, delay: Duration) -> List<Text> {
+// the command's reply, and FORGET's.
+fn ask_during_drop(command: Str, first_kept: Hour, delay: Duration) -> (List<Text>, List<Text>) {
   set_disk_fault(:slow(500ms))
   post(report(9, 1))
   wait(150ms)
-  (reply, _) = tasks.all(
-    () => ask_within(5s, command),
+  replies = tasks.all(
+    () => ask(command, patience: 5s),
     () => {
       _ = tasks.sleep(delay)
-      expect ask_within(5s, "FORGET BEFORE {hour.format(first_kept)}").last() == "END"
+      ask("FORGET BEFORE {hour.format(first_kept)}", patience: 5s)
     },
   )
 
+  expect replies.1.last() == "END"
   set_disk_fault(:ok)
-  reply
+  replies
 }
 
 test "a long reply to PREFIX ends with ERR if a drop overtakes it, and is whole if not" {
@@ -715,7 +708,7 @@ test "a long reply to PREFIX ends with ERR if a drop overtakes it, and is whole 
       (10 + 512, lines + ["END"]),
       (10 + 513, lines[..512] + ["ERR hours were dropped while they were being listed"]),
     )
-    expect ask_during_drop("PREFIX 10.0.0.0/8", Hour(first_kept), 100ms) == expected
+    expect ask_during_drop("PREFIX 10.0.0.0/8", Hour(first_kept), 100ms).0 == expected
   })
 }
 
@@ -723,7 +716,7 @@ test "a FORGET that removes no total doesn't make an empty hour wait for the dis
   with_old_hours(() => {
     expect ask("FORGET BEFORE 2020-03-01T09") == forgot(1)
     set_disk_fault(:error)
-    expect not ask_within(3s, "FORGET BEFORE 2020-03-01T10").has("END")
+    expect not ask("FORGET BEFORE 2020-03-01T10", patience: 3s).has("END")
     expect ask("HOUR 2020-03-01T08") == ["ERR the disk is failing, so try again later"]
     expect ask("HOUR 2020-03-01T09") == ["END"]
   })
@@ -738,11 +731,11 @@ test "a FORGET that removes no total doesn't cut a long reply to PREFIX short" {
     // One drop takes just the first page, and then another passes the empty hours after it.
     _ = tasks.all(
       () => {
-        expect ask_during_drop("PREFIX 10.0.0.0/8", 10 + 512, 100ms) == whole
+        expect ask_during_drop("PREFIX 10.0.0.0/8", 10 + 512, 100ms).0 == whole
       },
       () => {
         _ = tasks.sleep(350ms)
-        expect ask_within(5s, "FORGET BEFORE {hour.format(600)}") == forgot(0)
+        expect ask("FORGET BEFORE {hour.format(600)}", patience: 5s) == forgot(0)
       },
     )
   })
@@ -769,7 +762,7 @@ test "whenever a drop comes, a reply that ends with END is the one from before i
 
     _ = send(report(7, 1, one_flow_an_hour(600) + wide_hour))
     before = ask(command)
-    reply = ask_during_drop(command, first_kept, Duration.from_ms(milliseconds))
+    (reply, _) = ask_during_drop(command, first_kept, Duration.from_ms(milliseconds))
     after = ask(command)
 
     // It may give up only if the drop took something from it.
@@ -792,7 +785,7 @@ test "whatever fails, FORGET drops all of its hours or none, and all once it has
 test "operators who forget at once are told of each hour once, while routers report" {
   with_old_hours(() => {
     (replies, _) = tasks.all(
-      () => tasks.map(["09", "11", "10"], at => ask_within(5s, "FORGET BEFORE 2020-03-01T{at}")),
+      () => tasks.map(["09", "11", "10"], at => ask("FORGET BEFORE 2020-03-01T{at}", patience: 5s)),
       () => keep_reporting(5, pace: 1ms, patience: 1s),
     )
 
@@ -899,19 +892,10 @@ fn keep_reporting(count: Size, pace: Duration, patience: Duration) {
 // Has that many exporters each report a flow, in an hour of its own.
 fn add_history(count: Size) {
   for i in 0..count {
-    at = "{hour.format(i)}:00:00Z"
-    post(report(u16(i), 0, [flow("10.0.0.1", "10.0.0.2", 5, at)]))
+    post(report(u16(i), 0, [flow_in(hour.format(i), "10.0.0.1", "10.0.0.2", 5)]))
   }
 
   wait(1s)
-}
-
-// Returns the lines that have come within `patience`.
-fn ask_within(patience: Duration, command: Str) -> List<Text> {
-  reply =
-    scenarios.write_bytes_until(command, "{command}\n", patience, sent => sent.contains("END\n"))
-  scenarios.close(command)
-  reply.bytes().utf8_lossy().lines().map(line => "{line}")
 }
 
 test "acknowledgments don't fall behind when a sync takes longer than a batch" {
@@ -930,7 +914,7 @@ test "a query doesn't wait for a sync for each exporter or hour" {
       () => keep_reporting(60, pace: 50ms, patience: 60s),
       () => {
         _ = tasks.sleep(500ms)
-        expect ask_within(1s, command).size == size
+        expect ask(command, patience: 1s).size == size
       },
     )
   })
@@ -974,7 +958,7 @@ test "whatever the disk's speed, a report or a short query is answered within a 
       () => keep_reporting(10 * per_sync, pace: sync / per_sync, patience),
       () => {
         _ = tasks.sleep(sync)
-        endings = tasks.map(commands, command => ask_within(patience, command).last() == "END")
+        endings = tasks.map(commands, command => ask(command, patience).last() == "END")
         expect endings == commands.map(_ => true)
       },
     )
@@ -1060,7 +1044,7 @@ test "a flood of late flows neither fills the log nor hides a gap" {
   with_old_hours(() => {
     expect ask("FORGET BEFORE 2020-03-01T11") == forgot(2)
     since = checkpoint()
-    late = [old_flow("08", "10.1.1.5", "10.1.1.6", 1)]
+    late = [flow_in("2020-03-01T08", "10.1.1.5", "10.1.1.6", 1)]
     for i in 0..150 { post(report(8, u64(i), late)) }
 
     _ = send(report(7, 5))
@@ -1315,7 +1299,7 @@ test "the disk space comes back in about an hour even if a checkpoint had just c
     set_disk_fault(:slow(1s))
     start([])
     wait(each(100ms, 1.5s))
-    expect ask_within(20s, "FORGET BEFORE 2027-01-07T10") == forgot(1)
+    expect ask("FORGET BEFORE 2027-01-07T10", patience: 20s) == forgot(1)
     set_disk_fault(:ok)
     wait(10s)
     expect bytes_on_disk() > before / 2  // So that checkpoint did have them.
@@ -1421,7 +1405,7 @@ type Steps = List<Step> where it.size <= 5
 
 fn DrawnReport.datagram(self) -> List<u8> {
   report(@exporter, @sequence, @flows.map(drawn => {
-    flow(drawn.source.address, drawn.destination.address, drawn.bytes, "{drawn.at.text}:00:00Z")
+    flow_in(drawn.at.text, drawn.source.address, drawn.destination.address, drawn.bytes)
   }))
 }
 
@@ -1551,20 +1535,13 @@ test "every reply and logged gap is what a plain list of the reports gives" (ste
 
 fn three_flows() -> List<u8> {
   report(7, 1, [
-    old_flow("08", "10.1.1.5", "198.51.100.9", 500),
-    old_flow("10", "10.1.2.6", "10.1.17.1", 400),
-    old_flow("11", "10.1.17.2", "203.0.113.4", 300),
+    flow_in("2020-03-01T08", "10.1.1.5", "198.51.100.9", 500),
+    flow_in("2020-03-01T10", "10.1.2.6", "10.1.17.1", 400),
+    flow_in("2020-03-01T11", "10.1.17.2", "203.0.113.4", 300),
   ])
 }
 
-fn with_four_flows(scene: fn()) {
-  with_collector(() => {
-    set_clock("2027-01-07T09:30:00Z")
-    expect send(three_flows()) == counted(7, 1)
-    expect send(report(7, 3, [old_flow("13", "10.1.1.5", "198.51.100.9", 200)])) == counted(7, 3)
-    scene()
-  })
-}
+fn with_four_flows(scene: fn()) { after_two_old_reports(three_flows(), scene) }
 
 const one_gap: List<Text> = ["7 first=1 last=3 gaps=1 missing=1", "END"]
 
@@ -1635,7 +1612,8 @@ test "a connection that opens as HTTP does is closed with no reply, and drops no
 
 test "an hour whose flows are all of zero bytes is listed, and is counted when it's dropped" {
   with_four_flows(() => {
-    expect send(report(7, 4, [old_flow("05", "10.1.1.5", "10.1.1.6", 0)])) == counted(7, 4)
+    expect send(report(7, 4, [flow_in("2020-03-01T05", "10.1.1.5", "10.1.1.6", 0)]))
+      == counted(7, 4)
     expect ask("HOUR 2020-03-01T05") == ["10.1.1.0/24 sent=0 received=0", "END"]
     expect ask("PREFIX 10.1.1.0/24").first() == "2020-03-01T05 sent=0 received=0"
     expect ask("FORGET BEFORE 2020-03-01T06") == forgot(1)
@@ -1650,7 +1628,8 @@ test "on a full disk FORGET may name an hour again, and a later one is refused a
     expect ask("FORGET BEFORE 2020-03-01T07") == ["ERR the disk is failing, so try again later"]
     set_disk_fault(:ok)
     wait(5s)
-    expect send(report(7, 4, [old_flow("06", "10.1.1.5", "10.1.1.6", 9)])) == counted(7, 4)
+    expect send(report(7, 4, [flow_in("2020-03-01T06", "10.1.1.5", "10.1.1.6", 9)]))
+      == counted(7, 4)
     expect ask("HOUR 2020-03-01T06") == ["10.1.1.0/24 sent=9 received=9", "END"]
   })
 }

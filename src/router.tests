@@ -17,6 +17,11 @@ pub fn flow(
   concat([address(source), address(destination), bytes.be_bytes(), seconds.be_bytes()])
 }
 
+// A flow at the start of an hour, such as 2027-01-07T09.
+pub fn flow_in(hour: Str, source: Str, destination: Str, bytes: u64) -> List<u8> {
+  flow(source, destination, bytes, at: "{hour}:00:00Z")
+}
+
 pub fn report(exporter: u16, sequence: u64, flows: [List<u8>] = []) -> List<u8> {
   var bytes = copy "FLO1".bytes
   bytes.put_be16(exporter)
