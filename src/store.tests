@@ -5,12 +5,23 @@ import system { FakeDisk }
 import tasks
 import ./router { flow, report }
 
+// Each test begins with an empty store, whose journal is in the folder "data".
 with Fs, Disk, FileInfo, FileControl = FakeDisk.new()
+with wal.Wal = open("data", lengths).1, Store = empty_books()
 
 const lengths = Lengths { v4: 24, v6: 48 }
 
 // More rows, and more runs, than a checkpoint puts in one record.
 const prefix_count = rows_per_record + 10
+
+fn empty_books() -> Books { Books { lengths, ledger: Ledger.new() } }
+
+fn while_journal_runs(work: fn()) { tasks.cancel_when(work, () => run_journal(lengths)) }
+
+fn ledger_after_power_cut() -> Ledger {
+  Disk.restart(0)
+  open("data", lengths).0.ledger
+}
 
 fn parsed(exporter: Exporter, sequence: Int, prefixes: [Int]) -> Report {
   flows = prefixes.map(number => {
@@ -50,24 +61,17 @@ test "reports that are counted during a checkpoint are neither lost nor counted 
   // The clock stands still while `keep_counting` runs, so nothing may wait for it.
   sim.set_max_delay(0ms)
   var batches: List<List<Report>> = [List.filled_by(prefix_count, i => parsed(1, 2 * i, [i]))]
-  (books, journal) = open("data", lengths)
-  with wal.Wal = take journal, Store = take books {
-    tasks.cancel_when(
-      () => {
-        _ = Store.count(batches[0])
-        batches.append(tasks.cancel_when(keep_counting, () => { expect wal.checkpoint_now() }))
-        expect wait_until_saved()
-      },
-      () => run_journal(lengths),
-    )
-  }
+  while_journal_runs(() => {
+    _ = Store.count(batches[0])
+    batches.append(tasks.cancel_when(keep_counting, () => { expect wal.checkpoint_now() }))
+    expect wait_until_saved()
+  })
 
   expect batches.size > 5  // The checkpoint did let them in.
   var expected = Ledger.new()
   for batch in batches { expected.apply(expected.plan(batch).changes) }
 
-  Disk.restart(0)
-  expect contents(open("data", lengths).0.ledger) == contents(expected)
+  expect contents(ledger_after_power_cut()) == contents(expected)
 }
 
 test "a checkpoint keeps every run, wherever its pages end" {
@@ -75,22 +79,16 @@ test "a checkpoint keeps every run, wherever its pages end" {
   count = rows_per_record + each(-1, 0, 1)
   first = each(u64(0), u64.max_value() - u64(2 * (count - 1)))
   runs = List.filled_by(count, i => Run.of_one(first + u64(2 * i)))
-  (books, journal) = open("data", lengths)
-  with wal.Wal = take journal, Store = take books {
-    tasks.cancel_when(
-      () => {
-        _ = Store.count(runs.map(run => Report {
-          id: wire.ReportId { exporter: 1, sequence: run.first },
-          flows: [],
-        }))
+  while_journal_runs(() => {
+    _ = Store.count(runs.map(run => Report {
+      id: wire.ReportId { exporter: 1, sequence: run.first },
+      flows: [],
+    }))
 
-        expect wal.checkpoint_now()
-      },
-      () => run_journal(lengths),
-    )
-  }
+    expect wal.checkpoint_now()
+  })
 
-  expect open("data", lengths).0.ledger.seen.runs_from(1, 0, count + 1) == runs
+  expect ledger_after_power_cut().seen.runs_from(1, 0, count + 1) == runs
 }
 
 // One byte inside each of `count` prefixes.
@@ -110,33 +108,26 @@ test "hours that are dropped during a checkpoint stay dropped, whatever flows co
   sim.set_max_delay(0ms)
   pages_before_drop = each(0, 1, 2, 3)
   var expected = List<Row>()
-  (books, journal) = open("data", lengths)
-  with wal.Wal = take journal, Store = take books {
-    tasks.cancel_when(
+  while_journal_runs(() => {
+    _ = Store.count([report_in("08", 1, prefix_count), report_in("09", 2, prefix_count)])
+    _ = tasks.all(
+      () => { expect wal.checkpoint_now() },
       () => {
-        _ = Store.count([report_in("08", 1, prefix_count), report_in("09", 2, prefix_count)])
-        _ = tasks.all(
-          () => { expect wal.checkpoint_now() },
-          () => {
-            while Store.rows_after.calls.size < pages_before_drop { _ = tasks.sleep(0s) }
-            _ = Store.count([report_in("08", 3, 2)])
-            expect Store.journal_and_drop_before(at("09")) == 1
-            _ = Store.count([report_in("08", 4, 1)])
-            expect Store.rows_after.calls.all(call => call.result?.size != 0)  // It isn't over.
-          },
-        )
-
-        expect wait_until_saved()
-        expected = Store.rows_after(none, 2 * prefix_count)
+        while Store.rows_after.calls.size < pages_before_drop { _ = tasks.sleep(0s) }
+        _ = Store.count([report_in("08", 3, 2)])
+        expect Store.journal_and_drop_before(at("09")) == 1
+        _ = Store.count([report_in("08", 4, 1)])
+        expect Store.rows_after.calls.all(call => call.result?.size != 0)  // It isn't over.
       },
-      () => run_journal(lengths),
     )
-  }
+
+    expect wait_until_saved()
+    expected = Store.rows_after(none, 2 * prefix_count)
+  })
 
   expect expected.map(row => row.slot.hour) == List.filled(prefix_count, at("09"))
   expect expected.all(row => row.total == Total { sent: 1, received: 1 })
-  Disk.restart(0)
-  expect contents(open("data", lengths).0.ledger).0 == expected
+  expect contents(ledger_after_power_cut()).0 == expected
 }
 
 type Act = new_hour | flow_in_oldest | drop_oldest
@@ -147,27 +138,21 @@ test "whatever happens during a checkpoint, a replay never holds more hours than
   acts = [each(Act.all), each(Act.all), each(Act.all)]
   pages_first = each(0, 1, 2)
   var expected = List<Row>(), most_hours = 0
-  (books, journal) = open("data", lengths)
-  with wal.Wal = take journal, Store = take books {
-    tasks.cancel_when(
+  while_journal_runs(() => {
+    _ = Store.count(List.filled_by(3, i => report_in("0{i}", i, prefix_count / 3)))
+    (most_hours, _) = tasks.all(
       () => {
-        _ = Store.count(List.filled_by(3, i => report_in("0{i}", i, prefix_count / 3)))
-        (most_hours, _) = tasks.all(
-          () => {
-            while Store.rows_after.calls.size < pages_first { _ = tasks.sleep(0s) }
-            act_out(acts, hours: 3)
-          },
-          () => { expect wal.checkpoint_now() },
-        )
-
-        expect wait_until_saved()
-        expected = Store.rows_after(none, 2 * prefix_count)
+        while Store.rows_after.calls.size < pages_first { _ = tasks.sleep(0s) }
+        act_out(acts, hours: 3)
       },
-      () => run_journal(lengths),
+      () => { expect wal.checkpoint_now() },
     )
-  }
 
-  var restored = Books { lengths, ledger: Ledger.new() }, most_replayed = 0
+    expect wait_until_saved()
+    expected = Store.rows_after(none, 2 * prefix_count)
+  })
+
+  var restored = empty_books(), most_replayed = 0
   wal.read("data", journal_name, encoded => {
     is_record = restored.replay(encoded)
     most_replayed = max(most_replayed, restored.ledger.count_hours_before(at("23")))
@@ -204,7 +189,7 @@ fn act_out(acts: [Act], hours: Size) -> Int {
 test "a record that was written before hours could be dropped is still replayed" {
   digits = "82574463ec8227ca0dd71830181882af9909f7a202e4372d96820c9a8fad1ab8b506831b8dc5b5f0"
     + "de621f00000000000200c000181800821e361ecd0019dc05820c9a8fad1ab8b506831b8dc5b5f0de621f00000000006433c600181800821e361ecd19dc0500a1020764a6e682c090f8bb010107"
-  var books = Books { lengths, ledger: Ledger.new() }
+  var books = empty_books()
   expect books.replay(codec.from_hex(digits) else panic("not hex"))
   expect books.runs_from(7, 0, 9) == [Run.of_one(1)]
   expect books.hour_rows_after(at("08"), none, 9).map(row => ("{row.slot.prefix}", row.total))
@@ -214,7 +199,7 @@ test "a record that was written before hours could be dropped is still replayed"
 // Builds that let a late flow bring its hour back wrote such journals.
 test "a record's totals aren't replayed into an hour that an earlier record dropped" {
   late = Ledger.new().plan([report_in("08", 1, 1), report_in("09", 2, 1)]).changes
-  var books = Books { lengths, ledger: Ledger.new() }
+  var books = empty_books()
   for record in [drop_record(lengths, at("09")), Record { lengths, changes: late }] {
     expect books.replay(bytes.encode(record))
   }
@@ -231,7 +216,7 @@ test "flows in a dropped hour aren't written to the journal" {
 
 test "a start that's short of memory never loads the hours that a later record drops" {
   changes = Ledger.new().plan([report_in("08", 1, 1), report_in("09", 2, 1)]).changes
-  var journal = wal.open_blocking("data", journal_name, _ => true)
+  var journal = wal.open_blocking("earlier", journal_name, _ => true)
   for record in [Record { lengths, changes }, drop_record(lengths, at("09"))] {
     journal.append(bytes.encode(record))
   }
@@ -239,7 +224,7 @@ test "a start that's short of memory never loads the hours that a later record d
   wal.ended(journal)
   is_short = each(true, false)
   runtime.simulate_memory_shortage(is_short)
-  (books, _) = open("data", lengths)
+  (books, _) = open("earlier", lengths)
   expect books.rows_after(none, 9).map(row => row.slot.hour) == [at("09")]
 
   // The drop removed a total only if that hour had been loaded.
