@@ -1,35 +1,20 @@
 // These tests run the real main on a simulated network, disk and clock.
 import addr
-import time
 import server/scenarios {
-  checkpoint, kill, power_loss, send_sigterm, set_disk_fault, start, udp_connect_to, wait,
-  write_bytes,
+  checkpoint, kill, send_sigterm, set_disk_fault, start, udp_connect_to, wait, write_bytes,
 }
 import ./hour { Hour }
 import ./router { counted, flow, flow_in, repeated, report }
+import ./scenes/samples {
+  eight_oclock, expect_hours_from_eleven, first_old_report, morning, one_gap, spread, three_flows,
+  with_four_flows, with_old_hours,
+}
+import ./scenes/steps {
+  Ending, arguments, as_sent, ask, files_on_disk, forgot, journal_records, keep_reporting, post,
+  restart_after, send, set_clock, with_collector,
+}
 
 with scenarios
-
-const arguments = "--listen 127.0.0.1:8091 --query-port 8090 --data data"
-
-fn with_collector(scene: fn()) {
-  scenarios.run(main, settings: arguments.words().list(), scene)
-}
-
-// Sends a datagram, and returns what comes back within a second.
-fn send(datagram: [u8], router: Str = "router") -> List<u8> {
-  udp_connect_to(router, 8091)
-  write_bytes(router, datagram, 1s).bytes()
-}
-
-// Sends an operator's command on a new connection, and returns the lines that have come within
-// `patience`. Commands that differ can be asked at once.
-fn ask(command: Str, patience: Duration = 1s) -> List<Text> {
-  reply =
-    scenarios.write_bytes_until(command, "{command}\n", patience, sent => sent.contains("END\n"))
-  scenarios.close(command)
-  reply.bytes().utf8_lossy().lines().map(line => "{line}")
-}
 
 test "each exporter's sequence number is counted once, whoever repeats it" {
   with_collector(() => {
@@ -46,18 +31,6 @@ test "a datagram that isn't a report gets no reply" {
     expect send(counted(7, 1)).is_empty()
     expect send(report(7, 1)) == counted(7, 1)
   })
-}
-
-type Ending = stop | crash | power_cut
-
-fn restart_after(ending: Ending) {
-  match ending {
-    :stop => send_sigterm()
-    :crash => kill()
-    :power_cut => power_loss()
-  }
-
-  start([])
 }
 
 test "an acknowledged report is remembered after a restart" {
@@ -300,7 +273,6 @@ fn after_the_morning(scene: fn()) {
   })
 }
 
-const morning = "2027-01-07T09 2027-01-07T11"
 const top_two: Text = "TOP 2 total {morning} 10.1.0.0/16 /20"
 
 const top_two_reply: List<Text> = [
@@ -453,55 +425,6 @@ test "more operators than there are workers each get their own ranking while rou
 }
 
 // ## Forgetting
-
-fn first_old_report() -> List<u8> {
-  report(7, 1, [
-    flow_in("2020-03-01T08", "10.1.1.5", "198.51.100.9", 500),
-    flow_in("2020-03-01T10", "10.1.2.6", "10.1.17.1", 400),
-    flow_in("2020-03-01T10", "2001:db8:6::1", "2001:db8:5::2", 10),
-    flow_in("2020-03-01T11", "10.1.17.2", "203.0.113.4", 300),
-  ])
-}
-
-fn set_clock(text: Str) {
-  scenarios.move_clock((time.parse(text) else panic("not a time")) - Clock.now())
-}
-
-// Exporter 7's first report is `first`, its second is missing, and its third has one flow.
-fn after_two_old_reports(first: [u8], scene: fn()) {
-  with_collector(() => {
-    set_clock("2027-01-07T09:30:00Z")
-    expect send(first) == counted(7, 1)
-    expect send(report(7, 3, [flow_in("2020-03-01T13", "10.1.1.5", "198.51.100.9", 200)]))
-      == counted(7, 3)
-    scene()
-  })
-}
-
-fn with_old_hours(scene: fn()) { after_two_old_reports(first_old_report(), scene) }
-
-fn forgot(hours: Int) -> List<Text> { ["forgot hours={hours}", "END"] }
-
-const eight_oclock: List<Text> = [
-  "10.1.1.0/24 sent=500 received=0",
-  "198.51.100.0/24 sent=0 received=500",
-  "END",
-]
-
-fn expect_hours_from_eleven() {
-  for command in ["HOUR 2020-03-01T08", "HOUR 2020-03-01T10", "PREFIX 2001:db8::/32"] {
-    expect ask(command) == ["END"]
-  }
-
-  expect ask("PREFIX 10.1.0.0/16")
-    == ["2020-03-01T11 sent=300 received=0", "2020-03-01T13 sent=200 received=0", "END"]
-  expect ask("TOP 1 total 2020-03-01T00 2020-03-01T23 10.1.0.0/16 /24") == [
-    "10.1.17.0/24 sent=300 received=0 share=60.0% peak=2020-03-01T11 peak_bytes=300",
-    "rest groups=1 sent=200 received=0",
-    "all groups=2 sent=500 received=0",
-    "END",
-  ]
-}
 
 test "a mistake in FORGET gets one line and drops nothing, and the connection stays open" {
   mistakes: List<(List<u8>, Text)> = [
@@ -829,12 +752,6 @@ test "a gap can span nearly every sequence number" {
 
 // ## Batches
 
-// Sends a datagram, and doesn't wait for a reply.
-fn post(datagram: [u8], router: Str = "hasty") {
-  udp_connect_to(router, 8091)
-  _ = write_bytes(router, datagram, 1ms)
-}
-
 test "each router in a batch gets the acknowledgment of its own report" {
   with_collector(() => {
     expect send(report(2, 20)) == counted(2, 20)
@@ -876,18 +793,6 @@ test "reports are still received while the disk is slow, and acknowledged once i
 
 // ## A slow disk
 // While reports keep coming, the journal always has a record that isn't saved yet.
-
-// Sends a report every `pace`, each from a router of its own, and expects each to be acknowledged
-// within `patience`.
-fn keep_reporting(count: Size, pace: Duration, patience: Duration) {
-  replies = tasks.map_index(count, i => {
-    _ = tasks.sleep(pace * i)
-    udp_connect_to("steady-{i}", 8091)
-    write_bytes("steady-{i}", report(0, u64(i + 1)), patience).bytes()
-  })
-
-  expect replies == List.filled_by(count, i => counted(0, u64(i + 1)))
-}
 
 // Has that many exporters each report a flow, in an hour of its own.
 fn add_history(count: Size) {
@@ -1118,8 +1023,6 @@ data Traces {
   disks: List<Map<Text, List<u8>>> = [],
 }
 
-fn files_on_disk() -> Map<Text, List<u8>> { scenarios.main_host().edit_disk(disk => disk.files) }
-
 // All that a collector leaves behind when these addresses come to it in every way that one can.
 fn traces_of(sources: [Text], destinations: [Text], ending: Ending) -> Traces {
   var traces = Traces {}
@@ -1202,14 +1105,6 @@ test "the log, the files and the replies are the same whatever the host bits are
 
 // ## Checkpoints
 
-// One flow of `bytes` inside each of `count` prefixes, starting with number `first`.
-fn spread(first: Int, count: Size, bytes: u64) -> List<List<u8>> {
-  List.filled_by(count, i => {
-    address = "10.{(first + i) / 256}.{(first + i) % 256}.1"
-    flow(address, address, bytes)
-  })
-}
-
 test "totals and gaps that take several pages all come back from a checkpoint" {
   set_time_limit(120s)
   with_collector(() => {
@@ -1222,16 +1117,6 @@ test "totals and gaps that take several pages all come back from a checkpoint" {
       == List.filled_by(5_000, i => "10.{i / 256}.{i % 256}.0/24 sent=9 received=9") + ["END"]
     expect ask("GAPS 2") == List.filled_by(599, i => "first={2 * i + 1} last={2 * i + 1}") + ["END"]
   })
-}
-
-fn journal_records() -> List<List<u8>> {
-  var records = List<List<u8>>()
-  scenarios.main_host().run_function(() => wal.read("data", "totals", record => {
-    records.push(record)
-    true
-  }))
-
-  records
 }
 
 fn is_on_disk(record: [u8]) -> Bool {
@@ -1532,20 +1417,6 @@ test "every reply and logged gap is what a plain list of the reports gives" (ste
 }
 
 // ## Four flows
-
-fn three_flows() -> List<u8> {
-  report(7, 1, [
-    flow_in("2020-03-01T08", "10.1.1.5", "198.51.100.9", 500),
-    flow_in("2020-03-01T10", "10.1.2.6", "10.1.17.1", 400),
-    flow_in("2020-03-01T11", "10.1.17.2", "203.0.113.4", 300),
-  ])
-}
-
-fn with_four_flows(scene: fn()) { after_two_old_reports(three_flows(), scene) }
-
-const one_gap: List<Text> = ["7 first=1 last=3 gaps=1 missing=1", "END"]
-
-fn as_sent(lines: [Text]) -> Text { lines.map(line => "{line}\n").join("") }
 
 // Sends the lines at once, shuts the sending side, and reads until the collector closes its own.
 fn send_and_shut(lines: [Text]) -> List<u8> {
