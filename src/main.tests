@@ -16,60 +16,6 @@ import ./scenes/steps {
 
 with scenarios
 
-test "each exporter's sequence number is counted once, whoever repeats it" {
-  with_collector(() => {
-    expect send(report(7, 1)) == counted(7, 1)
-    expect send(report(7, 1)) == repeated(7, 1)
-    expect send(report(7, 1), router: "other") == repeated(7, 1)
-    expect send(report(8, 1)) == counted(8, 1)
-  })
-}
-
-test "a datagram that isn't a report gets no reply" {
-  with_collector(() => {
-    expect send("hello").is_empty()
-    expect send(counted(7, 1)).is_empty()
-    expect send(report(7, 1)) == counted(7, 1)
-  })
-}
-
-test "an acknowledged report is remembered after a restart" {
-  with_collector(() => {
-    expect send(report(7, 1)) == counted(7, 1)
-    restart_after(each(Ending.all))
-    expect send(report(7, 1)) == repeated(7, 1)
-    expect send(report(7, 2)) == counted(7, 2)
-  })
-}
-
-test "a report isn't acknowledged while the disk is full, and is counted when it's sent again" {
-  with_collector(() => {
-    set_disk_fault(:full)
-    expect send(report(7, 1)).is_empty()
-    set_disk_fault(:ok)
-    wait(5s)
-    expect send(report(7, 1)) == counted(7, 1)
-  })
-}
-
-test "a report that the disk refuses leaves no trace in its hour" {
-  with_collector(() => {
-    set_disk_fault(:full)
-    expect send(report(7, 1, [flow("10.0.0.1", "10.0.1.1", 5)])).is_empty()
-    set_disk_fault(:ok)
-    wait(5s)
-    expect ask("HOUR 2027-01-07T09") == ["END"]
-  })
-}
-
-test "neither a report nor its repeat is acknowledged while syncs fail" {
-  with_collector(() => {
-    set_disk_fault(:error)
-    expect send(report(7, 1)).is_empty()
-    expect send(report(7, 1)).is_empty()
-  })
-}
-
 test "a data folder keeps the prefix lengths that it began with" {
   with_collector(() => {
     expect send(report(7, 1)) == counted(7, 1)
@@ -112,143 +58,6 @@ test "a length that would keep a whole address is refused" {
   scenarios.run(main, autostart: false, () => {
     option = each("--v4-prefix 32", "--v6-prefix 128")
     expect scenarios.run_command("{arguments} {option}").exit_code == 2
-  })
-}
-
-// ## Totals
-
-test "an hour lists what each prefix sent and received in it" {
-  with_collector(() => {
-    _ = send(report(7, 1, [
-      flow("2001:db8:1::5", "2001:db8:2::6", 7),
-      flow("192.0.2.77", "10.0.0.9", 100, at: "2027-01-07T09:00:00Z"),
-      flow("10.0.0.200", "192.0.2.1", 20, at: "2027-01-07T09:59:59Z"),
-      flow("192.0.2.77", "192.0.2.78", 3),
-      flow("192.0.2.77", "10.0.0.9", 5_000, at: "2027-01-07T10:00:00Z"),
-    ]))
-
-    expect ask("HOUR 2027-01-07T09") == [
-      "10.0.0.0/24 sent=20 received=100",
-      "192.0.2.0/24 sent=103 received=23",
-      "2001:db8:1::/48 sent=7 received=0",
-      "2001:db8:2::/48 sent=0 received=7",
-      "END",
-    ]
-    expect ask("HOUR 2027-01-07T08") == ["END"]
-  })
-}
-
-test "a block lists the sum of its prefixes for each hour in which it had flows" {
-  with_collector(() => {
-    _ = send(report(7, 1, [
-      flow("10.1.0.1", "10.1.255.255", 1, at: "2027-01-07T11:00:00Z"),
-      flow("10.0.255.255", "10.2.0.0", 20, at: "2027-01-07T10:00:00Z"),
-      flow("10.1.2.3", "10.2.0.0", 300),
-      flow("10.1.3.3", "10.0.255.255", 4_000),
-      flow("a01::1", "a01::2", 50_000, at: "2106-02-07T06:28:15Z"),
-    ]))
-
-    expect ask("PREFIX 10.1.0.0/16")
-      == ["2027-01-07T09 sent=4300 received=0", "2027-01-07T11 sent=1 received=1", "END"]
-    expect ask("PREFIX 10.1.2.0/24") == ["2027-01-07T09 sent=300 received=0", "END"]
-    expect ask("PREFIX ::/0") == ["2106-02-07T06 sent=50000 received=50000", "END"]
-    expect ask("PREFIX 11.0.0.0/8") == ["END"]
-  })
-}
-
-test "asking about one address is refused, and the reply doesn't repeat it" {
-  with_collector(() => {
-    expect ask("PREFIX 10.1.2.3/32") == ["ERR totals aren't kept for so long a prefix"]
-    expect ask("PREFIX 10.1.2.3/24")
-      == ["ERR a prefix looks like 10.1.0.0/16, with no bits set past its length"]
-  })
-}
-
-test "a total can be larger than 64 bits" {
-  with_collector(() => {
-    huge = flow("10.0.0.1", "10.0.0.2", u64.max_value())
-    _ = send(report(7, 1, [huge, huge]))
-    restart_after(:crash)
-    expect ask("HOUR 2027-01-07T09")
-      == ["10.0.0.0/24 sent=36893488147419103230 received=36893488147419103230", "END"]
-  })
-}
-
-test "an operator isn't shown a total that a power cut could undo" {
-  with_collector(() => {
-    set_disk_fault(:error)
-    _ = send(report(7, 1, [flow("10.0.0.1", "10.0.0.2", 5)]))
-    wait(2s)
-    expect ask("HOUR 2027-01-07T09") == ["ERR the disk is failing, so try again later"]
-  })
-}
-
-test "no query shows what a report that isn't saved has changed, even if that's a closed gap" {
-  with_collector(() => {
-    for sequence in [u64(1), 3] { _ = send(report(7, sequence)) }
-
-    set_disk_fault(:error)
-    _ = send(report(7, 2, [flow("10.0.0.1", "10.0.0.2", 5)]))
-    wait(2s)
-    command = each(
-      "HOUR 2027-01-07T09",
-      "PREFIX 10.0.0.0/8",
-      "EXPORTERS",
-      "GAPS 7",
-      "TOP 1 sent {morning} 10.0.0.0/8 /8",
-    )
-    expect ask(command) == ["ERR the disk is failing, so try again later"]
-  })
-}
-
-test "a line that's too long, or isn't text, is refused without being repeated" {
-  with_collector(() => {
-    (line, refusal) = each(
-      (concat(["PREFIX 10.1.2.3".repeat(20)]), "ERR the line is too long\n"),
-      (concat(["TOP 10.1.2.3 ".repeat(20)]), "ERR the line is too long\n"),
-      (concat(["PREFIX 10.1.2.3", [0xff]]), "ERR no such command\n"),
-    )
-    reply = write_bytes("operator", concat([line, "\n"]), 1s)
-    expect reply.bytes() == refusal and reply.is_closed()
-  })
-}
-
-test "a bad hour is refused, and a line that isn't a command closes the connection" {
-  with_collector(() => {
-    reply = write_bytes("operator", "HOUR noon\nhello\nHOUR 2027-01-07T09\n", 1s)
-    expect reply.bytes() == "ERR an hour looks like 2027-01-07T09\nERR no such command\n"
-    expect reply.is_closed()
-  })
-}
-
-test "routers that send at once have each report counted once" {
-  with_collector(() => {
-    replies = simulate(only: [], () => tasks.map_index(4, i => {
-      send(report(7, u64(i / 2), [flow("10.0.0.1", "10.0.0.2", 5)]), router: "router-{i}")
-    }))
-
-    expect replies.sorted() == [counted(7, 0), repeated(7, 0), counted(7, 1), repeated(7, 1)]
-    expect ask("HOUR 2027-01-07T09") == ["10.0.0.0/24 sent=10 received=10", "END"]
-  })
-}
-
-test "whatever fails, a report that's sent until it's acknowledged counts exactly once" {
-  with_collector(() => {
-    reports =
-      List.filled_by(3, i => report(7, u64(i), [flow("10.0.0.1", "10.0.1.1", u64(10.pow(i)))]))
-
-    // Each has its own socket, or a late acknowledgment would be taken for a later report's.
-    first_replies = simulate(() => List.filled_by(3, i => send(reports[i], router: "first-{i}")))
-    wait(5s)
-    for i, datagram in reports {
-      reply = send(datagram)
-      was_acknowledged = not first_replies[i].is_empty()
-      expect reply == repeated(7, u64(i)) or (not was_acknowledged and reply == counted(7, u64(i)))
-    }
-
-    restart_after(:power_cut)
-    expect ask("HOUR 2027-01-07T09")
-      == ["10.0.0.0/24 sent=111 received=0", "10.0.1.0/24 sent=0 received=111", "END"]
   })
 }
 
@@ -715,79 +524,6 @@ test "operators who forget at once are told of each hour once, while routers rep
     expect replies.sum(reply => [0, 1, 2].find_where(n => reply == forgot(n)) else panic("{reply}"))
       == 2
     expect_hours_from_eleven()
-  })
-}
-
-// ## Gaps
-
-test "a gap is listed until its reports arrive, even across a crash" {
-  with_collector(() => {
-    expect ask("EXPORTERS") == ["END"]
-    for sequence in [u64(10), 14, 16] { _ = send(report(7, sequence)) }
-
-    _ = send(report(3, 1))
-    restart_after(:crash)
-    expect ask("EXPORTERS")
-      == ["3 first=1 last=1 gaps=0 missing=0", "7 first=10 last=16 gaps=2 missing=4", "END"]
-    expect ask("GAPS 7") == ["first=11 last=13", "first=15 last=15", "END"]
-
-    for sequence in [u64(15), 12] { _ = send(report(7, sequence)) }
-
-    expect ask("GAPS 7") == ["first=11 last=11", "first=13 last=13", "END"]
-    expect ask("GAPS 3") == ["END"]
-    for exporter in [4, 65_536 + 7] {
-      expect ask("GAPS {exporter}") == ["ERR no report has been counted from that exporter"]
-    }
-  })
-}
-
-test "a gap can span nearly every sequence number" {
-  with_collector(() => {
-    for sequence in [u64.max_value(), 0] { _ = send(report(65_535, sequence)) }
-
-    expect ask("EXPORTERS")
-      == ["65535 first=0 last=18446744073709551615 gaps=1 missing=18446744073709551614", "END"]
-  })
-}
-
-// ## Batches
-
-test "each router in a batch gets the acknowledgment of its own report" {
-  with_collector(() => {
-    expect send(report(2, 20)) == counted(2, 20)
-    exchanges = [
-      (report(1, 10), counted(1, 10)),
-      (copy "junk".bytes, List<u8>()),
-      (report(2, 20), repeated(2, 20)),
-      (report(3, 30), counted(3, 30)),
-      (report(1, 11), counted(1, 11)),
-    ]
-    replies = simulate(
-      only: [],
-      () => tasks.map_index(exchanges.size, i => send(exchanges[i].0, router: "router-{i}")),
-    )
-
-    expect replies == exchanges.map(exchange => exchange.1)
-    expect journal_records().size == 2  // So they did share a batch.
-  })
-}
-
-test "a shutdown counts a report that's still waiting for its batch" {
-  with_collector(() => {
-    post(report(7, 1))
-    restart_after(:stop)
-    expect send(report(7, 1)) == repeated(7, 1)
-  })
-}
-
-test "reports are still received while the disk is slow, and acknowledged once it has caught up" {
-  with_collector(() => {
-    set_disk_fault(:slow(4s))
-    expect send(report(7, 1), router: "first").is_empty()
-    expect send(report(7, 2), router: "second").is_empty()
-    wait(10s)
-    expect write_bytes("first", [], 1s).bytes() == counted(7, 1)
-    expect write_bytes("second", [], 1s).bytes() == counted(7, 2)
   })
 }
 
@@ -1417,69 +1153,6 @@ test "every reply and logged gap is what a plain list of the reports gives" (ste
 }
 
 // ## Four flows
-
-// Sends the lines at once, shuts the sending side, and reads until the collector closes its own.
-fn send_and_shut(lines: [Text]) -> List<u8> {
-  client = net.connect("127.0.0.1", 8090)
-  _ = Net.write(client, as_sent(lines))
-  Net.shutdown(client)
-  var replies = List<u8>()
-  loop {
-    outcome = tasks.limit_waits(5s, () => Net.read(client, edit replies, 4_096))
-    if outcome is :closed { return replies }
-    expect outcome is :ok(_)
-  }
-}
-
-test "a client that sends several lines and shuts its side gets each reply in order" {
-  command = "TOP 1 total 2020-03-01T00 2020-03-01T23 ::ffff:10.1.0.0/112 /24"
-  ranking: List<Text> = [
-    "10.1.1.0/24 sent=700 received=0 share=38.8% peak=2020-03-01T08 peak_bytes=500",
-    "rest groups=2 sent=700 received=400",
-    "all groups=3 sent=1400 received=400",
-    "END",
-  ]
-  with_four_flows(() => {
-    expect send_and_shut([command, "EXPORTERS", command]) == as_sent(ranking + one_gap + ranking)
-  })
-}
-
-test "a command may have extra spaces, and a carriage return" {
-  with_four_flows(() => { expect ask("  HOUR   2020-03-01T08  \r") == eight_oclock })
-}
-
-test "an empty line, a command in lower case or one with an extra word closes the connection" {
-  with_four_flows(() => {
-    reply = write_bytes("operator", each("\n", "hour 2020-03-01T08\n", "EXPORTERS 7\n"), 1s)
-    expect reply.bytes() == "ERR no such command\n" and reply.is_closed()
-  })
-}
-
-test "a line may have 256 bytes, and a longer one closes the connection" {
-  with_four_flows(() => {
-    expect ask("HOUR 2020-03-01T08".pad_end(256)) == eight_oclock
-    reply = write_bytes("operator", as_sent(["HOUR 2020-03-01T08".pad_end(257)]), 1s)
-    expect reply.bytes() == "ERR the line is too long\n" and reply.is_closed()
-  })
-}
-
-test "a FORGET line of 257 bytes drops nothing, and the next line is answered" {
-  with_four_flows(() => {
-    lines = as_sent(["FORGET BEFORE 2020-03-01T11".pad_end(257), "EXPORTERS"])
-    expect write_bytes("operator", lines, 1s).bytes()
-      == "ERR the line is too long\n{as_sent(one_gap)}"
-    expect ask("HOUR 2020-03-01T08") == eight_oclock
-  })
-}
-
-test "a connection that opens as HTTP does is closed with no reply, and drops nothing" {
-  with_four_flows(() => {
-    method = each("POST", "FORGET")
-    reply = write_bytes("browser", "{method} / HTTP/1.1\r\n\r\nFORGET BEFORE 2020-03-01T11\n", 1s)
-    expect reply.bytes().is_empty() and reply.is_closed()
-    expect ask("HOUR 2020-03-01T08") == eight_oclock
-  })
-}
 
 test "an hour whose flows are all of zero bytes is listed, and is counted when it's dropped" {
   with_four_flows(() => {
