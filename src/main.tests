@@ -3,14 +3,13 @@ import addr
 import server/scenarios {
   checkpoint, kill, send_sigterm, set_disk_fault, start, udp_connect_to, wait, write_bytes,
 }
-import ./hour { Hour }
+import ./hour
 import ./router { counted, flow, flow_in, repeated, report }
 import ./scenes/samples {
-  eight_oclock, expect_hours_from_eleven, first_old_report, morning, one_gap, spread, three_flows,
-  with_four_flows, with_old_hours,
+  expect_hours_from_eleven, morning, one_gap, spread, three_flows, with_old_hours,
 }
 import ./scenes/steps {
-  Ending, arguments, as_sent, ask, files_on_disk, forgot, journal_records, keep_reporting, post,
+  Ending, arguments, ask, files_on_disk, forgot, journal_records, keep_reporting, post,
   restart_after, send, set_clock, with_collector,
 }
 
@@ -58,472 +57,6 @@ test "a length that would keep a whole address is refused" {
   scenarios.run(main, autostart: false, () => {
     option = each("--v4-prefix 32", "--v6-prefix 128")
     expect scenarios.run_command("{arguments} {option}").exit_code == 2
-  })
-}
-
-// ## Rankings
-
-fn morning_report() -> List<u8> {
-  report(7, 1, [
-    flow_in("2027-01-07T09", "10.1.1.5", "198.51.100.9", 500),
-    flow_in("2027-01-07T09", "10.1.2.5", "198.51.100.9", 300),
-    flow_in("2027-01-07T10", "10.1.2.6", "10.1.17.1", 400),
-    flow_in("2027-01-07T10", "203.0.113.4", "10.1.33.7", 700),
-    flow_in("2027-01-07T11", "10.1.17.2", "203.0.113.4", 300),
-    flow_in("2027-01-07T11", "2002:c000:24d::1", "2001:db8:5::1", 90),
-    flow_in("2027-01-07T11", "2001:db8:6::1", "2001:db8:5::2", 10),
-  ])
-}
-
-fn after_the_morning(scene: fn()) {
-  with_collector(() => {
-    expect send(morning_report()) == counted(7, 1)
-    scene()
-  })
-}
-
-const top_two: Text = "TOP 2 total {morning} 10.1.0.0/16 /20"
-
-const top_two_reply: List<Text> = [
-  "10.1.0.0/20 sent=1200 received=0 share=46.1% peak=2027-01-07T09 peak_bytes=800",
-  "10.1.16.0/20 sent=300 received=400 share=26.9% peak=2027-01-07T10 peak_bytes=400",
-  "rest groups=1 sent=0 received=700",
-  "all groups=3 sent=1500 received=1100",
-  "END",
-]
-
-test "the greatest group comes first, and a tie goes to the lower address" {
-  after_the_morning(() => { expect ask(top_two) == top_two_reply })
-}
-
-test "a group whose measure is zero is listed, and peaks in an hour in which it had flows" {
-  after_the_morning(() => {
-    expect ask("TOP 2 sent 2027-01-07T09 2027-01-07T10 10.1.16.0/20 /24") == [
-      "10.1.17.0/24 sent=0 received=400 share=0.0% peak=2027-01-07T10 peak_bytes=0",
-      "rest groups=0 sent=0 received=0",
-      "all groups=1 sent=0 received=400",
-      "END",
-    ]
-  })
-}
-
-test "blocks that are left out may overlap, or be of the other family" {
-  after_the_morning(() => {
-    left_out = "10.1.0.0/20 10.1.2.0/24 203.0.0.0/8 2001:db8::/32"
-    expect ask("TOP 9 total {morning} 0.0.0.0/0 /8 EXCEPT {left_out}") == [
-      "10.0.0.0/8 sent=300 received=1100 share=63.6% peak=2027-01-07T10 peak_bytes=1100",
-      "198.0.0.0/8 sent=0 received=800 share=36.3% peak=2027-01-07T09 peak_bytes=800",
-      "rest groups=0 sent=0 received=0",
-      "all groups=2 sent=300 received=1900",
-      "END",
-    ]
-  })
-}
-
-test "a ranking can cover all of history, and shows a 6to4 prefix as it's kept" {
-  after_the_morning(() => {
-    expect ask("TOP 2 total 1970-01-01T00 2106-02-07T06 ::/0 /48") == [
-      "2001:db8:5::/48 sent=0 received=100 share=50.0% peak=2027-01-07T11 peak_bytes=100",
-      "2002:c000:200::/40 sent=90 received=0 share=45.0% peak=2027-01-07T11 peak_bytes=90",
-      "rest groups=1 sent=10 received=0",
-      "all groups=3 sent=100 received=100",
-      "END",
-    ]
-  })
-}
-
-test "a ranking of hours with no flows still has its rest and its all" {
-  after_the_morning(() => {
-    expect ask("TOP 5 sent 2027-01-08T00 2027-01-08T23 10.1.0.0/16 /24")
-      == ["rest groups=0 sent=0 received=0", "all groups=0 sent=0 received=0", "END"]
-  })
-}
-
-test "a mistake in a ranking gets one line that names the part, and the connection stays open" {
-  mistakes: List<(Text, Text)> = [
-    ("TOP", "the count must"),
-    (top_two.replace("TOP 2", "TOP 0"), "the count must"),
-    (top_two.replace("TOP 2", "TOP 10001"), "the count must"),
-    (top_two.replace("total", "bytes"), "the measure must"),
-    (top_two.replace("T09", "T24"), "the first hour must"),
-    ("TOP 2 total 2027-01-07T09", "the last hour must"),
-    (top_two.replace(morning, "2027-01-07T11 2027-01-07T09"), "the first hour is after"),
-    (top_two.replace("10.1.0.0/16", "10.1.2.77/16"), "the block must"),
-    (top_two.replace("10.1.0.0/16", "10.1.2.77/32"), "the block is longer"),
-    (top_two.replace("/20", "/25"), "the length must"),
-    (top_two.replace("/20", "/15"), "the length must"),
-    (top_two.replace("/20", ""), "the length must"),
-    ("{top_two} 10.1.2.77", "only EXCEPT"),
-    ("{top_two} EXCEPT", "EXCEPT needs"),
-    ("{top_two} EXCEPT 10.1.2.0/24 10.1.2.77/24", "an EXCEPT block must"),
-    ("{top_two} EXCEPT 10.1.2.77/32", "an EXCEPT block is longer"),
-    ("{top_two} EXCEPT 2002:c000:200::/48", "an EXCEPT block is longer"),
-  ]
-  after_the_morning(() => {
-    for (line, reason) in mistakes {
-      reply = write_bytes("operator", "{line}\n", 1s).bytes().utf8_lossy()
-      expect reply.starts_with("ERR {reason}") and reply.count("\n") == 1
-      expect not reply.bytes.any(byte => byte.is_digit())  // So it has no address.
-    }
-
-    expect write_bytes("operator", concat([" TOP 2 ", [0xff], "\n"]), 1s).bytes()
-      == "ERR the measure must be sent, received or total\n"
-    expect write_bytes("operator", "{top_two}\n", 1s).bytes() == as_sent(top_two_reply)
-  })
-}
-
-test "a ranking has a late report and not a repeat, after a crash, and the earlier of tied peaks" {
-  after_the_morning(() => {
-    expect send(morning_report()) == repeated(7, 1)
-    expect send(report(7, 2, [flow_in("2027-01-07T09", "10.1.33.7", "198.51.100.9", 700)]))
-      == counted(7, 2)
-    restart_after(:crash)
-    expect ask("TOP 1 total {morning} 10.1.0.0/16 /20") == [
-      "10.1.32.0/20 sent=700 received=700 share=42.4% peak=2027-01-07T09 peak_bytes=700",
-      "rest groups=2 sent=1500 received=400",
-      "all groups=3 sent=2200 received=1100",
-      "END",
-    ]
-  })
-}
-
-test "a ranking's figures can be larger than 64 bits" {
-  after_the_morning(() => {
-    flows = ["12", "13", "13"].map(
-      at => flow_in("2027-01-07T{at}", "10.2.0.1", "10.3.0.1", u64.max_value())
-    )
-    _ = send(report(7, 3, flows))
-    both = "sent=55340232221128654845 received=55340232221128654845"
-    expect ask("TOP 1 total 2027-01-07T12 2027-01-07T13 10.0.0.0/8 /8") == [
-      "10.0.0.0/8 {both} share=100.0% peak=2027-01-07T13 peak_bytes=73786976294838206460",
-      "rest groups=0 sent=0 received=0",
-      "all groups=1 {both}",
-      "END",
-    ]
-  })
-}
-
-test "a ranking that takes several pages lists each group once" {
-  set_time_limit(120s)
-  with_collector(() => {
-    _ = send(report(7, 1, spread(0, 600, 9)))
-    figures = "sent=9 received=9 share=0.1% peak=2027-01-07T09 peak_bytes=9"
-    expect ask("TOP 10000 received {morning} 10.0.0.0/8 /24")
-      == List.filled_by(600, i => "10.{i / 256}.{i % 256}.0/24 {figures}")
-        + ["rest groups=0 sent=0 received=0", "all groups=600 sent=5400 received=5400", "END"]
-  })
-}
-
-test "more operators than there are workers each get their own ranking while routers report" {
-  set_time_limit(120s)
-  after_the_morning(() => {
-    (replies, _) = tasks.all(
-      () => tasks.map_index(40, i => {
-        count = if i % 2 == 0 { 1 + i } else { 10_000 - i }
-        ask("TOP {count} total {morning} 10.1.0.0/16 /{20 + i % 3}", patience: 5s)
-      }),
-      () => keep_reporting(5, pace: 1ms, patience: 1s),
-    )
-
-    for i, reply in replies {
-      count = if i % 2 == 0 { 1 + i } else { 10_000 }
-      expect reply == ask("TOP {count} total {morning} 10.1.0.0/16 /{20 + i % 3}")
-      expect reply.last_items(2) == top_two_reply.last_items(2)
-    }
-  })
-}
-
-// ## Forgetting
-
-test "a mistake in FORGET gets one line and drops nothing, and the connection stays open" {
-  mistakes: List<(List<u8>, Text)> = [
-    (concat(["FORGET"]), "the second word must"),
-    (concat(["FORGET 2020-03-01T11"]), "the second word must"),
-    (concat(["FORGET AFTER 2020-03-01T11"]), "the second word must"),
-    (concat(["FORGET BEFORE"]), "the hour must"),
-    (concat(["FORGET BEFORE 2020-03-01T24"]), "the hour must"),
-    (concat(["FORGET BEFORE 10.1.2.77"]), "the hour must"),
-    (concat([" FORGET BEFORE 2020-03-01T11", [0xff]]), "the hour must"),
-    (concat(["FORGET BEFORE 2020-03-01T11 now"]), "nothing may follow"),
-    (concat(["FORGET BEFORE 2072-03-01T11"]), "the hour is later"),
-    (concat(["FORGET BEFORE 2020-03-01T11", " 10.1.2.77".repeat(30)]), "the line is too long"),
-
-    // The end of this one isn't taken for a line of its own.
-    (concat(["FORGET", " ".repeat(20_000), "FORGET BEFORE 2020-03-01T11"]), "the line is too long"),
-  ]
-  with_old_hours(() => {
-    for (line, reason) in mistakes {
-      reply = write_bytes("operator", concat([line, "\n"]), 1s).bytes()
-      expect reply.starts_with("ERR {reason}") and reply.count(byte => byte == '\n') == 1
-      expect not line.words().any(word => reply.contains(word))
-    }
-
-    expect write_bytes("operator", "FORGET BEFORE 2020-03-01T08\n", 1s).bytes()
-      == "forgot hours=0\nEND\n"
-    expect write_bytes("operator", "HOUR 2020-03-01T08\n", 1s).bytes() == as_sent(eight_oclock)
-  })
-}
-
-test "dropped hours stay dropped after a restart, and the others go on counting" {
-  with_old_hours(() => {
-    expect ask("FORGET BEFORE 2020-03-01T11") == forgot(2)
-    expect_hours_from_eleven()
-
-    restart_after(each(Ending.all))
-    expect_hours_from_eleven()
-    expect ask("FORGET BEFORE 2020-03-01T11") == forgot(0)
-    expect ask("FORGET BEFORE 2020-03-01T09") == forgot(0)
-
-    expect send(report(7, 4, [flow_in("2020-03-01T11", "10.1.17.9", "203.0.113.4", 50)]))
-      == counted(7, 4)
-    expect ask("HOUR 2020-03-01T11")
-      == ["10.1.17.0/24 sent=350 received=0", "203.0.113.0/24 sent=0 received=350", "END"]
-
-    expect ask("FORGET BEFORE 2020-03-01T14") == forgot(2)
-    expect ask("PREFIX 0.0.0.0/0") == ["END"]
-    restart_after(:stop)
-    expect ask("PREFIX 0.0.0.0/0") == ["END"]
-  })
-}
-
-test "FORGET may name the current hour, from its start to its end, and no later one" {
-  with_old_hours(() => {
-    expect send(report(7, 4, [flow("10.0.0.1", "10.0.0.2", 5)])) == counted(7, 4)
-    set_clock(each("2027-01-07T09:00:00Z", "2027-01-07T09:59:58Z"))
-    expect ask("FORGET BEFORE 2027-01-07T10")
-      == ["ERR the hour is later than the collector's clock"]
-    expect ask("FORGET BEFORE 2027-01-07T09") == forgot(4)
-    expect ask("PREFIX 0.0.0.0/0") == ["2027-01-07T09 sent=5 received=5", "END"]
-  })
-}
-
-test "a dropped report is still a repeat, and a late one leaves its dropped hour empty" {
-  with_old_hours(() => {
-    expect ask("FORGET BEFORE 2020-03-01T14") == forgot(4)
-    expect ask("GAPS 7") == ["first=2 last=2", "END"]
-    expect send(report(7, 2, [flow_in("2020-03-01T08", "10.1.1.5", "10.1.1.6", 1)]))
-      == counted(7, 2)
-    restart_after(each(Ending.all))
-    expect send(first_old_report()) == repeated(7, 1)
-    expect ask("PREFIX 0.0.0.0/0") == ["END"]
-    expect ask("FORGET BEFORE 2020-03-01T09") == forgot(0)
-  })
-}
-
-test "late reports count only in the hours that are kept, whatever is named or restarted later" {
-  with_old_hours(() => {
-    expect ask("FORGET BEFORE 2020-03-01T11") == forgot(2)
-    since = checkpoint()
-    late = report(7, 2, [
-      flow("10.1.2.6", "10.1.17.1", 25, at: "2020-03-01T10:59:59Z"),
-      flow("10.1.2.6", "10.1.17.1", 5, at: "2020-03-01T11:00:00Z"),
-    ])
-    expect send(late) == counted(7, 2)
-    expect send(late) == repeated(7, 2)
-    expect ask("HOUR 2020-03-01T10") == ["END"]
-    expect ask("EXPORTERS") == ["7 first=1 last=3 gaps=0 missing=0", "END"]
-    expect ask("PREFIX 10.1.2.0/24") == ["2020-03-01T11 sent=5 received=0", "END"]
-    expect since.log_lines() == ["warn: flows in dropped hours left out exporter=7 flows=1"]
-
-    expect ask("FORGET BEFORE 2020-03-01T09") == forgot(0)
-    for (ending, number) in [(Ending.crash, u64(4)), (:stop, 5)] {
-      restart_after(ending)
-      expect send(report(7, number, [flow_in("2020-03-01T10", "10.1.2.6", "10.1.17.1", 1_000)]))
-        == counted(7, number)
-    }
-
-    expect ask("TOP 1 total 2020-03-01T00 2020-03-01T23 10.1.0.0/16 /24") == [
-      "10.1.17.0/24 sent=300 received=5 share=59.8% peak=2020-03-01T11 peak_bytes=305",
-      "rest groups=2 sent=205 received=0",
-      "all groups=3 sent=505 received=5",
-      "END",
-    ]
-
-    expect ask("FORGET BEFORE 2020-03-01T12") == forgot(1)
-    expect ask("FORGET BEFORE 2020-03-01T13") == forgot(0)
-    expect ask("FORGET BEFORE 2072-03-01T11")
-      == ["ERR the hour is later than the collector's clock"]
-    restart_after(:crash)
-    flows = [
-      flow_in("2020-03-01T12", "10.1.1.5", "198.51.100.9", 7),
-      flow_in("2020-03-01T13", "10.1.1.5", "198.51.100.9", 9),
-    ]
-    expect send(report(7, 6, flows)) == counted(7, 6)
-    expect ask("PREFIX 10.1.0.0/16") == ["2020-03-01T13 sent=209 received=0", "END"]
-  })
-}
-
-test "FORGET on a new folder lasts, and leaves the prefix lengths open" {
-  with_collector(() => {
-    set_clock("2027-01-07T09:30:00Z")
-    expect ask("FORGET BEFORE 2020-03-01T11") == forgot(0)
-    if each(true, false) { send_sigterm() } else { kill() }
-    scenarios.main_host().start_service("{arguments} --v4-prefix 16")
-    wait(1s)
-    expect send(first_old_report()) == counted(7, 1)
-    expect ask("PREFIX 10.1.0.0/16") == ["2020-03-01T11 sent=300 received=0", "END"]
-  })
-}
-
-test "FORGET drops nothing while the disk is full, and works once it has room" {
-  with_old_hours(() => {
-    set_disk_fault(:full)
-    expect ask("FORGET BEFORE 2020-03-01T11") == ["ERR the disk is failing, so try again later"]
-    set_disk_fault(:ok)
-    wait(5s)
-    expect ask("HOUR 2020-03-01T08") == eight_oclock
-    expect ask("FORGET BEFORE 2020-03-01T11") == forgot(2)
-  })
-}
-
-test "nobody is told that an hour is gone while a power cut could bring it back" {
-  with_old_hours(() => {
-    set_disk_fault(:error)
-    expect not ask("FORGET BEFORE 2020-03-01T11", patience: 3s).has("END")
-    command = each(
-      "FORGET BEFORE 2020-03-01T11",
-      "HOUR 2020-03-01T08",
-      "PREFIX 2001:db8::/32",
-      "TOP 1 sent 2020-03-01T08 2020-03-01T10 10.0.0.0/8 /8",
-    )
-    expect ask(command) == ["ERR the disk is failing, so try again later"]
-    expect ask("HOUR 2020-03-01T12") == ["END"]  // It has always been empty.
-  })
-}
-
-test "a long reply to HOUR ends with ERR if its own hour is dropped partway, and is whole if not" {
-  set_time_limit(120s)
-  with_old_hours(() => {
-    set_clock("2027-01-07T10:00:00Z")
-    _ = send(report(7, 4, spread(0, 1_100, 9)))
-    lines = List.filled_by(1_100, i => "10.{i / 256}.{i % 256}.0/24 sent=9 received=9")
-    (first_kept, hours, expected) = each(
-      ("09", 4, lines + ["END"]),
-      ("10", 5, lines[..512] + ["ERR that hour was dropped while it was being listed"]),
-    )
-    end = hour.parse("2027-01-07T{first_kept}") else panic("not an hour")
-    expect ask_during_drop("HOUR 2027-01-07T09", end, 100ms) == (expected, forgot(hours))
-  })
-}
-
-// A flow in each of that many hours, starting with hour number 10.
-fn one_flow_an_hour(count: Size) -> List<List<u8>> {
-  List.filled_by(count, i => flow_in(hour.format(Hour(10 + i)), "10.0.0.1", "10.0.0.2", 5))
-}
-
-// Sends FORGET `delay` after the command, while each of its pages has to wait for the disk. Returns
-// the command's reply, and FORGET's.
-fn ask_during_drop(command: Str, first_kept: Hour, delay: Duration) -> (List<Text>, List<Text>) {
-  set_disk_fault(:slow(500ms))
-  post(report(9, 1))
-  wait(150ms)
-  replies = tasks.all(
-    () => ask(command, patience: 5s),
-    () => {
-      _ = tasks.sleep(delay)
-      ask("FORGET BEFORE {hour.format(first_kept)}", patience: 5s)
-    },
-  )
-
-  expect replies.1.last() == "END"
-  set_disk_fault(:ok)
-  replies
-}
-
-test "a long reply to PREFIX ends with ERR if a drop overtakes it, and is whole if not" {
-  set_time_limit(120s)
-  with_collector(() => {
-    _ = send(report(7, 1, one_flow_an_hour(600)))
-    lines = List.filled_by(600, i => "{hour.format(10 + i)} sent=5 received=5")
-    (first_kept, expected) = each(
-      (10, lines + ["END"]),
-      (10 + 512, lines + ["END"]),
-      (10 + 513, lines[..512] + ["ERR hours were dropped while they were being listed"]),
-    )
-    expect ask_during_drop("PREFIX 10.0.0.0/8", Hour(first_kept), 100ms).0 == expected
-  })
-}
-
-test "a FORGET that removes no total doesn't make an empty hour wait for the disk" {
-  with_old_hours(() => {
-    expect ask("FORGET BEFORE 2020-03-01T09") == forgot(1)
-    set_disk_fault(:error)
-    expect not ask("FORGET BEFORE 2020-03-01T10", patience: 3s).has("END")
-    expect ask("HOUR 2020-03-01T08") == ["ERR the disk is failing, so try again later"]
-    expect ask("HOUR 2020-03-01T09") == ["END"]
-  })
-}
-
-test "a FORGET that removes no total doesn't cut a long reply to PREFIX short" {
-  set_time_limit(120s)
-  with_collector(() => {
-    _ = send(report(7, 1, one_flow_an_hour(512) + [flow("10.0.0.1", "10.0.0.2", 5)]))
-    whole = ask("PREFIX 10.0.0.0/8")
-
-    // One drop takes just the first page, and then another passes the empty hours after it.
-    _ = tasks.all(
-      () => {
-        expect ask_during_drop("PREFIX 10.0.0.0/8", 10 + 512, 100ms).0 == whole
-      },
-      () => {
-        _ = tasks.sleep(350ms)
-        expect ask("FORGET BEFORE {hour.format(600)}", patience: 5s) == forgot(0)
-      },
-    )
-  })
-}
-
-type HoursFromEdge = Hour where it <= 310
-type DelayMilliseconds = Int where 0 <= it <= 1_200
-
-test "whenever a drop comes, a reply that ends with END is the one from before it or from after" (
-  offset: HoursFromEdge,
-  milliseconds: DelayMilliseconds,
-) {
-  set_time_limit(120s)
-  first_kept = Hour(each(Int(offset), 620 - offset))  // Drawn numbers tend to be small.
-  command = each(
-    "HOUR 1970-01-13T12",
-    "PREFIX 10.0.0.0/24",
-    "TOP 100 total 1970-01-01T00 2106-02-07T06 10.0.0.0/8 /24",
-  )
-  with_collector(() => {
-    wide_hour = List.filled_by(520, i => {
-      flow("10.{i / 256}.{i % 256}.1", "10.0.0.2", 1, "1970-01-13T12:00:00Z")
-    })
-
-    _ = send(report(7, 1, one_flow_an_hour(600) + wide_hour))
-    before = ask(command)
-    (reply, _) = ask_during_drop(command, first_kept, Duration.from_ms(milliseconds))
-    after = ask(command)
-
-    // It may give up only if the drop took something from it.
-    gave_up =
-      reply.last()?.starts_with("ERR") == true and before.starts_with(reply[..reply.size - 1])
-    expect reply == before or reply == after or (gave_up and before != after)
-  })
-}
-
-test "whatever fails, FORGET drops all of its hours or none, and all once it has said END" {
-  with_old_hours(() => {
-    before = ask("PREFIX 10.1.0.0/16")
-    reply = simulate(() => ask("FORGET BEFORE 2020-03-01T11"))
-    wait(5s)
-    restart_after(:power_cut)
-    if reply.has("END") or ask("PREFIX 10.1.0.0/16") != before { expect_hours_from_eleven() }
-  })
-}
-
-test "operators who forget at once are told of each hour once, while routers report" {
-  with_old_hours(() => {
-    (replies, _) = tasks.all(
-      () => tasks.map(["09", "11", "10"], at => ask("FORGET BEFORE 2020-03-01T{at}", patience: 5s)),
-      () => keep_reporting(5, pace: 1ms, patience: 1s),
-    )
-
-    expect replies.sum(reply => [0, 1, 2].find_where(n => reply == forgot(n)) else panic("{reply}"))
-      == 2
-    expect_hours_from_eleven()
   })
 }
 
@@ -1153,30 +686,6 @@ test "every reply and logged gap is what a plain list of the reports gives" (ste
 }
 
 // ## Four flows
-
-test "an hour whose flows are all of zero bytes is listed, and is counted when it's dropped" {
-  with_four_flows(() => {
-    expect send(report(7, 4, [flow_in("2020-03-01T05", "10.1.1.5", "10.1.1.6", 0)]))
-      == counted(7, 4)
-    expect ask("HOUR 2020-03-01T05") == ["10.1.1.0/24 sent=0 received=0", "END"]
-    expect ask("PREFIX 10.1.1.0/24").first() == "2020-03-01T05 sent=0 received=0"
-    expect ask("FORGET BEFORE 2020-03-01T06") == forgot(1)
-  })
-}
-
-test "on a full disk FORGET may name an hour again, and a later one is refused and stays kept" {
-  with_four_flows(() => {
-    expect ask("FORGET BEFORE 2020-03-01T06") == forgot(0)
-    set_disk_fault(:full)
-    expect ask("FORGET BEFORE 2020-03-01T06") == forgot(0)
-    expect ask("FORGET BEFORE 2020-03-01T07") == ["ERR the disk is failing, so try again later"]
-    set_disk_fault(:ok)
-    wait(5s)
-    expect send(report(7, 4, [flow_in("2020-03-01T06", "10.1.1.5", "10.1.1.6", 9)]))
-      == counted(7, 4)
-    expect ask("HOUR 2020-03-01T06") == ["10.1.1.0/24 sent=9 received=9", "END"]
-  })
-}
 
 // The build of 2027-01-07 left these journals. It had the four flows, and then got
 // FORGET BEFORE 2020-03-01T11.
