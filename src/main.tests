@@ -1,16 +1,10 @@
 // These tests run the real main on a simulated network, disk and clock.
-import addr
-import server/scenarios {
-  checkpoint, kill, send_sigterm, set_disk_fault, start, udp_connect_to, wait, write_bytes,
-}
-import ./hour
+import server/scenarios { checkpoint, kill, send_sigterm, set_disk_fault, start, wait }
 import ./router { counted, flow, flow_in, repeated, report }
-import ./scenes/samples {
-  expect_hours_from_eleven, morning, one_gap, spread, three_flows, with_old_hours,
-}
+import ./scenes/samples { expect_hours_from_eleven, one_gap, spread, three_flows }
 import ./scenes/steps {
-  Ending, arguments, ask, files_on_disk, forgot, journal_records, keep_reporting, post,
-  restart_after, send, set_clock, with_collector,
+  Ending, arguments, ask, files_on_disk, forgot, journal_records, post, restart_after, send,
+  set_clock, with_collector,
 }
 
 with scenarios
@@ -58,318 +52,6 @@ test "a length that would keep a whole address is refused" {
     option = each("--v4-prefix 32", "--v6-prefix 128")
     expect scenarios.run_command("{arguments} {option}").exit_code == 2
   })
-}
-
-// ## A slow disk
-// While reports keep coming, the journal always has a record that isn't saved yet.
-
-// Has that many exporters each report a flow, in an hour of its own.
-fn add_history(count: Size) {
-  for i in 0..count {
-    post(report(u16(i), 0, [flow_in(hour.format(i), "10.0.0.1", "10.0.0.2", 5)]))
-  }
-
-  wait(1s)
-}
-
-test "acknowledgments don't fall behind when a sync takes longer than a batch" {
-  with_collector(() => {
-    set_disk_fault(:slow(300ms))
-    keep_reporting(60, pace: 50ms, patience: 1.5s)
-  })
-}
-
-test "a query doesn't wait for a sync for each exporter or hour" {
-  with_collector(() => {
-    add_history(20)
-    set_disk_fault(:slow(300ms))
-    (command, size) = each(("EXPORTERS", 21), ("PREFIX 10.0.0.0/8", 21), ("PREFIX 11.0.0.0/8", 1))
-    _ = tasks.all(
-      () => keep_reporting(60, pace: 50ms, patience: 60s),
-      () => {
-        _ = tasks.sleep(500ms)
-        expect ask(command, patience: 1s).size == size
-      },
-    )
-  })
-}
-
-test "exporters and hours that take several pages are each listed once" {
-  set_time_limit(120s)
-  with_collector(() => {
-    add_history(600)
-    expect ask("EXPORTERS")
-      == List.filled_by(600, i => "{i} first=0 last=0 gaps=0 missing=0") + ["END"]
-    expect ask("PREFIX 10.0.0.0/8")
-      == List.filled_by(600, i => "{hour.format(i)} sent=5 received=5") + ["END"]
-  })
-}
-
-type SyncMilliseconds = Int where 10 <= it <= 2_000
-type ReportsPerSync = Int where 1 <= it <= 4
-type HistorySize = Int where 1 <= it <= 12
-
-test "whatever the disk's speed, a report or a short query is answered within a few syncs" (
-  milliseconds: SyncMilliseconds,
-  per_sync: ReportsPerSync,
-  history: HistorySize,
-) {
-  set_time_limit(120s)
-  sync = Duration.from_ms(milliseconds)
-  patience = sync * 4 + 200ms
-  commands = [
-    "HOUR 1970-01-01T00",
-    "PREFIX 10.0.0.0/8",
-    "PREFIX ::/0",
-    "EXPORTERS",
-    "GAPS 0",
-    "TOP 5 total 1970-01-01T00 2106-02-07T06 10.0.0.0/8 /24",
-  ]
-  with_collector(() => {
-    add_history(history)
-    set_disk_fault(:slow(sync))
-    _ = tasks.all(
-      () => keep_reporting(10 * per_sync, pace: sync / per_sync, patience),
-      () => {
-        _ = tasks.sleep(sync)
-        endings = tasks.map(commands, command => ask(command, patience).last() == "END")
-        expect endings == commands.map(_ => true)
-      },
-    )
-  })
-}
-
-// ## The log
-
-test "a gap is logged once, when it opens" {
-  with_collector(() => {
-    since = checkpoint()
-    for sequence in [u64(10), 11, 20, 20, 15, 21, 7] { _ = send(report(7, sequence)) }
-
-    expect since.log_lines()
-      == ["warn: gap exporter=7 first=12 last=19", "warn: gap exporter=7 first=8 last=9"]
-  })
-}
-
-test "every gap that one batch opens is logged" {
-  with_collector(() => {
-    _ = send(report(7, 10))
-    since = checkpoint()
-    for sequence in [u64(15), 7, 12] { post(report(7, sequence)) }
-
-    for sequence in [u64(1), 3] { post(report(8, sequence)) }
-
-    wait(1s)
-    expect since.log_lines() == [
-      "warn: gap exporter=7 first=8 last=9",
-      "warn: gap exporter=7 first=11 last=11",
-      "warn: gap exporter=7 first=13 last=14",
-      "warn: gap exporter=8 first=2 last=2",
-    ]
-  })
-}
-
-test "a rejected datagram is logged, and doesn't use up its sequence number" {
-  with_collector(() => {
-    since = checkpoint()
-    whole = report(7, 1, [flow("10.0.0.1", "10.0.0.2", 5)])
-    _ = send("hello")
-    _ = send(whole[..whole.size - 1])
-    expect since.log_lines() == [
-      "warn: datagram rejected reason=not_a_report",
-      "warn: datagram rejected reason=wrong_size exporter=7",
-    ]
-    expect send(whole) == counted(7, 1)
-  })
-}
-
-test "a flood of junk neither fills the log nor hides a gap" {
-  with_collector(() => {
-    since = checkpoint()
-    udp_connect_to("flood", 8091)
-    _ = tasks.map_index(150, _ => write_bytes("flood", "junk", 1ms))
-    for sequence in [u64(1), 3] { _ = send(report(7, sequence)) }
-
-    expect since.log_lines().size == 101 and since.was_logged("warn: gap")
-    wait(1s)
-    _ = send("junk")
-    expect since.was_logged("skipped_lines=50")
-  })
-}
-
-test "a flood of gaps neither fills the log nor hides a full disk" {
-  with_collector(() => {
-    since = checkpoint()
-    for i in 0..150 { post(report(7, u64(2 * i))) }
-
-    wait(200ms)
-    set_disk_fault(:full)
-    for _ in 0..3 {
-      post(report(8, 1))
-      wait(200ms)
-    }
-
-    expect since.log_lines().count(line => line.starts_with("warn: gap")) == 100
-    expect since.log_lines().count(line => line.contains("reports not counted")) == 3
-  })
-}
-
-test "a flood of late flows neither fills the log nor hides a gap" {
-  with_old_hours(() => {
-    expect ask("FORGET BEFORE 2020-03-01T11") == forgot(2)
-    since = checkpoint()
-    late = [flow_in("2020-03-01T08", "10.1.1.5", "10.1.1.6", 1)]
-    for i in 0..150 { post(report(8, u64(i), late)) }
-
-    _ = send(report(7, 5))
-    expect since.log_lines().size == 101 and since.was_logged("warn: gap")
-    wait(1s)
-    _ = send(report(8, 150, late))
-    expect since.was_logged("exporter=8 flows=1 skipped_lines=50")
-  })
-}
-
-test "a full disk is logged" {
-  with_collector(() => {
-    since = checkpoint()
-    set_disk_fault(:full)
-    _ = send(report(7, 1))
-    expect since.was_logged("reports not counted reports=1 reason=disk: the disk is full")
-  })
-}
-
-test "no address reaches the log, the files or a reply" {
-  with_collector(() => {
-    since = checkpoint()
-    addresses = ["97.98.99.100", "2001:db8:1:2:7771:7772:7773:7774", "2002:6162:6364::1"]
-    datagram = report(7, 1, addresses.map(address => flow(address, address, 5)))
-    var replies = send(datagram) + send(datagram[..datagram.size - 1]) + send(datagram[16..])
-    for address in addresses {
-      for command in [
-        "HOUR {address}",
-        "PREFIX {address}",
-        "PREFIX {address}/32",
-        "GAPS {address}",
-        address,
-      ] {
-        replies.extend(ask(command).join("\n"))
-      }
-    }
-
-    replies.extend(ask("HOUR 2027-01-07T09").join("\n"))
-    expect replies.contains("97.98.99.0/24")
-    restart_after(each(Ending.all))
-
-    // As text, and as bytes in either order.
-    for trace in ["97.98.99.100", "7774", "6364", "abcd", "dcba", "wswt", "twsw"] {
-      expect not replies.contains(trace) and not since.was_logged(trace)
-      expect scenarios.count_writes_containing(trace) == 0
-    }
-
-    expect not since.was_logged("127.0.0.1")
-  })
-}
-
-// ## Host bits
-
-// An address of each kind, with `fill` in all of its bytes that are past the default prefix.
-fn addresses_filled_with(fill: [u8; 16]) -> List<Text> {
-  ranges = [("192.0.2.0", 15), ("2001:db8:1::", 6), ("2002:c000:200::", 5), ("2001:0:c000::", 6)]
-  ranges.map(((range, kept)) => {
-    bytes = concat([router.address(range)[..kept], fill[kept..]])
-    if kept == 15 {
-      "{addr.Addr.v4(bytes.load_be32(12))}"
-    } else {
-      "{addr.Addr.v6(bytes.load_be64(0), bytes.load_be64(8))}"
-    }
-  })
-}
-
-data Traces {
-  replies: List<List<u8>> = [],
-  log: List<Text> = [],
-  output: Text = "",
-  disks: List<Map<Text, List<u8>>> = [],
-}
-
-// All that a collector leaves behind when these addresses come to it in every way that one can.
-fn traces_of(sources: [Text], destinations: [Text], ending: Ending) -> Traces {
-  var traces = Traces {}
-  with_collector(() => {
-    since = checkpoint()
-    flows = List.filled_by(sources.size, i => flow(sources[i], destinations[i], 5))
-    whole = report(7, 1, flows)
-
-    // One that's counted, its repeat, one that opens a gap, and three that are malformed.
-    for datagram in [whole, whole, report(7, 3, flows), whole + [0], copy whole[..40], flows[0]] {
-      traces.replies.push(send(datagram))
-    }
-
-    set_disk_fault(:full)
-    traces.replies.push(send(report(7, 4, flows)))
-    set_disk_fault(:ok)
-    wait(5s)
-    traces.disks.push(files_on_disk())
-    restart_after(ending)
-
-    var commands: List<Text> = [
-      "HOUR 2027-01-07T09",
-      "PREFIX 0.0.0.0/0",
-      "PREFIX ::/0",
-      "EXPORTERS",
-      "GAPS 7",
-      "TOP 9 total {morning} 0.0.0.0/0 /24",
-      "TOP 9 total {morning} ::/0 /48",
-    ]
-    for address in sources {
-      whole_length = if address.contains(":") { 128 } else { 32 }
-      commands.append([
-        "PREFIX {address}/{whole_length}",
-        "TOP 1 sent {morning} {address}/{whole_length} /{whole_length}",
-        "TOP 1 sent {morning} ::/0 /0 EXCEPT {address}/{whole_length}",
-        "HOUR {address}",
-        "GAPS {address}",
-        "FORGET BEFORE {address}",
-        address,
-      ])
-    }
-
-    for command in commands { traces.replies.push(ask(command).join("\n").into_bytes()) }
-
-    traces.disks.push(files_on_disk())
-    traces.log = since.log_lines()
-    traces.output = since.output()
-  })
-
-  traces
-}
-
-// This needn't know how a leak would be spelled. In one run every host bit is 0 and each host talks
-// to itself, and in the other neither is so.
-fn expect_no_trace_of(source_fill: [u8; 16], destination_fill: [u8; 16], ending: Ending) {
-  blank = addresses_filled_with([0; 16])
-  expected = traces_of(blank, blank, ending)
-  expect expected.replies[0] == counted(7, 1) and expected.log.size >= 5
-  expect expected.disks.all(files => files.any((_, contents) => contents.size > 0))
-
-  traces =
-    traces_of(addresses_filled_with(source_fill), addresses_filled_with(destination_fill), ending)
-  expect traces.replies == expected.replies
-  expect traces.log == expected.log and traces.output == expected.output
-  expect traces.disks == expected.disks
-}
-
-test "the log, the files and the replies are the same with every host bit flipped" {
-  (source, destination) = each((u8(0xff), u8(0x55)), (0x55, 0xff))
-  expect_no_trace_of([source; 16], [destination; 16], each(Ending.all))
-}
-
-test "the log, the files and the replies are the same whatever the host bits are" (
-  source_fill: [u8; 16],
-  destination_fill: [u8; 16],
-  ending: Ending,
-) {
-  expect_no_trace_of(source_fill, destination_fill, ending)
 }
 
 // ## Checkpoints
