@@ -65,13 +65,7 @@ pub spec fn marks(runs: [ExporterRun], id: ReportId) -> Bool {
 pub fn ReportSet.add_all(edit self, runs: [ExporterRun]) {
   claim every id: ReportId { @holds(id) == ((old self).holds(id) or marks(runs, id)) }
 
-  for at, each in runs {
-    invariant every id: ReportId {
-      @holds(id) == ((old self).holds(id) or marks(runs[..at], id))
-    }
-
-    @add(each.exporter, each.run)
-  }
+  for each in runs { @add(each.exporter, each.run) }
 }
 
 fn runs_of(exporter: Exporter, seen: Seen) -> List<ExporterRun> {

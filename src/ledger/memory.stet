@@ -84,7 +84,6 @@ pub fn Ledger.restore(edit self, changes: Changes) {
   if packing.is_due(@packed_bytes) { @repack() }
   var done = 0
   while done < changes.rows.size {
-    invariant 0 <= done <= changes.rows.size
     invariant has_applied(old self, self, Changes {
       runs: changes.runs,
       rows: changes.rows[..done],
