@@ -23,6 +23,7 @@ pub data Question {
   left_out: List<Prefix>,
 }
 
+// Answers a question, and waits for its turn in `lane` before each page.
 pub data Reader { question: Question, lane: Lane }
 
 pub data Canceled {}
