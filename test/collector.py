@@ -27,9 +27,13 @@ def flow_between(source, destination, size, hour, second=0):
     return source + destination + struct.pack(">QI", size, FIRST_SECOND + 3_600 * hour + second)
 
 
+def v4_address(number):
+    """A host in the /24 that's `number` after 11.0.0.0/24."""
+    return struct.pack(">10xHI", 0xffff, 0x0b00_0001 + 256 * number)
+
+
 def flow(hour, number):
-    """A flow of one byte, inside the /24 that's `number` after 11.0.0.0/24."""
-    address = struct.pack(">10xHI", 0xffff, 0x0b00_0001 + 256 * number)
+    address = v4_address(number)
     return flow_between(address, address, 1, hour)
 
 
