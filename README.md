@@ -1,13 +1,20 @@
 # Forgetful Flow Collector
 
-Routers send it flow reports over UDP. It adds each flow to hourly totals for the source's prefix and the destination's, and throws the addresses away. Each report is counted once, even if it's repeated or the collector crashes.
+This program is for a campus network office that wants to know which address blocks use its bandwidth, but must not keep a record of who talked to whom.
+
+The office's routers send it reports over UDP. A report lists *flows*, and each flow says how many bytes one address sent to another. The collector adds those bytes to hourly totals for the source's prefix and the destination's, such as 192.0.2.0/24, and throws the addresses away. Each report is counted once, even if it's repeated or the collector crashes. Operators can then ask for an hour's totals, rank the busiest blocks, see which reports are missing, and drop old hours.
+
+It's written in Stet, whose compiler proves claims about the code. Cutting addresses, counting reports and dropping hours are [proved](#whats-proved), one step at a time. Recovery after a crash, whole replies, speed and memory are [only tested](#whats-only-tested).
+
+## Running it
+Build and start the collector from the top of this folder. It creates the folder `data`, and logs `ready` once it's listening.
 
     stet build
     tmp/main --listen 127.0.0.1:9995 --query-port 9996 --data data
 
 It keeps /24 and /48 prefixes, unless you give it `--v4-prefix` (0 to 31) or `--v6-prefix` (0 to 127). Operators connect to the query port, which is open only to this machine. SIGTERM stops it. The exit code is 2 for a bad option, 3 if the data folder is in use, and 4 if it's damaged.
 
-In another terminal, play a router and then an operator:
+In another terminal, run this script. It plays a router that reports one flow of 1,500 bytes, and then an operator who asks about that hour.
 
 ```sh
 python3 - <<'END'
@@ -24,12 +31,16 @@ for line in iter(operator.makefile().readline, "END\n"): print(line, end="")
 END
 ```
 
+It prints the router's acknowledgment, and then the two totals, which no longer name the hosts:
+
     (b'FLA1', 7, 1, 0)
     192.0.2.0/24 sent=1500 received=0
     198.51.100.0/24 sent=0 received=1500
 
+If you run it again, the acknowledgment ends in 1, which means a repeat, and the totals stay the same.
+
 ## For routers
-Numbers are unsigned and big-endian, and the sizes in brackets are in bytes. An IPv4 address is sent as `::ffff:a.b.c.d`.
+Each router has a number of its own, called its *exporter* id, and gives its reports rising sequence numbers. Numbers are unsigned and big-endian, and the sizes in brackets are in bytes. An IPv4 address is sent as `::ffff:a.b.c.d`.
 
 | | Fields |
 |-|-|
@@ -95,11 +106,15 @@ exit 1
 - A long reply to `HOUR` ends with `ERR` if that hour is dropped partway. A reply to `PREFIX` has all of the dropped hours or none, or else ends with `ERR`.
 
 ## Speed and memory
-On one core it counted 430,000 flows a second. Each prefix takes about 120 bytes of memory and 45 of disk for each hour in which it has flows. `STET_MEMORY=8G` limits its memory, and it refuses reports that would take it past 70% of that.
+These figures come from slow/speeds.py, on a machine whose speed varied from run to run. A busy hour there has 84,000 prefixes, whose flows come in no order.
 
-Ranking a busy week, of 168 hours with 84,000 prefixes each, took about 9 seconds by /24, and less with fewer groups. Rankings that run at once share the core. Each takes up to 2 MB, however much it covers, and large ones wait their turn if memory is short.
+On one core the collector counted between 340,000 and 560,000 flows a second. Each prefix takes about 125 bytes of memory and 45 of disk for each hour in which it has flows. `STET_MEMORY=8G` limits its memory, and it refuses reports that would take it past 70% of that.
 
-Dropping a busy week took 0.02 seconds, and dropping 499,000 small hours took 0.4. Everything else waits for that long. With thirty busy days kept, the checkpoint at a clean stop took 15 seconds. One that takes over 20 is left for the next start.
+Ranking a busy week's 59,000 IPv4 prefixes by /24 took 4 to 5 seconds. Rankings that run at once share the core. Each takes up to 2 MB, however much it covers, and large ones wait their turn if memory is short.
+
+Dropping a busy week took 0.01 seconds, and dropping 499,000 small hours took 0.05. Everything else waits for that long. Starting with a busy week took 1 to 2 seconds.
+
+The collector writes each batch of reports to a journal as one record, and now and then replaces those records with a *checkpoint* of its totals. A clean stop gives its checkpoint 20 seconds, and otherwise leaves it for the next start. With thirty busy days kept, it was left.
 
 ## Limits
 - **Totals are kept until an operator drops them,** in memory and on disk. When memory runs short, new reports are refused until `FORGET` makes room or the collector gets more memory. `FORGET` can't drop the current hour, later ones or gaps, and it can't be saved on a disk that's completely full.
@@ -159,11 +174,14 @@ Reading the command is only tested: that the hour is the one that was typed, tha
 That every total is read and goes to its own group and hour, and that the count, measure and length in those steps are the command's, is only tested.
 
 ## What's only tested
-- **Joining the steps.** That the options' lengths reach the parser, that batches and acknowledgments are passed between tasks intact, and that a query reads its command, asks for each page in turn and prints it correctly. The whole collector is compared with a plain list of reports, across restarts and drops.
-- **Queries during a drop.** That a ranking has all of the dropped hours or none, that `HOUR` and `PREFIX` never end part of what was dropped with `END`, and that no reply shows an hour as gone before that's on disk.
-- **A ranking's figures.** Reading its command, choosing the hours and prefixes, `EXCEPT`, and printing. It's compared with a plain version that adds up the flows, with and without reports arriving meanwhile.
-- **Recovery.** That a checkpoint asks for each page in turn and writes all that it reads, and that a checkpoint and the records after it bring everything back, even if reports arrived or hours were dropped meanwhile. It's tried with simulated crashes, power cuts and bad disks, and by killing the real program under load.
-- **Erasing.** That batches' records are gone from the journal in about an hour, even after crashes or a full disk, that dropped hours give back their disk space, and that the files are private.
-- **Time and memory.** That reports and short queries are answered within a few syncs, however slow the disk, and that a checkpoint fits in the memory limit. That routers and other operators are answered while a dozen rankings run, and that those are all answered, within the limit, when memory is full. That a reset stops a ranking, and that one whose client has stopped sending gives way but is still answered. That the collector stays within its limit however the flows are spread, and while it starts. That `FORGET` works when memory is full, that the room is used again, and that others are answered while a week is dropped.
-- **The log.** Which gaps and left-out flows are logged, and its limits.
-- **That no address gets out by another way.** The collector is run twice with different host bits, in datagrams and in operators' commands, and its log, files and replies have to be the same byte for byte. A router's own address is only searched for, as text.
+- **Joining the steps.** Tests check that the options' lengths reach the parser, that batches and acknowledgments are passed between tasks intact, and that a query reads its command, asks for each page in turn and prints it correctly. The whole collector is compared with a plain list of reports, across restarts and drops.
+- **Queries during a drop.** Tests check that a ranking has all of the dropped hours or none, that `HOUR` and `PREFIX` never end part of what was dropped with `END`, and that no reply shows an hour as gone before that's on disk. They also check that a `FORGET` which removes no total disturbs no reply.
+- **A ranking's figures.** Tests cover reading its command, choosing the hours and prefixes, `EXCEPT`, and printing. A ranking is compared with a plain version that adds up the flows, with and without reports arriving meanwhile.
+- **Recovery.** Tests check that a checkpoint asks for each page in turn and writes all that it reads, and that a checkpoint and the records after it bring everything back, even if reports arrived or hours were dropped meanwhile. They simulate crashes, power cuts and bad disks, kill the real program under load, and open an earlier build's folders.
+- **Erasing.** Tests check that batches' records are gone from the journal after about an hour with a working disk, even after crashes or a full disk. They also check that dropped hours give back their disk space, and that the files are private.
+- **Time.** Tests check that reports and short queries are answered within a few syncs, however slow the disk, and that routers and other operators are answered while a dozen rankings run or a week is dropped. They also check that a reset stops a ranking, and that one whose client has stopped sending gives way but is still answered.
+- **Memory.** Tests check that the collector stays within its limit however the flows are spread, while it starts and while it makes a checkpoint. With memory full, they check that a dozen rankings are answered within the limit, that `FORGET` works, and that its room is used again.
+- **The log.** Tests check which gaps and left-out flows are logged, and that a flood of them doesn't fill the log.
+- **Other ways for an address to get out.** The collector is run twice with different host bits, in datagrams and in operators' commands, and its log, files and replies have to be the same byte for byte. A router's own address is only searched for, as text.
+
+To check all of this yourself, run `stet prove --thorough` and then `stet test --thorough --scripts`. AGENTS.md says where the code and the tests are.
